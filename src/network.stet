@@ -1,0 +1,71 @@
+// The breakers, which one feeds which, and the tables that each one may be given.
+
+pub type Millis = Int where it >= 0
+pub type Margin = Int where it >= 1
+pub type Amps = Int where it >= 1
+
+// A table that a breaker may be given. It has an opening time for each of the fault currents.
+pub data Setting { name: Text, times: List<Millis> }
+
+// A retune heads for the new tables, and a rollback for the old ones.
+pub type Goal = retune | rollback
+
+// No two of a breaker's settings have the same times, so a setting is known by its position. The
+// old one comes first, and is also the new one if the breaker doesn't change.
+pub data Breaker { id: Text, feeder: Size?, settings: List<Setting>, new_setting: Size }
+  where new_setting < settings.size
+
+pub const old_setting = 0
+
+pub fn Breaker.target(self, goal: Goal) -> Size {
+  match goal {
+    :retune => @new_setting
+    :rollback => old_setting
+  }
+}
+
+pub fn Breaker.is_temporary(self, setting: Size) -> Bool {
+  setting != old_setting and setting != @new_setting
+}
+
+pub fn Breaker.find_setting(self, times: [Millis]) -> Size? {
+  @settings.find_where(setting => setting.times == times)
+}
+
+// A breaker is known by its position, and `feeds` lists the ones directly below each.
+pub type Network {
+  pub readonly margin: Margin,
+  pub readonly currents: List<Amps>,
+  pub readonly breakers: List<Breaker> = [],
+  pub readonly feeds: List<List<Size>> = [],
+}
+  claim @feeds.size == @breakers.size
+
+  // A breaker comes after its feeder, so there are no loops, and its feeder lists it.
+  claim every at, breaker in @breakers {
+    if breaker.feeder is some(feeder) { feeder < at and @feeds[feeder].has(at) }
+  }
+
+pub fn Network.new(margin: Margin, take currents: List<Amps>) -> Network {
+  Network { margin, currents }
+}
+
+pub fn Network.add(edit self, take breaker: Breaker) {
+  require if breaker.feeder is some(feeder) { feeder < @breakers.size }
+
+  if breaker.feeder is some(feeder) { @feeds[feeder].push(@breakers.size) }
+  @feeds.push([])
+  @breakers.push(breaker)
+}
+
+// Finds the first fault current at which a feeder with the times `upper` isn't slower, by the
+// margin, than a breaker with the times `lower`.
+pub fn Network.find_clash(self, upper: [Millis], lower: [Millis]) -> Size? {
+  claim (result is none) == every at in 0..@currents.size { upper[at] >= lower[at] + @margin }
+
+  for at in 0..@currents.size {
+    if upper[at] - lower[at] < @margin { return at }
+  }
+
+  none
+}
