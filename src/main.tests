@@ -1,10 +1,10 @@
 // These tests run the real main on a simulated machine.
 import server/scenarios { CommandResult, run_command, write_file }
 
-const example: [u8] = embed "../example/network.json"
+import ./samples { example_json }
 
 fn with_example(scene: fn()) {
-  scenarios.run(main, autostart: false, files: [("net.json", example)], scene)
+  scenarios.run(main, autostart: false, files: [("net.json", example_json)], scene)
 }
 
 fn refused(message: Str) -> CommandResult {
@@ -14,7 +14,7 @@ fn refused(message: Str) -> CommandResult {
 test "a missing or invalid network is refused" with scenarios {
   with_example(() => {
     expect run_command("plan x") == refused(`"x": no such file or folder`)
-    write_file("x", example.replace(`"mill"`, `"docks"`))
+    write_file("x", example_json.replace(`"mill"`, `"docks"`))
     expect run_command("plan x") == refused("x: docks is listed twice")
   })
 }

@@ -32,6 +32,10 @@ pub fn Breaker.find_setting(self, times: [Millis]) -> Size? {
   @settings.find_where(setting => setting.times == times)
 }
 
+fn Breaker.covers(self, current_count: Size) -> Bool {
+  @settings.all(setting => setting.times.size == current_count)
+}
+
 // A breaker is known by its position, and `feeds` lists the ones directly below each.
 pub type Network {
   pub readonly margin: Margin,
@@ -40,6 +44,7 @@ pub type Network {
   pub readonly feeds: List<List<Size>> = [],
 }
   claim @feeds.size == @breakers.size
+  claim every breaker in @breakers { breaker.covers(@currents.size) }
 
   // A breaker comes after its feeder, so there are no loops, and its feeder lists it.
   claim every at, breaker in @breakers {
@@ -52,15 +57,28 @@ pub fn Network.new(margin: Margin, take currents: List<Amps>) -> Network {
 
 pub fn Network.add(edit self, take breaker: Breaker) {
   require if breaker.feeder is some(feeder) { feeder < @breakers.size }
+  require breaker.covers(@currents.size)
 
   if breaker.feeder is some(feeder) { @feeds[feeder].push(@breakers.size) }
   @feeds.push([])
   @breakers.push(breaker)
 }
 
+pub fn Network.times(self, at: Size, setting: Size) -> [Millis] {
+  @breakers[at].settings[setting].times
+}
+
+// The breaker's feeder, and the breakers that it feeds directly.
+pub fn Network.neighbors(self, at: Size) -> List<Size> {
+  var found = copy @feeds[at]
+  if @breakers[at].feeder is some(feeder) { found.insert(0, feeder) }
+  found
+}
+
 // Finds the first fault current at which a feeder with the times `upper` isn't slower, by the
 // margin, than a breaker with the times `lower`.
 pub fn Network.find_clash(self, upper: [Millis], lower: [Millis]) -> Size? {
+  require upper.size == @currents.size and lower.size == @currents.size
   claim (result is none) == every at in 0..@currents.size { upper[at] >= lower[at] + @margin }
 
   for at in 0..@currents.size {

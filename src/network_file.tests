@@ -1,8 +1,8 @@
-const example: [u8] = embed "../example/network.json"
+import ./samples { example_json }
 
 // Says why the example is refused once `from` has been replaced in it.
 fn refusal(from: Str, to: Str) -> Text {
-  _ = parse(example.replace(from, to)) catch e { return e.message }
+  _ = parse(example_json.replace(from, to)) catch e { return e.message }
   "accepted"
 }
 
@@ -18,7 +18,7 @@ test "a breaker is put after its feeder, wherever it's listed" {
 }
 
 test "tables with the same times are one setting" {
-  net = parse(example.replace("[1400, 700, 500]", "[1000, 700, 500]"))
+  net = parse(example_json.replace("[1400, 700, 500]", "[1000, 700, 500]"))
   expect net.breakers[1].settings.size == 2
   expect net.breakers[6].settings.size == 1 and net.breakers[6].new_setting == 0
 }
@@ -58,7 +58,7 @@ test "a bad number, name or field is refused" {
 }
 
 test "a damaged file is read or refused" (position: u16, byte: u8?) {
-  var source = copy example
+  var source = copy example_json
   at = Int(position) % source.size
   if byte is some(value) { source[at] = value } else { source.truncate(at) }
   _ = parse(source) catch e { expect not e.message.is_empty() }
