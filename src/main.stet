@@ -1,12 +1,20 @@
 import cli
 import io
 import system
+import ./grid { Grid }
 import ./network { Network }
 import ./network_file
+import ./report
+import ./routes { Lookahead }
+import ./waves
 
 // Installs new trip settings in an order that keeps each breaker slower than those it feeds.
 type Command is cli.Cli =
-  | plan(network: cli.File)  // print the order of the writes, and write nothing
+  | plan(network: cli.File, Search)  // print the order of the writes, and write nothing
+
+data Search is cli.Cli {
+  lookahead: Lookahead = 4,  // search orders that write one breaker up to N times
+}
 
 // The command couldn't start, so no breaker was written.
 type Refused { message: Text }
@@ -16,13 +24,18 @@ fn read_network(path: Path) -> Network {
   network_file.parse(source) catch e { fail Refused { message: "{path}: {e.message}" } }
 }
 
+fn print_plan(net: Network, lookahead: Lookahead) -> u8 {
+  plan = routes.plan(Grid.on_old_settings(net), :retune, Set(), lookahead)
+  for index, wave in waves.schedule(net, plan) {
+    for step in wave { Console.print(report.step_line(net, index + 1, step)) }
+  }
+
+  0
+}
+
 fn run(command: Command) -> u8 {
   match command {
-    :plan(file) => {
-      changes = read_network(file.path()).breakers.count(breaker => breaker.new_setting != 0)
-      Console.print("{changes} to change")
-      0
-    }
+    :plan(file, search) => print_plan(read_network(file.path()), search.lookahead)
   }
 }
 

@@ -18,3 +18,20 @@ test "a missing or invalid network is refused" with scenarios {
     expect run_command("plan x") == refused("x: docks is listed twice")
   })
 }
+
+const example_waves = """
+  wave 1: north -> temporary slow
+  wave 1: school -> new
+  wave 1: docks -> new
+  wave 2: mill -> new
+  wave 2: south -> new
+  wave 3: intake -> new
+  wave 3: north -> new
+
+  """
+
+test "plan prints the waves" with scenarios {
+  with_example(() => {
+    expect run_command("plan net.json") == CommandResult { stdout: example_waves }
+  })
+}
