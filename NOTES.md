@@ -15,3 +15,8 @@
 3. A breaker is only ever given its old table, its new table or one of its approved temporary ones.
 4. A change is only reported as done once the breaker has read it back.
 5. An unreachable breaker only holds up the changes that need it, and each of those names it.
+
+## Other rules
+- The breakers that hold up a change are the unreachable ones that the best order needs for it. The
+  change goes through once they're back. When several are named, on rare occasions another order
+  could do without one of them.

@@ -2,6 +2,7 @@ import cli
 import io
 import system
 import ./grid { Grid }
+import ./holdups
 import ./network { Network }
 import ./network_file
 import ./report
@@ -25,12 +26,21 @@ fn read_network(path: Path) -> Network {
 }
 
 fn print_plan(net: Network, lookahead: Lookahead) -> u8 {
-  plan = routes.plan(Grid.on_old_settings(net), :retune, Set(), lookahead)
+  start = Grid.on_old_settings(net)
+  plan = routes.plan(start, :retune, Set(), lookahead)
   for index, wave in waves.schedule(net, plan) {
     for step in wave { Console.print(report.step_line(net, index + 1, step)) }
   }
 
-  0
+  remaining = holdups.explain(plan.outcome(start), :retune, Set(), lookahead)
+  if remaining.is_empty() { return 0 }
+  for holdup in remaining {
+    id = net.breakers[holdup.breaker].id
+    Console.print("remaining: {id}: {report.cause_text(net, holdup.cause)}")
+  }
+
+  Console.print(report.no_order_advice)
+  1
 }
 
 fn run(command: Command) -> u8 {

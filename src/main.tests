@@ -35,3 +35,18 @@ test "plan prints the waves" with scenarios {
     expect run_command("plan net.json") == CommandResult { stdout: example_waves }
   })
 }
+
+test "plan names the tables that cross with no way past" with scenarios {
+  with_example(() => {
+    write_file("net.json", example_json.replace("[1400, 700, 500]", "[1400, 700, 499]"))
+    result = run_command("plan net.json")
+    expect result.exit_code == 1
+    expect result.stdout.ends_with("""
+      wave 3: intake -> new
+      remaining: north: no safe order was found past mill
+      remaining: mill: no safe order was found past north
+      Approve another temporary table, or search further with --lookahead.
+
+      """)
+  })
+}

@@ -129,6 +129,12 @@ pub fn plan(now: Grid, goal: Goal, frozen: Set<Size>, lookahead: Lookahead) -> P
 // Where a breaker stands once the plan has been carried out.
 pub fn Plan.end(self, at: Size) -> Stop { @routes[at][@routes[at].size - 1] }
 
+// The grid as it will be then.
+pub fn Plan.outcome(self, now: Grid) -> Grid {
+  states = List.filled_by(now.states.size, at => states_by_stop(now, at)[@end(at)])
+  Grid.new(now.net, states) catch _ { panic("routes that interleave end safely") }
+}
+
 fn Plan.is_complete(self, now: Grid, goal: Goal, frozen: Set<Size>) -> Bool {
   for at, breaker in now.net.breakers {
     if @end(at) != breaker.target(goal) and not frozen.has(at) { return false }

@@ -1,0 +1,64 @@
+// Explains why changes remain once everything that's safe has been done.
+import ./grid { Grid }
+import ./network { Goal, Network }
+import ./routes { Lookahead, Plan }
+
+pub type Cause =
+  | waits_for(List<Size>)  // It can change once these others, and it itself, can be written.
+  | no_order(List<Size>)   // No order was found. Its target clashes with these neighbors.
+
+pub data Holdup { breaker: Size, cause: Cause }
+
+// Gives a cause for each breaker that isn't at the goal, by asking what the plan would be if the
+// frozen breakers could be written.
+pub fn explain(now: Grid, goal: Goal, frozen: Set<Size>, lookahead: Lookahead) -> List<Holdup> {
+  ideal = routes.plan(now, goal, Set(), lookahead)
+  blockers = frozen_breakers_needed(now.net, ideal, frozen)
+  var holdups = List<Holdup>()
+  for at, breaker in now.net.breakers {
+    target = breaker.target(goal)
+    if now.states[at].is_settled_on(target) { continue }
+
+    neighbors = now.net.neighbors(at)
+    cause: Cause = if ideal.end(at) != target {
+      :no_order(neighbors.filter(other => not fits(ideal, at, [target], other, ideal.end(other))))
+    } else if frozen.has(at) or not blockers[at].is_empty() {
+      :waits_for(blockers[at])
+    } else {
+      // The ideal plan only got here over several searches, so this is beyond the lookahead.
+      :no_order(
+        neighbors.filter(other => not fits(ideal, at, [target], other, ideal.routes[other][0]))
+      )
+    }
+
+    holdups.push(Holdup { breaker: at, cause })
+  }
+
+  holdups
+}
+
+// Says whether a breaker can follow a route while its neighbor stays at one stop.
+fn fits(plan: Plan, at: Size, route: [Size], neighbor: Size, stop: Size) -> Bool {
+  plan.links.can_interleave(at, route, neighbor, [stop])
+}
+
+// For each breaker, lists the other frozen ones that have to move for it to follow its route,
+// whether they're next to it or hold up a breaker that it needs.
+fn frozen_breakers_needed(net: Network, plan: Plan, frozen: Set<Size>) -> List<List<Size>> {
+  needed_by = List.filled_by(net.breakers.size, at => {
+    net.neighbors(at)
+      .filter(other => not fits(plan, other, plan.routes[other], at, plan.routes[at][0]))
+  })
+
+  var blockers = List.filled(net.breakers.size, List<Size>())
+  for blocker in frozen.keys().sorted() {
+    var waiting = copy needed_by[blocker]
+    while waiting.pop() is some(at) {
+      if at == blocker or blockers[at].last() == blocker { continue }
+      blockers[at].push(blocker)
+      waiting.extend(needed_by[at])
+    }
+  }
+
+  blockers
+}
