@@ -1,0 +1,39 @@
+// The link to the breakers, and how it's used when calls get lost.
+import backoff
+import ./grid { Reading, Revision }
+import ./network { Millis }
+
+pub port Breakers {
+  read(id: Str) within 2s -> reading(Reading) | no_answer
+
+  // The breaker takes the table, and adds one to its revision, only if that's still `revision`.
+  write(id: Str, revision: Revision, times: [Millis]) within 2s -> sent | no_answer
+}
+
+const max_attempts = 3
+
+// Returns none if the breaker doesn't answer.
+pub fn read(id: Str) -> Reading? {
+  var retries = backoff.Backoff.new(max_attempts)
+  loop {
+    if Breakers.read(id) is :reading(reading) { return reading }
+    if not retries.wait() { return none }
+  }
+}
+
+// Sends a table until the breaker reads back a later revision. Returns the last thing that it read
+// back, if anything.
+pub fn write_and_read_back(id: Str, revision: Revision, times: [Millis]) -> Reading? {
+  var retries = backoff.Backoff.new(max_attempts), latest: Reading? = none
+  loop {
+    // Only a reading counts: a write with no answer may have arrived, and one that was sent may
+    // have been lost. Sending it again is harmless, since the breaker takes it at most once.
+    _ = Breakers.write(id, revision, times)
+    if Breakers.read(id) is :reading(reading) {
+      if reading.revision > revision { return reading }
+      latest = reading
+    }
+
+    if not retries.wait() { return latest }
+  }
+}

@@ -1,0 +1,112 @@
+// Simulated breakers. Each is a file in the site's folder, so it keeps its table between commands.
+import io
+import json { Json }
+import system
+import tasks
+import ./breakers { Breakers }
+import ./grid { Reading, Revision }
+import ./network { Millis, Network, old_setting }
+
+const round_trip = 10ms
+
+pub type Fault =
+  | healthy
+  | unreachable
+  | dies_after_write  // It takes the next write, and is unreachable from then on.
+  | delays_writes     // It answers reads, but a write only arrives once the fault is changed.
+
+data Device {
+  revision: Revision = 0,
+  times_ms: List<Millis>,
+  fault: Fault = :healthy,
+  delayed_ms: List<Millis>? = none,
+}
+
+Device is Json { is_saved = true }
+
+fn Device.take_table(edit self, times: [Millis]) {
+  @times_ms = times
+  @revision += 1
+}
+
+fn Device.receive(edit self, revision: Revision, times: [Millis]) {
+  if revision != @revision { return }
+  match @fault {
+    :healthy => @take_table(times)
+    :unreachable => {}
+    :dies_after_write => {
+      @take_table(times)
+      @fault = :unreachable
+    }
+
+    // A later write is aimed at the same revision, so it would arrive too late to count.
+    :delays_writes => if @delayed_ms is none { @delayed_ms = times }
+  }
+}
+
+pub data Unusable { message: Text }
+
+fn device_path(site: Path, id: Str) -> Path { "{site}/breakers/{id.percent_encode()}.json" }
+
+fn decode(id: Str, saved: [u8]?) -> Device {
+  contents = saved else fail Unusable { message: "there's no simulated breaker {id}" }
+  json.decode_saved<Device>(contents) catch e {
+    fail Unusable { message: "the simulated breaker {id} is damaged: {e}" }
+  }
+}
+
+fn load(site: Path, id: Str) -> Device {
+  saved = io.read(device_path(site, id)) catch e { fail Unusable { message: "{e}" } }
+  decode(id, saved)
+}
+
+fn change(site: Path, id: Str, apply: readonly fn(edit Device)) {
+  io.update(device_path(site, id), saved => {
+    var device = decode(id, saved)
+    apply(edit device)
+    concat([json.encode(device), "\n"])
+  }) catch io.Error(e) {
+    fail Unusable { message: "{e}" }
+  }
+}
+
+// Makes a breaker on its old table for each one in the network.
+pub fn create(site: Path, net: Network) {
+  io.make_folders("{site}/breakers")
+  _ = tasks.map(net.breakers, max_tasks: 16, breaker => {
+    device = Device { times_ms: breaker.settings[old_setting].times }
+    io.save(device_path(site, breaker.id), json.encode(device) + "\n")
+  })
+}
+
+pub fn set_fault(site: Path, id: Str, fault: Fault) {
+  change(site, id, (edit device) => {
+    device.fault = fault
+    if device.delayed_ms.take() is some(times) { device.take_table(times) }
+  })
+}
+
+pub data Simulator { site: Path }
+
+pub Simulator is Breakers {
+  fn read(self, id: Str) -> Breakers.read {
+    if tasks.sleep(round_trip) is not :woke { return :no_answer }
+    device = load(@site, id) catch e {
+      Log.line("retune: {system.unquoted_line(e.message)}")
+      return :no_answer
+    }
+
+    if device.fault is :unreachable { return :no_answer }
+    :reading(Reading { revision: device.revision, times: device.times_ms })
+  }
+
+  fn write(self, id: Str, revision: Revision, times: [Millis]) -> Breakers.write {
+    if tasks.sleep(round_trip) is not :woke { return :no_answer }
+    change(@site, id, (edit device) => device.receive(revision, times)) catch e {
+      Log.line("retune: {system.unquoted_line(e.message)}")
+      return :no_answer
+    }
+
+    :sent
+  }
+}

@@ -1,0 +1,49 @@
+import system { FakeDisk }
+import ./samples { example }
+
+with Fs, Disk, FileInfo, FileControl = FakeDisk.new()
+
+const untouched = Reading { revision: 0, times: [600, 300, 80] }
+const written = Reading { revision: 1, times: [1, 2, 3] }
+
+test "a breaker takes a write only at the revision that it's aimed at" {
+  create("site", example())
+  with Breakers = Simulator { site: "site" } {
+    expect breakers.read("school") == untouched
+    expect breakers.write_and_read_back("school", 0, [1, 2, 3]) == written
+    expect breakers.write_and_read_back("school", 0, [4, 5, 6]) == written
+  }
+}
+
+test "each fault shows as it should, and leaves what it should once it's cleared" {
+  (fault, during, after) = each<(Fault, Reading?, Reading)>(
+    (Fault.unreachable, none, untouched),
+    (Fault.dies_after_write, none, written),
+    (Fault.delays_writes, some(untouched), written),
+  )
+  create("site", example())
+  with Breakers = Simulator { site: "site" } {
+    set_fault("site", "school", fault)
+    expect breakers.write_and_read_back("school", 0, [1, 2, 3]) == during
+    set_fault("site", "school", :healthy)
+    expect breakers.read("school") == after
+  }
+}
+
+test "of two writes at once to one revision, the breaker takes one" {
+  create("site", example())
+  with Breakers = Simulator { site: "site" } {
+    readings = simulate(only: [], () => {
+      tasks.map_index(2, at => breakers.write_and_read_back("school", 0, [at, at, at]))
+    })
+
+    expect readings[0] == readings[1] and readings[0]?.revision == 1
+  }
+}
+
+test "a breaker that wasn't set up can't be given a fault" {
+  create("site", example())
+  expect set_fault("site", "../x", :unreachable) fails Unusable {
+    message: "there's no simulated breaker ../x",
+  }
+}
