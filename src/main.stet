@@ -3,15 +3,19 @@ import io
 import system
 import ./grid { Grid }
 import ./holdups
+import ./journal
 import ./network { Network }
 import ./network_file
 import ./report
 import ./routes { Lookahead }
+import ./simulator { Fault }
 import ./waves
 
 // Installs new trip settings in an order that keeps each breaker slower than those it feeds.
 type Command is cli.Cli =
   | plan(network: cli.File, Search)  // print the order of the writes, and write nothing
+  | setup(network: cli.File, site: cli.File)  // make simulated breakers, on their old tables
+  | fault(site: cli.File, breaker: Text, fault: Fault)  // make a simulated breaker fail or recover
 
 data Search is cli.Cli {
   lookahead: Lookahead = 4,  // search orders that write one breaker up to N times
@@ -21,7 +25,7 @@ data Search is cli.Cli {
 type Refused { message: Text }
 
 fn read_network(path: Path) -> Network {
-  source = io.read(path) catch e { fail Refused { message: "{e}" } }
+  source = io.read(path)
   network_file.parse(source) catch e { fail Refused { message: "{path}: {e.message}" } }
 }
 
@@ -43,13 +47,45 @@ fn print_plan(net: Network, lookahead: Lookahead) -> u8 {
   1
 }
 
+// Two runs at once could each make a change that's only safe without the other's.
+fn lock_site(site: Path) -> io.Lock {
+  io.lock("{site}/", wait: 0s) catch e {
+    if e.reason is :busy { fail Refused { message: "{site} is in use by another run" } }
+    fail e
+  }
+}
+
+fn set_up(net: Network, site: Path) {
+  io.make_folders(site)
+  _lock = lock_site(site)
+  if journal.exists(site) { fail Refused { message: "{site} is already set up" } }
+  simulator.create(site, net)
+  journal.save(site, Grid.on_old_settings(net))  // This is last, as it marks the site as whole.
+}
+
 fn run(command: Command) -> u8 {
   match command {
     :plan(file, search) => print_plan(read_network(file.path()), search.lookahead)
+    :setup(file, site) => {
+      set_up(read_network(file.path()), site.path())
+      0
+    }
+    :fault(site, id, fault) => {
+      simulator.set_fault(site.path(), id, fault)
+      0
+    }
   }
 }
 
 fn main() -> u8 {
   command = cli.read<Command>("retune") catch e { return cli.report(e) }
-  run(command) catch e { io.report(2, "retune: {system.unquoted_line(e.message)}") }
+  run(command) catch e {
+    message = match e {
+      Refused(refusal) => refusal.message
+      simulator.Unusable(problem) => problem.message
+      io.Error(problem) => "{problem}"
+    }
+
+    io.report(2, "retune: {system.unquoted_line(message)}")
+  }
 }

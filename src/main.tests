@@ -50,3 +50,19 @@ test "plan names the tables that cross with no way past" with scenarios {
       """)
   })
 }
+
+fn with_site(scene: fn()) {
+  with_example(() => {
+    expect run_command("setup net.json site") == CommandResult {}
+    scene()
+  })
+}
+
+test "a site is set up once, and its breakers can be given faults" with scenarios {
+  with_site(() => {
+    expect run_command("setup net.json site") == refused("site is already set up")
+    expect run_command("fault site mill dies-after-write") == CommandResult {}
+    expect run_command("fault site dam healthy") == refused("there's no simulated breaker dam")
+    expect run_command("fault site mill tired").exit_code == 2
+  })
+}
