@@ -103,6 +103,9 @@ pub fn Grid.on_old_settings(take net: Network) -> Grid {
   Grid.new(net, states) catch _ { panic("a network's old tables are checked as it's read") }
 }
 
+// With a stray table somewhere, the margins can't be vouched for.
+pub fn Grid.has_stray(self) -> Bool { @states.any(state => state.stray is not none) }
+
 // Records a write that's about to be sent. Returns false, and changes nothing, if the breaker
 // already has an unconfirmed write, or if this one could break a margin.
 pub fn Grid.begin(edit self, at: Size, write: Write) -> Bool {

@@ -1,0 +1,144 @@
+// Carries out a retune or a rollback, one wave at a time, and plans again when a breaker fails.
+import tasks
+import ./breakers { Breakers }
+import ./grid { Grid, Reading, Revision, Write }
+import ./journal
+import ./network { Goal, Millis }
+import ./routes { Lookahead }
+import ./waves { Step, Wave }
+
+// The most breakers that are called at once.
+const max_calls = 64
+
+pub table Trouble | text: Str {
+  unreachable     | "unreachable"
+  ignores_writes  | "not taking writes"
+}
+
+// A breaker that's in trouble isn't written again until the next run.
+pub type Contact = ready(Revision) | lost(Trouble)
+
+pub type Rollout { site: Path, pub readonly now: Grid, pub readonly contacts: List<Contact> }
+
+// Reads every breaker. One that doesn't answer is taken to be as the journal has it.
+pub fn Rollout.survey(site: Path, take now: Grid) -> Rollout {
+  readings = tasks.map(now.net.breakers, max_tasks: max_calls, breaker => breakers.read(breaker.id))
+  var rollout = Rollout { site, now, contacts: List.filled(readings.size, :lost(:unreachable)) }
+  for at, reading in readings { rollout.hear(at, reading) }
+  rollout
+}
+
+pub fn Rollout.frozen(self) -> Set<Size> {
+  var frozen = Set<Size>()
+  for at, contact in @contacts {
+    if contact is :lost(_) { frozen.add(at) }
+  }
+
+  frozen
+}
+
+// Makes every change that it safely can. After each write, `on_step` is given the number of its
+// wave, and whether it was confirmed. Fails if the journal can't be saved.
+pub fn Rollout.run(edit self, goal: Goal, lookahead: Lookahead, on_step: fn(Int, Step, Bool)) {
+  @cancel_unconfirmed_writes()
+
+  var wave_number = 0, needs_plan = true
+  while needs_plan and not @now.has_stray() {
+    needs_plan = false
+    for wave in waves.schedule(@now.net, routes.plan(@now, goal, @frozen(), lookahead)) {
+      wave_number += 1
+      @write_wave(wave)
+      for step in wave {
+        is_confirmed = @now.states[step.breaker].is_settled_on(step.setting)
+        on_step(wave_number, step, is_confirmed)
+        if is_confirmed { continue }
+
+        // Each new plan has one more breaker frozen, so the run ends.
+        if @contacts[step.breaker] is :ready(_) { @contacts[step.breaker] = :lost(:ignores_writes) }
+        needs_plan = true
+      }
+
+      if needs_plan { break }
+    }
+  }
+
+  journal.save(@site, @now)
+}
+
+// An earlier run's write may still be on its way. Sending the confirmed table to the same revision
+// settles that: whichever of the two arrives first is taken, and the other never can be.
+fn Rollout.cancel_unconfirmed_writes(edit self) {
+  var in_doubt = List<Size>()
+  for at, state in @now.states {
+    if state.unconfirmed is not none and @contacts[at] is :ready(_) { in_doubt.push(at) }
+  }
+
+  if in_doubt.is_empty() or @now.has_stray() { return }
+  for index, reading in send(@site, @now, in_doubt, :cancel) {
+    at = in_doubt[index]
+    @hear(at, reading)
+    if reading is not none and @now.states[at].unconfirmed is not none {
+      @contacts[at] = :lost(:ignores_writes)
+    }
+  }
+}
+
+fn Rollout.write_wave(edit self, wave: Wave) {
+  for step in wave {
+    :ready(revision) = @contacts[step.breaker] else panic("a plan leaves frozen breakers alone")
+    is_safe = @now.begin(step.breaker, Write { setting: step.setting, revision })
+    if not is_safe {
+      panic("the planner proposed a write that could break a margin")
+    }
+  }
+
+  for index, reading in send(@site, @now, wave.map(step => step.breaker), :install) {
+    @hear(wave[index].breaker, reading)
+  }
+}
+
+fn Rollout.hear(edit self, at: Size, answer: Reading?) {
+  match answer {
+    some(reading) => {
+      @now.observe(at, reading)
+      @contacts[at] = :ready(reading.revision)
+    }
+    none => @contacts[at] = :lost(:unreachable)
+  }
+}
+
+type Intent = install | cancel
+
+// This grid keeps the margins whether or not the write arrives, and is waiting for it.
+pub spec fn allows_for(saved: Grid, id: Str, revision: Revision, times: [Millis]) -> Bool {
+  any at, state in saved.states {
+    saved.net.breakers[at].id == id
+      and state.unconfirmed is some(write)
+      and write.revision == revision
+      and (times == saved.net.times(at, write.setting)
+        or times == saved.net.times(at, state.confirmed))
+  }
+}
+
+// Saves the journal, and then tries to settle these breakers' unconfirmed writes, all at once.
+fn send(site: Path, now: Grid, targets: [Size], intent: Intent) -> List<Reading?> {
+  claim before Breakers.write(id, revision, times) {
+    last journal.save(_, saved) returned _ and allows_for(saved, id, revision, times)
+  }
+
+  journal.save(site, now)
+  tasks.map(targets, max_tasks: max_calls, at => {
+    state = now.states[at]
+    write = state.unconfirmed else panic("a write is begun before it's sent")
+    setting = match intent {
+      :install => write.setting
+      :cancel => state.confirmed
+    }
+
+    breakers.write_and_read_back(
+      now.net.breakers[at].id,
+      write.revision,
+      now.net.times(at, setting),
+    )
+  })
+}

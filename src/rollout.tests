@@ -1,0 +1,173 @@
+import random
+import sim
+import system { FakeDisk }
+import ./network { Network }
+import ./samples { docks, example, keeps_margins, mill, north, random_network, south, times_of }
+
+// Breakers that check the rules themselves, on the tables that they really hold, at every write.
+shared type Field {
+  net: Network = Network.new(1, []),
+  held: List<List<Millis>> = [],
+  revisions: List<Revision> = [],
+  writes: Int = 0,
+  garbles: Bool = false,
+  silent: Set<Text> = Set(),
+
+  // Writes to these breakers are kept in `delayed`, for the test to deliver.
+  slow: Set<Text> = Set(),
+  delayed: List<(Text, Revision, List<Millis>)> = [],
+}
+
+fn Field.position(self, id: Str) -> Size {
+  @net.breakers.find_where(breaker => breaker.id == id) else panic("no such breaker")
+}
+
+fn Field.deliver(edit self, id: Str, revision: Revision, times: [Millis]) {
+  at = @position(id)
+  if revision != @revisions[at] { return }
+  expect @net.breakers[at].settings.any(setting => setting.times == times)
+  @held[at] = times
+  @revisions[at] += 1
+  @writes += 1
+  expect keeps_margins(@net, @held)
+  if @garbles and id == "docks" { @held[at][0] += 1 }
+}
+
+Field is Breakers {
+  fn read(self, id: Str) -> Breakers.read {
+    if @silent.has(id) { return :no_answer }
+    :reading(Reading { revision: @revisions[@position(id)], times: @held[@position(id)] })
+  }
+
+  fn write(edit self, id: Str, revision: Revision, times: [Millis]) -> Breakers.write {
+    if @silent.has(id) { return :no_answer }
+    if @slow.has(id) { @delayed.push((id, revision, times)) } else { @deliver(id, revision, times) }
+    :sent
+  }
+}
+
+with Breakers = Field {}, Fs, Disk, FileInfo, FileControl = FakeDisk.new()
+
+fn set_up(net: Network) {
+  Breakers.net = net
+  Breakers.held = times_of(net, List.filled(net.breakers.size, Size(0)))
+  Breakers.revisions = List.filled(net.breakers.size, Revision(0))
+  journal.save(".", Grid.on_old_settings(net))
+}
+
+// Each run starts from the journal, as a command does.
+fn run_toward(goal: Goal) -> Rollout {
+  var rollout = Rollout.survey(".", journal.load(".", Breakers.net))
+  rollout.run(goal, 4, (_, step, is_confirmed) => {
+    if is_confirmed {
+      expect Breakers.held[step.breaker] == Breakers.net.times(step.breaker, step.setting)
+    }
+  })
+
+  rollout
+}
+
+fn is_at(goal: Goal) -> Bool {
+  net = copy Breakers.net
+  Breakers.held == times_of(net, net.breakers.map(breaker => breaker.target(goal)))
+}
+
+fn deliver_delayed() {
+  for (id, revision, times) in copy Breakers.delayed { Breakers.deliver(id, revision, times) }
+}
+
+test "a retune and a rollback write no more than they need to" {
+  set_up(example())
+  _ = run_toward(:retune)
+  expect is_at(:retune) and Breakers.writes == 7
+  _ = run_toward(:retune)
+  expect Breakers.writes == 7
+  _ = run_toward(:rollback)
+  expect is_at(:rollback) and Breakers.writes == 14
+}
+
+test "whatever is lost, late or killed, the margins hold, and the next run finishes" {
+  set_up(example())
+  (first, second) = (each(Goal.all), each(Goal.all))
+  if first is :rollback { _ = run_toward(:retune) }
+  simulate(() => sim.with_crashes(() => {
+    _ = run_toward(first) catch _ { return }
+    _ = run_toward(second) catch _ { return }
+  }))
+
+  _ = run_toward(second)
+  expect is_at(second)
+}
+
+test "a write that's still on its way can't undo a rollback" {
+  set_up(example())
+  Breakers.slow.add("docks")
+  stalled = run_toward(:retune)
+  expect stalled.contacts[docks] == :lost(:ignores_writes)
+  expect stalled.now.states[south].is_settled_on(0)
+
+  Breakers.slow.clear()
+  _ = run_toward(:rollback)
+  deliver_delayed()
+  expect is_at(:rollback)
+}
+
+test "an unconfirmed write is remembered while its breaker is unreachable" {
+  set_up(example())
+  Breakers.slow.add("mill")
+  _ = run_toward(:retune)
+  Breakers.silent.add("mill")
+  expect run_toward(each(Goal.all)).now.states[north].is_settled_on(2)
+  deliver_delayed()
+  expect Breakers.held[mill] == [800, 400, 300]
+}
+
+test "a table that reads back wrong stops all writes, even once its breaker is unreachable" {
+  set_up(example())
+  Breakers.garbles = true
+  expect run_toward(:retune).now.states[docks].stray == [1201, 600, 350]
+  expect Breakers.writes == 3
+
+  if each(true, false) { Breakers.silent.add("docks") }
+  expect run_toward(each(Goal.all)).now.has_stray() and Breakers.writes == 3
+
+  Breakers.silent.clear()
+  Breakers.held[docks][0] -= 1
+  _ = run_toward(:retune)
+  expect is_at(:retune)
+}
+
+test "the margins hold over many runs, as breakers fail and old writes arrive at any wave" {
+  var rng = random.new(each(0..150))
+  net = random_network(edit rng, 7)
+  set_up(net)
+  for _ in 0..5 {
+    var rollout = Rollout.survey(".", journal.load(".", net))
+    rollout.run(Goal.all[rng.below(2)], 4, (_, _, _) => {
+      id = "b{rng.below(7)}"
+      match rng.below(6) {
+        0 => _ = Breakers.silent.add(id)
+        1 | 2 => _ = Breakers.slow.add(id)
+        3 => if rng.choice(Breakers.delayed) is some((late, revision, times)) {
+          Breakers.deliver(late, revision, times)
+        }
+        else => {}
+      }
+    })
+
+    for at, state in rollout.now.states {
+      expect [state.confirmed, state.latest()].any(
+        setting => net.times(at, setting) == Breakers.held[at]
+      )
+    }
+
+    Breakers.silent.retain(_ => rng.chance(0.5))
+    Breakers.slow.retain(_ => rng.chance(0.5))
+  }
+
+  Breakers.silent.clear()
+  Breakers.slow.clear()
+  _ = run_toward(:rollback)
+  deliver_delayed()
+  expect is_at(:rollback)
+}
