@@ -4,7 +4,7 @@ import ./network { Goal, Network }
 import ./routes { Lookahead, Plan }
 
 pub type Cause =
-  | waits_for(List<Size>)  // It can change once these others, and it itself, can be written.
+  | waits_for(List<Size>)  // It can change once these can be written. It may be one of them.
   | no_order(List<Size>)   // No order was found. Its target clashes with these neighbors.
 
 pub data Holdup { breaker: Size, cause: Cause }
@@ -22,7 +22,7 @@ pub fn explain(now: Grid, goal: Goal, frozen: Set<Size>, lookahead: Lookahead) -
     neighbors = now.net.neighbors(at)
     cause: Cause = if ideal.end(at) != target {
       :no_order(neighbors.filter(other => not fits(ideal, at, [target], other, ideal.end(other))))
-    } else if frozen.has(at) or not blockers[at].is_empty() {
+    } else if not blockers[at].is_empty() {
       :waits_for(blockers[at])
     } else {
       // The ideal plan only got here over several searches, so this is beyond the lookahead.
@@ -42,8 +42,8 @@ fn fits(plan: Plan, at: Size, route: [Size], neighbor: Size, stop: Size) -> Bool
   plan.links.can_interleave(at, route, neighbor, [stop])
 }
 
-// For each breaker, lists the other frozen ones that have to move for it to follow its route,
-// whether they're next to it or hold up a breaker that it needs.
+// For each breaker, lists the frozen ones that have to move for it to follow its route: itself,
+// its neighbors, or those that hold up a breaker that it needs.
 fn frozen_breakers_needed(net: Network, plan: Plan, frozen: Set<Size>) -> List<List<Size>> {
   needed_by = List.filled_by(net.breakers.size, at => {
     net.neighbors(at)
@@ -52,9 +52,9 @@ fn frozen_breakers_needed(net: Network, plan: Plan, frozen: Set<Size>) -> List<L
 
   var blockers = List.filled(net.breakers.size, List<Size>())
   for blocker in frozen.keys().sorted() {
-    var waiting = copy needed_by[blocker]
+    var waiting: List<Size> = [blocker]
     while waiting.pop() is some(at) {
-      if at == blocker or blockers[at].last() == blocker { continue }
+      if blockers[at].last() == blocker { continue }
       blockers[at].push(blocker)
       waiting.extend(needed_by[at])
     }

@@ -13,9 +13,9 @@ fn causes(frozen: [Size]) -> List<Holdup> {
 test "a change names the breaker that it waits for, however far away" {
   expect causes([docks, school]) == [
     Holdup { breaker: 0, cause: :waits_for([docks]) },
-    Holdup { breaker: school, cause: :waits_for([]) },
+    Holdup { breaker: school, cause: :waits_for([school]) },
     Holdup { breaker: south, cause: :waits_for([docks]) },
-    Holdup { breaker: docks, cause: :waits_for([]) },
+    Holdup { breaker: docks, cause: :waits_for([docks]) },
   ]
 }
 
@@ -37,8 +37,8 @@ test "a change goes through once the breakers that it names are back" {
     at = holdup.breaker
     match holdup.cause {
       :waits_for(blockers) => {
-        expect blockers.all(blocker => frozen.has(blocker))
-        still_frozen = frozen.difference(Set.of(blockers + [at]))
+        expect not blockers.is_empty() and blockers.all(blocker => frozen.has(blocker))
+        still_frozen = frozen.difference(Set.of(blockers))
         expect routes.plan(now, :retune, still_frozen, 4).end(at) == net.breakers[at].new_setting
       }
       :no_order(neighbors) => {

@@ -1,25 +1,35 @@
 import cli
 import io
 import system
+import ./breakers { Breakers }
 import ./grid { Grid }
 import ./holdups
 import ./journal
-import ./network { Network }
+import ./network { Goal, Network }
 import ./network_file
 import ./report
+import ./rollout { Rollout }
 import ./routes { Lookahead }
-import ./simulator { Fault }
+import ./simulator { Fault, Simulator }
 import ./waves
 
 // Installs new trip settings in an order that keeps each breaker slower than those it feeds.
 type Command is cli.Cli =
   | plan(network: cli.File, Search)  // print the order of the writes, and write nothing
   | setup(network: cli.File, site: cli.File)  // make simulated breakers, on their old tables
-  | fault(site: cli.File, breaker: Text, fault: Fault)  // make a simulated breaker fail or recover
+  | apply(network: cli.File, site: cli.File, Search)  // install the new tables
+  | rollback(network: cli.File, site: cli.File, Search)  // put the old tables back
+  // simulate a fault: unreachable, dies-after-write, delays-writes or healthy
+  | fault(site: cli.File, breaker: Text, fault: Fault)
 
 data Search is cli.Cli {
   lookahead: Lookahead = 4,  // search orders that write one breaker up to N times
 }
+
+// Exit codes.
+const changes_remain = 1
+const could_not_start = 2
+const stopped = 3
 
 // The command couldn't start, so no breaker was written.
 type Refused { message: Text }
@@ -29,6 +39,10 @@ fn read_network(path: Path) -> Network {
   network_file.parse(source) catch e { fail Refused { message: "{path}: {e.message}" } }
 }
 
+fn print_lines(lines: [Text]) {
+  for line in lines { Console.print(line) }
+}
+
 fn print_plan(net: Network, lookahead: Lookahead) -> u8 {
   start = Grid.on_old_settings(net)
   plan = routes.plan(start, :retune, Set(), lookahead)
@@ -36,15 +50,10 @@ fn print_plan(net: Network, lookahead: Lookahead) -> u8 {
     for step in wave { Console.print(report.step_line(net, index + 1, step)) }
   }
 
-  remaining = holdups.explain(plan.outcome(start), :retune, Set(), lookahead)
-  if remaining.is_empty() { return 0 }
-  for holdup in remaining {
-    id = net.breakers[holdup.breaker].id
-    Console.print("remaining: {id}: {report.cause_text(net, holdup.cause)}")
-  }
-
-  Console.print(report.no_order_advice)
-  1
+  end = plan.outcome(start)
+  remaining = holdups.explain(end, :retune, Set(), lookahead)
+  print_lines(report.remaining(end, remaining))
+  if remaining.is_empty() { 0 } else { changes_remain }
 }
 
 // Two runs at once could each make a change that's only safe without the other's.
@@ -63,6 +72,36 @@ fn set_up(net: Network, site: Path) {
   journal.save(site, Grid.on_old_settings(net))  // This is last, as it marks the site as whole.
 }
 
+fn move_toward(goal: Goal, net: Network, site: Path, lookahead: Lookahead) -> u8 {
+  _lock = lock_site(site)
+  start = journal.load(site, net)
+  with Breakers = Simulator { site } {
+    var rollout = Rollout.survey(site, start)
+    rollout.run(goal, lookahead, (wave_number, step, is_confirmed) => {
+      line = report.step_line(net, wave_number, step)
+      Console.print(if is_confirmed { line } else { "{line} (not confirmed)" })
+    }) catch e {
+      print_lines(report.changes(start, rollout.now))
+      return io.report(stopped, "retune: stopped, as the journal can't be saved: {e}")
+    }
+
+    print_outcome(start, rollout, goal, lookahead)
+  }
+}
+
+fn print_outcome(start: Grid, rollout: Rollout, goal: Goal, lookahead: Lookahead) -> u8 {
+  changes = report.changes(start, rollout.now)
+  print_lines(changes + report.troubles(rollout))
+  if rollout.now.has_stray() {
+    return io.report(stopped, "retune: stopped, as a breaker has a table that it wasn't given")
+  }
+
+  remaining = holdups.explain(rollout.now, goal, rollout.frozen(), lookahead)
+  print_lines(report.remaining(rollout.now, remaining))
+  Console.print("{changes.size} changed, {remaining.size} remaining")
+  if remaining.is_empty() { 0 } else { changes_remain }
+}
+
 fn run(command: Command) -> u8 {
   match command {
     :plan(file, search) => print_plan(read_network(file.path()), search.lookahead)
@@ -70,6 +109,10 @@ fn run(command: Command) -> u8 {
       set_up(read_network(file.path()), site.path())
       0
     }
+    :apply(file, site, search) =>
+      move_toward(:retune, read_network(file.path()), site.path(), search.lookahead)
+    :rollback(file, site, search) =>
+      move_toward(:rollback, read_network(file.path()), site.path(), search.lookahead)
     :fault(site, id, fault) => {
       simulator.set_fault(site.path(), id, fault)
       0
@@ -82,10 +125,11 @@ fn main() -> u8 {
   run(command) catch e {
     message = match e {
       Refused(refusal) => refusal.message
+      journal.Unusable(problem) => problem.message
       simulator.Unusable(problem) => problem.message
       io.Error(problem) => "{problem}"
     }
 
-    io.report(2, "retune: {system.unquoted_line(message)}")
+    io.report(could_not_start, "retune: {system.unquoted_line(message)}")
   }
 }

@@ -1,7 +1,9 @@
 // These tests run the real main on a simulated machine.
-import server/scenarios { CommandResult, run_command, write_file }
+import json
+import tasks
+import server/scenarios { CommandResult, read_file, run_command, start_command, write_file }
 
-import ./samples { example_json }
+import ./samples { example, example_json, keeps_margins, times_of }
 
 fn with_example(scene: fn()) {
   scenarios.run(main, autostart: false, files: [("net.json", example_json)], scene)
@@ -43,8 +45,8 @@ test "plan names the tables that cross with no way past" with scenarios {
     expect result.exit_code == 1
     expect result.stdout.ends_with("""
       wave 3: intake -> new
-      remaining: north: no safe order was found past mill
-      remaining: mill: no safe order was found past north
+      remaining: north, on old: no safe order was found past mill
+      remaining: mill, on old: no safe order was found past north
       Approve another temporary table, or search further with --lookahead.
 
       """)
@@ -64,5 +66,196 @@ test "a site is set up once, and its breakers can be given faults" with scenario
     expect run_command("fault site mill dies-after-write") == CommandResult {}
     expect run_command("fault site dam healthy") == refused("there's no simulated breaker dam")
     expect run_command("fault site mill tired").exit_code == 2
+  })
+}
+
+// The tables that the simulated breakers really hold.
+fn held() -> List<List<network.Millis>> {
+  example().breakers.map(breaker => {
+    saved = read_file("site/breakers/{breaker.id}.json") else panic("a breaker's file is missing")
+    json.parse(saved).at("times_ms").decode<List<network.Millis>>()
+  })
+}
+
+fn is_at(goal: Goal) -> Bool {
+  held() == times_of(example(), example().breakers.map(breaker => breaker.target(goal)))
+}
+
+fn give_fault(id: Str, fault: Str) { expect run_command("fault site {id} {fault}").exit_code == 0 }
+
+test "apply follows the plan, and rollback undoes it" with scenarios {
+  with_site(() => {
+    expect run_command("apply net.json site") == CommandResult {
+      stdout: example_waves + """
+        changed: intake: old -> new
+        changed: north: old -> new
+        changed: mill: old -> new
+        changed: school: old -> new
+        changed: south: old -> new
+        changed: docks: old -> new
+        6 changed, 0 remaining
+
+        """,
+    }
+
+    expect is_at(:retune)
+    expect run_command("apply net.json site")
+      == CommandResult { stdout: "0 changed, 0 remaining\n" }
+    expect run_command("rollback net.json site").exit_code == 0 and is_at(:rollback)
+  })
+}
+
+test "each remaining change names the breaker that holds it up" with scenarios {
+  with_site(() => {
+    give_fault("docks", "unreachable")
+    give_fault("mill", "dies-after-write")
+    expect run_command("apply net.json site") == CommandResult {
+      exit_code: 1,
+      stdout: """
+        wave 1: north -> temporary slow
+        wave 1: school -> new
+        wave 2: mill -> new (not confirmed)
+        changed: north: old -> temporary slow
+        changed: school: old -> new
+        unreachable: mill, taken to be on old or new
+        unreachable: docks, taken to be on old
+        remaining: intake, on old: held up by docks
+        remaining: north, on temporary slow: held up by mill
+        remaining: mill, on old or new: held up by mill
+        remaining: south, on old: held up by docks
+        remaining: docks, on old: held up by docks
+        2 changed, 5 remaining
+
+        """,
+    }
+
+    expect run_command("rollback net.json site") == CommandResult {
+      exit_code: 1,
+      stdout: """
+        wave 1: school -> old
+        changed: school: new -> old
+        unreachable: mill, taken to be on old or new
+        unreachable: docks, taken to be on old
+        remaining: north, on temporary slow: held up by mill
+        remaining: mill, on old or new: held up by mill
+        1 changed, 2 remaining
+
+        """,
+    }
+
+    give_fault("mill", "healthy")
+    expect run_command("rollback net.json site").exit_code == 0 and is_at(:rollback)
+  })
+}
+
+test "a write that arrives after its run has ended is picked up by the next" with scenarios {
+  with_site(() => {
+    give_fault("docks", "delays-writes")
+    for _ in 0..2 {
+      stalled = run_command("apply net.json site")
+      expect stalled.exit_code == 1
+      expect stalled.stdout.contains("not taking writes: docks, taken to be on old or new\n")
+      expect stalled.stdout.contains("remaining: south, on old: held up by docks\n")
+    }
+
+    give_fault("docks", "healthy")
+    expect run_command("apply net.json site").stdout.contains("changed: docks: old -> new\n")
+    expect is_at(:retune)
+  })
+}
+
+test "nothing is written while a breaker has a table that it wasn't given" with scenarios {
+  with_site(() => {
+    write_file("site/breakers/clinic.json", `{"revision":1,"times_ms":[1,2,3]}`)
+    before = held()
+    expect run_command("apply net.json site") == CommandResult {
+      exit_code: 3,
+      stdout: "stray table: clinic read back [1, 2, 3], and should be on old\n",
+      stderr: "retune: stopped, as a breaker has a table that it wasn't given\n",
+    }
+
+    expect held() == before
+  })
+}
+
+test "a temporary table can be approved between runs" with scenarios {
+  with_site(() => {
+    write_file("draft.json", example_json.replace("[1400, 700, 500]", "[1400, 700, 499]"))
+    expect run_command("apply draft.json site").stdout.ends_with("4 changed, 2 remaining\n")
+    expect run_command("apply net.json site").stdout.ends_with("2 changed, 0 remaining\n")
+  })
+}
+
+test "a site without a journal is refused" with scenarios {
+  with_site(() => {
+    expect run_command("apply net.json .").exit_code == 2
+    write_file("site/journal.json", "")
+    expect run_command("apply net.json site").exit_code == 2 and is_at(:rollback)
+  })
+}
+
+test "after a kill, a power cut or a bad disk, the margins hold and either goal can be reached"
+    with scenarios {
+  with_site(() => {
+    result = simulate(() => run_command("apply net.json site"))
+    expect keeps_margins(example(), held())
+    expect result.exit_code != 0 or is_at(:retune)
+
+    (command, goal) = each(("apply", Goal.retune), ("rollback", Goal.rollback))
+    expect run_command("{command} net.json site").exit_code == 0 and is_at(goal)
+  })
+}
+
+test "a retune and a rollback never overlap" with scenarios {
+  with_site(() => {
+    (forward, back) = simulate(only: [], () => {
+      tasks.all(
+        () => run_command("apply net.json site"),
+        () => run_command("rollback net.json site"),
+      )
+    })
+
+    busy = refused("site is in use by another run")
+    if forward != busy {
+      expect forward.exit_code == 0 and forward.stdout.starts_with(example_waves)
+    }
+
+    if back != busy { expect back.exit_code == 0 }
+
+    // If neither was refused, one ran wholly after the other.
+    was_undone = back.stdout.ends_with("6 changed, 0 remaining\n")
+    expect was_undone or back == busy or back.stdout == "0 changed, 0 remaining\n"
+    expect is_at(if forward == busy or was_undone { :rollback } else { :retune })
+  })
+}
+
+test "a site is refused while a run has it" with scenarios {
+  with_site(() => {
+    first = start_command("apply net.json site")
+    _ = tasks.sleep(30ms)
+    expect run_command("rollback net.json site") == refused("site is in use by another run")
+    expect first.wait_for_exit(1m) == 0 and is_at(:retune)
+  })
+}
+
+test "a breaker can fail at any moment of a run" with scenarios {
+  with_site(() => {
+    delay = 20ms * each(0..12)
+    (result, _) = tasks.all(
+      () => run_command("apply net.json site"),
+      () => {
+        _ = tasks.sleep(delay)
+        give_fault("north", "unreachable")
+      },
+    )
+    expect keeps_margins(example(), held())
+    expect if result.exit_code == 0 {
+      is_at(:retune)
+    } else {
+      result.stdout.contains("held up by north")
+    }
+
+    give_fault("north", "healthy")
+    expect run_command("rollback net.json site").exit_code == 0 and is_at(:rollback)
   })
 }

@@ -40,6 +40,8 @@ pub fn NetworkFile.to_network(self) -> Network {
   for entry in from_the_source(@breakers) {
     feeder = entry.fed_by.map(id => positions.get(id) else panic("a feeder comes first"))
     positions[entry.id] = net.breakers.size
+
+    // allow(slow-guard): it only goes over this breaker's own tables.
     net.add(entry.to_breaker(feeder, currents.size))
   }
 

@@ -1,6 +1,8 @@
 // The lines that the commands print.
-import ./holdups { Cause }
+import ./grid { Grid }
+import ./holdups { Holdup }
 import ./network { Network }
+import ./rollout { Rollout }
 import ./waves { Step }
 
 pub fn step_line(net: Network, wave_number: Int, step: Step) -> Text {
@@ -8,15 +10,59 @@ pub fn step_line(net: Network, wave_number: Int, step: Step) -> Text {
   "wave {wave_number}: {breaker.id} -> {breaker.settings[step.setting].name}"
 }
 
+// Has a line for each breaker that has confirmed a setting other than the one that it began with.
+pub fn changes(start: Grid, end: Grid) -> List<Text> {
+  var lines = List<Text>()
+  for at, breaker in end.net.breakers {
+    (from, to) = (start.states[at].confirmed, end.states[at].confirmed)
+    if from == to { continue }
+    lines.push(
+      "changed: {breaker.id}: {breaker.settings[from].name} -> {breaker.settings[to].name}"
+    )
+  }
+
+  lines
+}
+
+pub fn troubles(rollout: Rollout) -> List<Text> {
+  var lines = List<Text>()
+  for at, breaker in rollout.now.net.breakers {
+    setting = setting_text(rollout.now, at)
+    if rollout.now.states[at].stray is some(times) {
+      lines.push("stray table: {breaker.id} read back {times}, and should be on {setting}")
+    } else if rollout.contacts[at] is :lost(trouble) {
+      lines.push("{trouble.text}: {breaker.id}, taken to be on {setting}")
+    }
+  }
+
+  lines
+}
+
+pub fn remaining(end: Grid, holdups: [Holdup]) -> List<Text> {
+  var lines = holdups.map(holdup => {
+    cause = match holdup.cause {
+      :waits_for(blockers) => "held up by {names(end.net, blockers)}"
+      :no_order(neighbors) => "no safe order was found past {names(end.net, neighbors)}"
+    }
+
+    id = end.net.breakers[holdup.breaker].id
+    "remaining: {id}, on {setting_text(end, holdup.breaker)}: {cause}"
+  })
+
+  if holdups.any(holdup => holdup.cause is :no_order(_)) {
+    lines.push("Approve another temporary table, or search further with --lookahead.")
+  }
+
+  lines
+}
+
+fn setting_text(now: Grid, at: Size) -> Text {
+  settings = now.net.breakers[at].settings
+  confirmed = settings[now.states[at].confirmed].name
+  write = now.states[at].unconfirmed else return confirmed
+  "{confirmed} or {settings[write.setting].name}"
+}
+
 fn names(net: Network, breakers: [Size]) -> Text {
   breakers.map(at => copy net.breakers[at].id).join(", ")
 }
-
-pub fn cause_text(net: Network, cause: Cause) -> Text {
-  match cause {
-    :waits_for(blockers) => "held up by {names(net, blockers)}"
-    :no_order(neighbors) => "no safe order was found past {names(net, neighbors)}"
-  }
-}
-
-pub const no_order_advice = "Approve another temporary table, or search further with --lookahead."

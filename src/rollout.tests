@@ -2,7 +2,10 @@ import random
 import sim
 import system { FakeDisk }
 import ./network { Network }
-import ./samples { docks, example, keeps_margins, mill, north, random_network, south, times_of }
+import ./network_file { Entry }
+import ./samples {
+  docks, example, keeps_margins, mill, network_of, north, random_network, south, times_of,
+}
 
 // Breakers that check the rules themselves, on the tables that they really hold, at every write.
 shared type Field {
@@ -10,6 +13,7 @@ shared type Field {
   held: List<List<Millis>> = [],
   revisions: List<Revision> = [],
   writes: Int = 0,
+  write_time: Duration = 0s,
   garbles: Bool = false,
   silent: Set<Text> = Set(),
 
@@ -40,6 +44,7 @@ Field is Breakers {
   }
 
   fn write(edit self, id: Str, revision: Revision, times: [Millis]) -> Breakers.write {
+    Sim.delay(@write_time.ms())
     if @silent.has(id) { return :no_answer }
     if @slow.has(id) { @delayed.push((id, revision, times)) } else { @deliver(id, revision, times) }
     :sent
@@ -170,4 +175,13 @@ test "the margins hold over many runs, as breakers fail and old writes arrive at
   _ = run_toward(:rollback)
   deliver_delayed()
   expect is_at(:rollback)
+}
+
+test "the breakers in a wave are written at the same time" {
+  sim.set_max_delay(0ms)
+  set_up(network_of(List.filled_by(40, at => Entry { id: "b{at}", old_ms: [1], new_ms: [2] })))
+  Breakers.write_time = 1s
+  began = Clock.monotonic()
+  _ = run_toward(:retune)
+  expect is_at(:retune) and 1s <= Clock.monotonic() - began < 2s
 }

@@ -56,7 +56,11 @@ fn decode(id: Str, saved: [u8]?) -> Device {
 }
 
 fn load(site: Path, id: Str) -> Device {
-  saved = io.read(device_path(site, id)) catch e { fail Unusable { message: "{e}" } }
+  path = device_path(site, id)
+  saved = io.read(path) catch e { fail Unusable { message: "{e}" } }
+
+  // A run that was killed may have left this unsynced, and a table that's been read back must last.
+  io.sync_parent(path) catch e { fail Unusable { message: "{e}" } }
   decode(id, saved)
 }
 
@@ -86,13 +90,18 @@ pub fn set_fault(site: Path, id: Str, fault: Fault) {
   })
 }
 
+// A call that ran out of time is just one that got no answer.
+fn log_failure(failure: Unusable) {
+  if not tasks.is_canceled() { Log.line("retune: {system.unquoted_line(failure.message)}") }
+}
+
 pub data Simulator { site: Path }
 
 pub Simulator is Breakers {
   fn read(self, id: Str) -> Breakers.read {
     if tasks.sleep(round_trip) is not :woke { return :no_answer }
     device = load(@site, id) catch e {
-      Log.line("retune: {system.unquoted_line(e.message)}")
+      log_failure(e)
       return :no_answer
     }
 
@@ -103,7 +112,7 @@ pub Simulator is Breakers {
   fn write(self, id: Str, revision: Revision, times: [Millis]) -> Breakers.write {
     if tasks.sleep(round_trip) is not :woke { return :no_answer }
     change(@site, id, (edit device) => device.receive(revision, times)) catch e {
-      Log.line("retune: {system.unquoted_line(e.message)}")
+      log_failure(e)
       return :no_answer
     }
 

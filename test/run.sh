@@ -19,3 +19,17 @@ expect_text() {
 expect_exit 2 plan missing
 expect_text 'no such file or folder'
 expect_exit 0 plan "$network"
+expect_text 'wave 1: north -> temporary slow'
+
+expect_exit 0 setup "$network" site
+expect_exit 0 fault site mill dies-after-write
+expect_exit 1 apply "$network" site
+expect_text 'remaining: north, on temporary slow: held up by mill'
+
+expect_exit 0 fault site mill healthy
+expect_exit 0 apply "$network" site
+grep -qF '[1000,700,500]' site/breakers/north.json
+
+expect_exit 0 rollback "$network" site
+expect_text '6 changed, 0 remaining'
+grep -qF '[1400,700,300]' site/breakers/north.json
