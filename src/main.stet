@@ -26,6 +26,11 @@ data Search is cli.Cli {
   lookahead: Lookahead = 4,  // search orders that write one breaker up to N times
 }
 
+// No write is ever sent until the journal has been saved from a grid that allows for it.
+claim before Breakers.write(id, revision, times) {
+  last journal.save(_, saved) returned _ and rollout.allows_for(saved, id, revision, times)
+}
+
 // Exit codes.
 const changes_remain = 1
 const could_not_start = 2
@@ -76,28 +81,28 @@ fn move_toward(goal: Goal, net: Network, site: Path, lookahead: Lookahead) -> u8
   _lock = lock_site(site)
   start = journal.load(site, net)
   with Breakers = Simulator { site } {
-    var rollout = Rollout.survey(site, start)
-    rollout.run(goal, lookahead, (wave_number, step, is_confirmed) => {
+    var job = Rollout.survey(site, start)
+    job.run(goal, lookahead, (wave_number, step, is_confirmed) => {
       line = report.step_line(net, wave_number, step)
       Console.print(if is_confirmed { line } else { "{line} (not confirmed)" })
     }) catch e {
-      print_lines(report.changes(start, rollout.now))
+      print_lines(report.changes(start, job.now))
       return io.report(stopped, "retune: stopped, as the journal can't be saved: {e}")
     }
 
-    print_outcome(start, rollout, goal, lookahead)
+    print_outcome(start, job, goal, lookahead)
   }
 }
 
-fn print_outcome(start: Grid, rollout: Rollout, goal: Goal, lookahead: Lookahead) -> u8 {
-  changes = report.changes(start, rollout.now)
-  print_lines(changes + report.troubles(rollout))
-  if rollout.now.has_stray() {
+fn print_outcome(start: Grid, job: Rollout, goal: Goal, lookahead: Lookahead) -> u8 {
+  changes = report.changes(start, job.now)
+  print_lines(changes + report.troubles(job))
+  if job.now.has_stray() {
     return io.report(stopped, "retune: stopped, as a breaker has a table that it wasn't given")
   }
 
-  remaining = holdups.explain(rollout.now, goal, rollout.frozen(), lookahead)
-  print_lines(report.remaining(rollout.now, remaining))
+  remaining = holdups.explain(job.now, goal, job.frozen(), lookahead)
+  print_lines(report.remaining(job.now, remaining))
   Console.print("{changes.size} changed, {remaining.size} remaining")
   if remaining.is_empty() { 0 } else { changes_remain }
 }
