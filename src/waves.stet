@@ -7,15 +7,16 @@ pub data Step { breaker: Size, setting: Size }
 pub type Wave = List<Step>
 
 pub fn schedule(net: Network, plan: Plan) -> List<Wave> {
-  var waves = List<Wave>(), progress = List.filled(net.breakers.size, Size(0))
-  var writes_left = plan.routes.sum(route => route.size - 1)
+  var waves = List<Wave>(), writes_left = plan.routes.sum(route => route.size - 1)
+  var before = List.filled(net.breakers.size, Size(0)), after = copy before
+  var worth_trying = List.filled_by(net.breakers.size, at => Size(at))
   while writes_left > 0 {
-    before = copy progress
     var wave = List<Step>()
-    for at, route in plan.routes {
-      if progress[at] + 1 < route.size and can_advance(net, plan, at, before, progress) {
-        progress[at] += 1
-        wave.push(Step { breaker: at, setting: route[progress[at]] })
+    for at in worth_trying {
+      route = plan.routes[at]
+      if before[at] + 1 < route.size and can_advance(net, plan, at, before, after) {
+        after[at] += 1
+        wave.push(Step { breaker: at, setting: route[after[at]] })
       }
     }
 
@@ -23,6 +24,11 @@ pub fn schedule(net: Network, plan: Plan) -> List<Wave> {
       panic("if each pair of neighbors can finish, some breaker can go next")
     }
 
+    for step in wave { before[step.breaker] += 1 }
+
+    // A breaker that had to wait goes on waiting until one of its neighbors has moved.
+    worth_trying = wave.flat_map(step => net.neighbors(step.breaker) + [step.breaker]).sorted()
+    worth_trying.dedup()
     writes_left -= wave.size
     waves.push(wave)
   }

@@ -1,0 +1,103 @@
+#!/usr/bin/env python3
+# Runs the built program on large networks, and checks the simulated breakers' files against the
+# margins. It also kills a retune partway. The first argument, if any, is the number of breakers.
+import json
+import os
+import random
+import subprocess
+import sys
+import time
+
+PROGRAM = os.environ["PROGRAM"]
+SIZE = int(sys.argv[1]) if len(sys.argv) > 1 else 1000
+MARGIN = 100
+CURRENTS = range(8)
+
+
+def network(feeder_of):
+    """Neighbors' tables cross, so most breakers need their temporary table."""
+    feeders = [None] + [feeder_of(at) for at in range(1, SIZE)]
+    heights = [0] * SIZE
+    for at in reversed(range(1, SIZE)):
+        heights[feeders[at]] = max(heights[feeders[at]], heights[at] + 1)
+
+    def table(at, extra):
+        return [heights[at] * MARGIN + extra(current) for current in CURRENTS]
+
+    return {
+        "margin_ms": MARGIN,
+        "fault_currents_amps": [1000 * (current + 1) for current in CURRENTS],
+        "breakers": [
+            {
+                "id": f"b{at}",
+                "fed_by": None if at == 0 else f"b{feeders[at]}",
+                "old_ms": table(at, lambda current: 50 * (current % 2)),
+                "new_ms": table(at, lambda current: 50 - 50 * (current % 2)),
+                "temporary_ms": {"fast": table(at, lambda _: 0), "slow": table(at, lambda _: 50)},
+            }
+            for at in range(SIZE)
+        ],
+    }
+
+
+def run(expected_code, *arguments):
+    began = time.monotonic()
+    result = subprocess.run([PROGRAM, *arguments], capture_output=True, text=True)
+    assert result.returncode == expected_code, (arguments, result.returncode, result.stderr)
+    print(f"{' '.join(arguments)}: {time.monotonic() - began:.1f} s")
+    return result.stdout
+
+
+def keeps_margin(above, below):
+    return all(upper >= lower + MARGIN for upper, lower in zip(above, below))
+
+
+def check_site(net, goal=None):
+    held = {}
+    for breaker in net["breakers"]:
+        with open(f"site/breakers/{breaker['id']}.json") as file:
+            times = held[breaker["id"]] = json.load(file)["times_ms"]
+        assert goal is None or times == breaker[goal], breaker["id"]
+        if breaker["fed_by"]:
+            assert keeps_margin(held[breaker["fed_by"]], times), breaker["id"]
+
+
+def save(name, net):
+    with open(name, "w") as file:
+        json.dump(net, file)
+
+
+save("chain.json", network(lambda at: at - 1))
+run(0, "plan", "chain.json")
+save("star.json", network(lambda at: 0))
+run(0, "plan", "star.json")
+
+random.seed(1)
+tree = network(lambda at: random.randrange(at))
+save("tree.json", tree)
+run(0, "setup", "tree.json", "site")
+
+with subprocess.Popen([PROGRAM, "apply", "tree.json", "site"], stdout=subprocess.PIPE) as killed:
+    while killed.stdout.readline()[:7] not in (b"wave 3:", b""):
+        pass
+    killed.kill()
+check_site(tree)
+run(0, "rollback", "tree.json", "site")
+check_site(tree, "old_ms")
+
+# While b0 is on its old table, so is each breaker whose new table crosses its held feeder's old one.
+held_up = {}
+for breaker in tree["breakers"]:
+    feeder = held_up.get(breaker["fed_by"])
+    if breaker["id"] == "b0" or (feeder and not keeps_margin(feeder["old_ms"], breaker["new_ms"])):
+        held_up[breaker["id"]] = breaker
+
+run(0, "fault", "site", "b0", "unreachable")
+lines = run(1, "apply", "tree.json", "site").splitlines()
+remaining = {line for line in lines if line.startswith("remaining:")}
+assert remaining == {f"remaining: {name}, on old: held up by b0" for name in held_up}
+check_site(tree)
+
+run(0, "fault", "site", "b0", "healthy")
+run(0, "apply", "tree.json", "site")
+check_site(tree, "new_ms")
