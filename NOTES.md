@@ -20,3 +20,20 @@
 - The breakers that hold up a change are the unreachable ones that the best order needs for it. The
   change goes through once they're back. When several are named, on rare occasions another order
   could do without one of them.
+- A network is refused if its old tables, or its new ones, break the margin among themselves.
+- Times aren't interpolated between the listed currents, and needn't fall as the current rises.
+- A plan finishes as many changes as it can, then leaves as few breakers as it can on temporary
+  tables, and then uses the fewest writes of the orders that it searched. It may move a breaker
+  that's already at its goal, but always brings it back.
+- A breaker can be left on a temporary table if a failure partway blocks both ways off it. That's
+  reported as a remaining change. A failure never starts a rollback by itself.
+- A call is tried three times, for up to 2 s each, with up to 64 breakers called at once. A breaker
+  that fails is left alone until the next run.
+- An unreachable breaker is taken to be as the journal has it. If that's its goal, it's reported but
+  doesn't count as remaining.
+- A run first settles an earlier run's unconfirmed write, by writing the last confirmed table again.
+- A table that a breaker wasn't given, even one of its approved ones, stops all writes, including a
+  rollback's. They resume once that breaker reads back a table that the journal expects.
+- Only one run can use a site at a time, and a second is refused at once.
+- The network file can be edited between runs. It has to keep the same breakers and fault currents,
+  list every table that a breaker may be holding, and have a margin that those tables keep.
