@@ -77,9 +77,9 @@ no complete order, the time grows steeply with the lookahead and the number of t
 check, and an unsafe one would end the program before it was sent.
 
 **Only tested**
-- That the record matches the real breakers: reading the network file and the journal, acting on the
-  readings, and the simulator. The tests lose and delay calls, kill runs, cut the power and start
-  two runs at once, and look at the tables that the breakers really hold.
+- That the record matches the real breakers: reading the network file, the journal's contents,
+  acting on the readings, and the simulator. The tests lose and delay calls, kill runs, cut the
+  power and start two runs at once, and look at the tables that the breakers really hold.
 - That the search finishes as many changes as trying every order does, on small random networks.
 - The report, including which breakers hold up a change.
 

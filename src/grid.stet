@@ -149,7 +149,7 @@ pub fn Grid.observe(edit self, at: Size, reading: Reading) {
 
   // A breaker only counts as settled on the table that it read back.
   claim if @states[at].is_settled_on(@states[at].confirmed) {
-    @net.times(at, @states[at].confirmed) == reading.times
+    @net.breakers[at].settings[@states[at].confirmed].times == reading.times
   }
 
   state = @states[at]

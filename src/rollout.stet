@@ -112,11 +112,11 @@ type Intent = install | cancel
 // This grid keeps the margins whether or not the write arrives, and is waiting for it.
 pub spec fn allows_for(saved: Grid, id: Str, revision: Revision, times: [Millis]) -> Bool {
   any at, state in saved.states {
+    settings = saved.net.breakers[at].settings
     saved.net.breakers[at].id == id
       and state.unconfirmed is some(write)
       and write.revision == revision
-      and (times == saved.net.times(at, write.setting)
-        or times == saved.net.times(at, state.confirmed))
+      and (times == settings[write.setting].times or times == settings[state.confirmed].times)
   }
 }
 
