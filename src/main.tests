@@ -1,5 +1,6 @@
 // These tests run the real main on a simulated machine.
 import json
+import sim
 import tasks
 import server/scenarios { CommandResult, read_file, run_command, start_command, write_file }
 
@@ -207,6 +208,8 @@ test "after a kill, a power cut or a bad disk, the margins hold and either goal 
 }
 
 test "a retune and a rollback never overlap" with scenarios {
+  // A breaker that's held up past all of its calls' time limits rightly counts as having failed.
+  sim.set_max_delay(20ms)
   with_site(() => {
     (forward, back) = simulate(only: [], () => {
       tasks.all(
