@@ -74,8 +74,12 @@ fn Cost.plus(self, other: Cost) -> Cost {
 // A route, and what it costs along with the best routes below it that fit.
 data Candidate { route: Route, cost: Cost }
 
-// Lists a breaker's routes of up to `max_writes` writes. It ends on its target or where it began,
-// unless it began on a temporary setting or in doubt. So no plan strands it or undoes its change.
+// No plan strands a breaker on a temporary setting, or undoes a change that it has made.
+fn may_end_on(breaker: Breaker, start: Stop, end: Stop, goal: Goal) -> Bool {
+  end == breaker.target(goal) or (not breaker.is_temporary(end) and start != breaker.target(goal))
+}
+
+// Lists a breaker's routes of up to `max_writes` writes. Staying where it is always counts as one.
 fn candidates(breaker: Breaker, start: Stop, goal: Goal, max_writes: Int) -> List<Candidate> {
   var walks: List<Route> = [[start]], next = 0
   while next < walks.size and walks[next].size <= max_writes {
@@ -90,7 +94,7 @@ fn candidates(breaker: Breaker, start: Stop, goal: Goal, max_writes: Int) -> Lis
   var found = List<Candidate>()
   for route in take walks {
     end = route[route.size - 1]
-    if end != start and end != breaker.target(goal) and not breaker.is_temporary(start) { continue }
+    if route.size > 1 and not may_end_on(breaker, start, end, goal) { continue }
     cost = Cost {
       unfinished: if end == breaker.target(goal) { 0 } else { 1 },
       left_on_temporary: if breaker.is_temporary(end) { 1 } else { 0 },

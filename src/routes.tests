@@ -1,9 +1,10 @@
 import random
+import ./every_order { Order, allowed_orders }
 import ./grid { Write }
 import ./network { Millis, Network }
 import ./network_file { Entry }
 import ./samples {
-  docks, example, keeps_margins, mill, network_of, north, positions, random_network, times_of,
+  docks, example, mill, network_of, north, positions, random_grid, random_network, tangled_network,
 }
 
 fn retune(net: Network, frozen: [Size] = [], lookahead: Lookahead = 4) -> Text {
@@ -59,53 +60,59 @@ test "a breaker that can't finish leaves its temporary setting if it can" {
   expect plan(now, :retune, Set.of([mill, docks]), 4).routes[north] == [2, 0]
 }
 
-// Tries every order of single writes. Returns the most breakers that can be brought to their new
-// tables with the others on their old ones.
-fn most_finished(net: Network, frozen: Set<Size>, max_writes: Int) -> Int {
-  all = positions(net)
-  start = List.filled(net.breakers.size, Size(0))
-  var most = 0, fewest_writes = Map<List<Size>, List<List<Int>>>()
-  var waiting = Deque<(List<Size>, List<Int>)>()
-  waiting.push_back((start, List.filled(start.size, 0)))
-  while waiting.pop_front() is some((settings, writes)) {
-    edit known = fewest_writes.get_or_insert(settings, [])
-    if known.any(other => all.all(at => other[at] <= writes[at])) { continue }
-    known.push(writes)
-
-    if all.all(at => settings[at] == 0 or settings[at] == net.breakers[at].new_setting) {
-      most = max(most, all.count(at => settings[at] == net.breakers[at].new_setting))
-    }
-
-    for at, breaker in net.breakers {
-      if frozen.has(at) or writes[at] == max_writes { continue }
-      for setting in 0..breaker.settings.size {
-        var next = (copy settings, copy writes)
-        next.0[at] = setting
-        next.1[at] += 1
-        if keeps_margins(net, times_of(net, next.0)) { waiting.push_back(next) }
-      }
-    }
-  }
-
-  most
+test "a breaker isn't moved from one temporary setting to be left on another" {
+  temporary_ms: Map<Text, List<Millis>> = Map.of_pairs([("here", [5, 1]), ("next", [4, 4])])
+  net = network_of([
+    Entry { id: "top", old_ms: [4, 1], new_ms: [1, 4], temporary_ms },
+    Entry { id: "frozen", fed_by: "top", old_ms: [3, 0], new_ms: [0, 0] },
+    Entry { id: "free", fed_by: "top", old_ms: [0, 0], new_ms: [0, 3] },
+  ])
+  now = Grid.new(net, [State { confirmed: 2 }, State { confirmed: 0 }, State { confirmed: 0 }])
+  expect "{plan(now, :retune, Set.of([Size(1)]), 4).routes}" == "[[2, 0], [0], [0]]"
 }
 
-test "the search finishes as many breakers as trying every order does" {
+fn Plan.as_order(self, now: Grid) -> Order {
+  Order { end: @outcome(now).states, writes: @routes.map(route => route.size - 1) }
+}
+
+fn compare_with_every_order(now: Grid, goal: Goal, frozen: Set<Size>, lookahead: Lookahead) {
+  net = now.net
+  orders = allowed_orders(net, now.states, goal, frozen, lookahead)
+  best = orders.map(order => order.score(net, goal)).min() else panic("doing nothing is allowed")
+
+  nothing = plan(now, goal, Set.of(positions(net)), 1)
+  once = nothing.followed_by(nothing.search(now, goal, frozen, lookahead)).as_order(now)
+  expect once.is_allowed(net, now.states, goal)
+  expect once.score(net, goal) == best
+
+  // The whole plan may search again from where that ends, and so get further.
+  whole = plan(now, goal, frozen, lookahead).as_order(now)
+  score = whole.score(net, goal)
+  expect whole.is_allowed(net, now.states, goal)
+  expect frozen.all(at => whole.writes[at] == 0)
+  expect (score.unfinished, score.left_on_temporary) <= (best.unfinished, best.left_on_temporary)
+
+  // If it doesn't, no order that it searched has fewer writes.
+  if (score.unfinished, score.left_on_temporary) == (best.unfinished, best.left_on_temporary) {
+    depth = whole.writes.max() else 0
+    expect depth <= lookahead
+    for order in orders {
+      if order.writes.all(count => count <= depth) { expect score <= order.score(net, goal) }
+    }
+  }
+}
+
+test "a retune from the old tables is as good as the best of every order" {
   var rng = random.new(each(0..300))
   net = random_network(edit rng, 5)
   frozen = Set.of(positions(net).filter(_ => rng.chance(0.15)))
-  max_writes = rng.between(1, 4)
-  now = Grid.on_old_settings(net)
+  compare_with_every_order(Grid.on_old_settings(net), :retune, frozen, rng.between(1, 4))
+}
 
-  nothing = plan(now, :rollback, frozen, 1)
-  once = nothing.followed_by(nothing.search(now, :retune, frozen, max_writes))
-  finished = positions(net).count(at => once.end(at) == net.breakers[at].new_setting)
-  expect finished == most_finished(net, frozen, max_writes)
-
-  whole = plan(now, :retune, frozen, max_writes)
-  expect positions(net).count(at => whole.end(at) == net.breakers[at].new_setting) >= finished
-  for at, breaker in net.breakers {
-    expect not breaker.is_temporary(whole.end(at))
-    expect not frozen.has(at) or whole.routes[at] == [0]
-  }
+test "from any safe state, toward either goal, a plan is as good as the best of every order" {
+  var rng = random.new(each(0..1500))
+  net = if each(true, false) { random_network(edit rng, 5) } else { tangled_network(edit rng, 5) }
+  now = random_grid(edit rng, net)
+  frozen = Set.of(positions(net).filter(_ => rng.chance(0.25)))
+  compare_with_every_order(now, Goal.all[rng.below(2)], frozen, rng.between(1, 4))
 }

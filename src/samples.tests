@@ -1,5 +1,6 @@
 // Networks that several modules' tests use.
 import random
+import ./grid { Grid, State, Write }
 import ./network { Millis, Network }
 import ./network_file { Entry, NetworkFile }
 
@@ -62,6 +63,35 @@ fn just_above(edit rng: random.Rng, tables: [List<Millis>]) -> List<Millis> {
   })
 }
 
+// Any table may clash with any of its feeder's, so routes can be long and changes can compete. Each
+// table has a fault current of its own, at which it's slow and those that clash with it are fast.
+pub fn tangled_network(edit rng: random.Rng, size: Size) -> Network {
+  feeders = List.filled_by(size, at => if at == 0 { none } else { some(rng.below(at)) })
+  counts = List.filled_by(size, _ => rng.between(2, 4))
+  var tables = List<List<List<Millis>>>(), usual_ms = List<Millis>()
+  for at, feeder in feeders {
+    usual_ms.push(if feeder is some(upper) { usual_ms[upper] - 4 } else { 4 * size })
+    tables.push(List.filled(counts[at], List.filled(4 * size, usual_ms[at])))
+    for below in 0..counts[at] {
+      current = 4 * at + below
+      tables[at][below][current] += 2
+      upper = feeder else continue
+      for above in 0..counts[upper] {
+        must_fit = above == below and below < 2
+        if not must_fit and rng.chance(0.4) { tables[upper][above][current] -= 2 }
+      }
+    }
+  }
+
+  network_of(List.filled_by(size, at => Entry {
+    id: "b{at}",
+    fed_by: feeders[at].map(upper => "b{upper}"),
+    old_ms: tables[at][0],
+    new_ms: tables[at][1],
+    temporary_ms: Map.of(tables[at][2..], times => ("{times}", copy times)),
+  }))
+}
+
 // The spec's rule, for breakers that really hold these times. It uses none of the program's checks.
 pub fn keeps_margins(net: Network, held: [List<Millis>]) -> Bool {
   for at, breaker in net.breakers {
@@ -76,6 +106,42 @@ pub fn keeps_margins(net: Network, held: [List<Millis>]) -> Bool {
   }
 
   true
+}
+
+// The margins hold whichever of the unconfirmed writes have arrived.
+pub fn is_safe_in_any_mix(net: Network, states: [State]) -> Bool {
+  var mixes: List<List<Size>> = [states.map(state => state.confirmed)]
+  for at, state in states {
+    write = state.unconfirmed else continue
+    for mix in copy mixes {
+      var arrived = copy mix
+      arrived[at] = write.setting
+      mixes.push(arrived)
+    }
+  }
+
+  mixes.all(mix => keeps_margins(net, times_of(net, mix)))
+}
+
+// A safe state that's some way from the old tables or the new ones. Breakers are often on temporary
+// tables, and sometimes in doubt.
+pub fn random_grid(edit rng: random.Rng, net: Network) -> Grid {
+  from = network.Goal.all[rng.below(2)]
+  var states = net.breakers.map(breaker => State { confirmed: breaker.target(from) })
+  for _ in 0..rng.below(4 * states.size) {
+    at = rng.below(states.size)
+    setting = rng.below(net.breakers[at].settings.size)
+    var next = copy states
+    next[at] = if rng.chance(0.25) and setting != states[at].confirmed {
+      State { ..states[at], unconfirmed: Write { setting, revision: 0 } }
+    } else {
+      State { confirmed: setting }
+    }
+
+    if is_safe_in_any_mix(net, next) { states = next }
+  }
+
+  Grid.new(net, states) catch _ { panic("a safe state was refused") }
 }
 
 pub fn times_of(net: Network, settings: [Size]) -> List<List<Millis>> {
