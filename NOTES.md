@@ -5,6 +5,10 @@
   so it does: it makes the changes that are safe, and reports the others.
 - **Is it worth leaving a breaker on a temporary setting so that others can change?** We say no. A
   temporary setting is only written if the plan also takes the breaker off it again.
+- **When two changes compete, should the one that was only waiting for a breaker win?** We say no.
+  Where no order finishes everything, a breaker that's on a temporary table may free one change by
+  staying there and another by leaving. The plan takes the better order, so a change can be held up
+  again once the breakers that it named are back. The report then gives its new cause.
 - **Is there one margin, or one for each breaker?** There's one for the whole network.
 
 ## What must always hold
@@ -18,8 +22,8 @@
 
 ## Other rules
 - The breakers that hold up a change are the unreachable ones that the best order needs for it. The
-  change goes through once they're back. When several are named, on rare occasions another order
-  could do without one of them.
+  change goes through once they're back, unless it competes with another or needs a longer
+  lookahead. When several are named, on rare occasions another order could do without one of them.
 - A network is refused if its old tables, or its new ones, break the margin among themselves.
 - Times aren't interpolated between the listed currents, and needn't fall as the current rises.
 - A plan finishes as many changes as it can, then leaves as few breakers as it can on temporary

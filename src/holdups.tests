@@ -1,5 +1,12 @@
 import random
-import ./samples { docks, example, mill, north, positions, random_network, school, south }
+import ./every_order { allowed_orders, is_done }
+import ./grid { State }
+import ./network { Millis }
+import ./network_file { Entry }
+import ./samples {
+  docks, example, mill, network_of, north, positions, random_grid, random_network, school, south,
+  tangled_network,
+}
 
 fn stalled(net: Network, frozen: Set<Size>) -> Grid {
   start = Grid.on_old_settings(net)
@@ -47,4 +54,132 @@ test "a change goes through once the breakers that it names are back" {
       }
     }
   }
+}
+
+// Where a run ends: all that's safe has been done, and each breaker that's in doubt is frozen.
+data Stall { now: Grid, goal: Goal, frozen: Set<Size>, lookahead: Lookahead }
+
+fn random_stall(edit rng: random.Rng, net: Network, lookahead: Lookahead) -> Stall {
+  start = random_grid(edit rng, net)
+  frozen = Set.of(
+    positions(net).filter(at => rng.chance(0.25) or start.states[at].unconfirmed is not none)
+  )
+  goal = Goal.all[rng.below(2)]
+  Stall { now: routes.plan(start, goal, frozen, lookahead).outcome(start), goal, frozen, lookahead }
+}
+
+fn Stall.holdups(self) -> List<Holdup> { explain(@now, @goal, @frozen, @lookahead) }
+
+// Says whether any order finishes a change, once these breakers are back.
+fn Stall.has_order(self, at: Size, back: [Size], max_writes: Int) -> Bool {
+  allowed_orders(@now.net, @now.states, @goal, @frozen.difference(Set.of(back)), max_writes)
+    .any(order => is_done(@now.net, at, order.end[at], @goal))
+}
+
+// A plan can search more than once, so the order behind a cause may be longer than the lookahead.
+const long_order = 6
+
+test "each cause agrees with trying every order, from any state and toward either goal" {
+  var rng = random.new(each(0..1000))
+  net = if each(true, false) { random_network(edit rng, 5) } else { tangled_network(edit rng, 5) }
+  stall = random_stall(edit rng, net, rng.between(1, 4))
+  Stall { now, goal, frozen, lookahead } = stall
+  holdups = stall.holdups()
+  expect holdups.map(holdup => holdup.breaker)
+    == positions(net).filter(at => not is_done(net, at, now.states[at], goal))
+
+  for holdup in holdups {
+    at = holdup.breaker
+    expect not stall.has_order(at, back: [], lookahead)
+    match holdup.cause {
+      :waits_for(blockers) => {
+        expect blockers.all(blocker => frozen.has(blocker))
+        expect stall.has_order(at, back: blockers, long_order)
+      }
+      :no_order(neighbors) => {
+        expect not neighbors.is_empty() and neighbors.all(other => {
+          net.breakers[other].feeder == at or net.breakers[at].feeder == other
+        })
+
+        // Even with every breaker back, one of the best orders leaves it unfinished.
+        orders = allowed_orders(net, now.states, goal, Set(), lookahead)
+        best = orders.map(order => order.score(net, goal)).min()
+        expect orders.any(order => {
+          order.score(net, goal) == best and not is_done(net, at, order.end[at], goal)
+        })
+      }
+    }
+  }
+}
+
+test "a breaker is seldom named for a change that could do without it" {
+  var names = 0, spare_names = 0
+  for seed in 0..600 {
+    var rng = random.new(seed)
+    stall = random_stall(edit rng, tangled_network(edit rng, 5), 4)
+    for holdup in stall.holdups() {
+      :waits_for(blockers) = holdup.cause else continue
+      names += blockers.size
+      spare_names += blockers.count(spare => {
+        stall.has_order(holdup.breaker, back: blockers.filter(other => other != spare), 4)
+      })
+    }
+  }
+
+  expect names >= 500 and spare_names <= names / 100
+}
+
+test "without temporary tables, every breaker that's named is needed" {
+  var rng = random.new(each(0..500))
+  stall = random_stall(edit rng, random_network(edit rng, 8, max_temporary: 0), 4)
+  for holdup in stall.holdups() {
+    :waits_for(blockers) = holdup.cause else continue
+    for needed in blockers {
+      others = stall.frozen.keys().filter(other => other != needed)
+      expect not stall.has_order(holdup.breaker, back: others, long_order)
+    }
+  }
+}
+
+test "the next run makes the change, whether or not the named breakers' writes had arrived" {
+  var rng = random.new(each(0..1000))
+  net = random_network(edit rng, 8)
+  stall = random_stall(edit rng, net, 4)
+  for holdup in stall.holdups() {
+    :waits_for(blockers) = holdup.cause else continue
+    var states = copy stall.now.states
+    for at in blockers {
+      states[at] = State { confirmed: [states[at].confirmed, states[at].latest()][rng.below(2)] }
+    }
+
+    still_frozen = stall.frozen.difference(Set.of(blockers))
+    next = routes.plan(Grid.new(net, states), stall.goal, still_frozen, 4)
+    expect next.end(holdup.breaker) == net.breakers[holdup.breaker].target(stall.goal)
+  }
+}
+
+// While `far` is unreachable, `middle` can go back to its old table, which frees `top`, or stay on
+// its temporary one, which frees `near`. This is the open question in NOTES.md.
+test "a change that competes with another can be held up again, and then names the next breaker" {
+  temporary_ms: Map<Text, List<Millis>> = Map.of_pairs([("t", [2, 2, 2])])
+  near_temporary: Map<Text, List<Millis>> = Map.of_pairs([("t", [0, 1, 1])])
+  net = network_of([
+    Entry { id: "top", old_ms: [3, 3, 3], new_ms: [3, 3, 2] },
+    Entry { id: "middle", fed_by: "top", old_ms: [2, 1, 1], new_ms: [1, 2, 1], temporary_ms },
+    Entry { id: "far", fed_by: "middle", old_ms: [1, 0, 0], new_ms: [0, 1, 0] },
+    Entry {
+      id: "near",
+      fed_by: "middle",
+      old_ms: [0, 0, 0],
+      new_ms: [0, 1, 0],
+      temporary_ms: near_temporary,
+    },
+  ])
+  (far, near) = (Size(2), Size(3))
+  now = Grid.new(net, [Size(0), 2, 0, 2].map(confirmed => State { confirmed }))
+  expect explain(now, :retune, Set.of([far, near]), 4).last()?.cause == :waits_for([near])
+
+  next = routes.plan(now, :retune, Set.of([far]), 4).outcome(now)
+  expect next.states.map(state => state.confirmed) == [1, 0, 0, 0]
+  expect explain(next, :retune, Set.of([far]), 4).last()?.cause == :waits_for([far])
 }

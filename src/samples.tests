@@ -31,7 +31,7 @@ pub fn network_of(breakers: [Entry]) -> Network {
 
 // The margins are tight and the tables often cross, so the order matters, and a temporary table is
 // often needed and often not enough.
-pub fn random_network(edit rng: random.Rng, size: Size) -> Network {
+pub fn random_network(edit rng: random.Rng, size: Size, max_temporary: Size = 2) -> Network {
   var entries = List.filled_by(size, at => Entry {
     id: "b{at}",
     fed_by: if at == 0 or rng.chance(0.1) { none } else { "b{rng.below(at)}" },
@@ -44,7 +44,7 @@ pub fn random_network(edit rng: random.Rng, size: Size) -> Network {
     old_ms = just_above(edit rng, fed.map(entry => copy entry.old_ms))
     new_ms = just_above(edit rng, fed.map(entry => copy entry.new_ms))
     entries[at] = Entry { ..entries[at], old_ms, new_ms }
-    for name in 0..rng.below(3) {
+    for name in 0..rng.below(max_temporary + 1) {
       entries[at].temporary_ms["{name}"] = List.filled_by(2, current => {
         low = min(old_ms[current], new_ms[current])
         high = max(old_ms[current], new_ms[current])
