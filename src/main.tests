@@ -4,6 +4,8 @@ import sim
 import tasks
 import server/scenarios { CommandResult, read_file, run_command, start_command, write_file }
 
+import ./network { Millis }
+import ./network_file { Entry, NetworkFile }
 import ./samples { example, example_json, keeps_margins, times_of }
 
 fn with_example(scene: fn()) {
@@ -71,10 +73,10 @@ test "a site is set up once, and its breakers can be given faults" with scenario
 }
 
 // The tables that the simulated breakers really hold.
-fn held() -> List<List<network.Millis>> {
+fn held() -> List<List<Millis>> {
   example().breakers.map(breaker => {
     saved = read_file("site/breakers/{breaker.id}.json") else panic("a breaker's file is missing")
-    json.parse(saved).at("times_ms").decode<List<network.Millis>>()
+    json.parse(saved).at("times_ms").decode<List<Millis>>()
   })
 }
 
@@ -184,6 +186,80 @@ test "a temporary table can be approved between runs" with scenarios {
     write_file("draft.json", example_json.replace("[1400, 700, 500]", "[1400, 700, 499]"))
     expect run_command("apply draft.json site").stdout.ends_with("4 changed, 2 remaining\n")
     expect run_command("apply net.json site").stdout.ends_with("2 changed, 0 remaining\n")
+  })
+}
+
+// Each breaker below `top` can only change while `top` is on the temporary table of the same name.
+// So `top` needs this many writes, in either direction.
+fn needing_writes(count: Size) -> Text {
+  below = count - 1
+  times = List.filled(2 * below, Millis(0))
+  var top = Entry { id: "top", old_ms: [], new_ms: [] }, entries = List<Entry>()
+  for _ in 0..below {
+    top.old_ms.extend([2, 1])
+    top.new_ms.extend([1, 2])
+  }
+
+  for at in 0..below {
+    var entry = Entry { id: "b{at}", fed_by: "top", old_ms: times, new_ms: times }
+    entry.old_ms[2 * at] = 1
+    entry.new_ms[2 * at + 1] = 1
+    entries.push(entry)
+    top.temporary_ms["b{at}"] = top.new_ms[..2 * at] + [2, 2] + top.old_ms[2 * at + 2..]
+  }
+
+  json.encode(NetworkFile {
+    margin_ms: 1,
+    fault_currents_amps: List.filled_by(times.size, at => at + 1),
+    breakers: [top] + entries,
+  })
+}
+
+const search_further = "Approve another temporary table, or search further with --lookahead.\n"
+
+test "plan searches four writes deep, unless --lookahead says otherwise" with scenarios {
+  with_example(() => {
+    (writes, option, is_enough) = each(
+      (4, "", true),
+      (5, "", false),
+      (4, "--lookahead 3", false),
+      (5, "--lookahead 5", true),
+      (5, "--lookahead {Int.max_value()}", true),
+    )
+    write_file("deep.json", needing_writes(writes))
+    result = run_command("plan deep.json {option}")
+    expect result.exit_code == if is_enough { 0 } else { 1 }
+    expect result.stdout.count(": top -> ") == if is_enough { writes } else { 0 }
+    expect result.stdout.ends_with(search_further) == not is_enough
+  })
+}
+
+test "apply, rollback and their reports all follow --lookahead" with scenarios {
+  with_example(() => {
+    write_file("deep.json", needing_writes(5))
+    expect run_command("setup deep.json site") == CommandResult {}
+    for command in ["apply", "rollback"] {
+      shallow = run_command("{command} deep.json site")
+      expect shallow.exit_code == 1
+      expect shallow.stdout.ends_with(search_further + "0 changed, 5 remaining\n")
+
+      give_fault("b0", "unreachable")
+      held_up = run_command("{command} deep.json site --lookahead 5")
+      expect held_up.exit_code == 1 and held_up.stdout.count(": held up by b0\n") == 5
+
+      give_fault("b0", "healthy")
+      deep = run_command("{command} deep.json site --lookahead 5")
+      expect deep.exit_code == 0 and deep.stdout.ends_with("5 changed, 0 remaining\n")
+    }
+  })
+}
+
+test "a lookahead that isn't a whole number from 1 up is refused" with scenarios {
+  with_site(() => {
+    command = each("plan net.json", "apply net.json site", "rollback net.json site")
+    result = run_command("{command} --lookahead {each("0", "-1", "1.5", "deep", "")}")
+    expect result.exit_code == 2 and result.stdout == "" and result.stderr.contains("--lookahead")
+    expect is_at(:rollback)
   })
 }
 
