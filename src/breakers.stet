@@ -21,16 +21,31 @@ pub fn read(id: Str) -> Reading? {
   }
 }
 
+// Shared by the writes that are sent together, so that a stray table stops all of them.
+pub shared port Alarm = Flag { raise, is_raised }
+
+pub type Flag { is_set: Bool }
+
+pub fn Flag.new() -> Flag { Flag { is_set: false } }
+fn Flag.raise(edit self) { @is_set = true }
+fn Flag.is_raised(self) -> Bool { @is_set }
+
 // Sends a table until the breaker reads back a later revision. Returns the last thing that it read
-// back, if anything.
-pub fn write_and_read_back(id: Str, revision: Revision, times: [Millis]) -> Reading? {
+// back, if anything. A table that isn't `expected` raises the alarm, and after that it only reads.
+pub fn write_and_read_back(
+  id: Str,
+  revision: Revision,
+  times: [Millis],
+  expected: [List<Millis>],
+) -> Reading? {
   var retries = backoff.Backoff.new(max_attempts), latest: Reading? = none
   loop {
     // Only a reading counts: a write with no answer may have arrived, and one that was sent may
     // have been lost. Sending it again is harmless, since the breaker takes it at most once.
-    _ = Breakers.write(id, revision, times)
+    if not Alarm.is_raised() { _ = Breakers.write(id, revision, times) }
     if Breakers.read(id) is :reading(reading) {
-      if reading.revision > revision { return reading }
+      if not expected.has(reading.times) { Alarm.raise() }
+      if reading.revision > revision or Alarm.is_raised() { return reading }
       latest = reading
     }
 

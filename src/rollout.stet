@@ -1,6 +1,6 @@
 // Carries out a retune or a rollback, one wave at a time, and plans again when a breaker fails.
 import tasks
-import ./breakers { Breakers }
+import ./breakers { Alarm, Breakers }
 import ./grid { Grid, Reading, Revision, Write }
 import ./journal
 import ./network { Goal, Millis }
@@ -48,16 +48,16 @@ pub fn Rollout.run(edit self, goal: Goal, lookahead: Lookahead, on_step: fn(Int,
     for wave in waves.schedule(@now.net, routes.plan(@now, goal, @frozen(), lookahead)) {
       wave_number += 1
       @write_wave(wave)
+      var failed = List<Size>()
       for step in wave {
         is_confirmed = @now.states[step.breaker].is_settled_on(step.setting)
         on_step(wave_number, step, is_confirmed)
-        if is_confirmed { continue }
-
-        // Each new plan has one more breaker frozen, so the run ends.
-        if @contacts[step.breaker] is :ready(_) { @contacts[step.breaker] = :lost(:ignores_writes) }
-        needs_plan = true
+        if not is_confirmed { failed.push(step.breaker) }
       }
 
+      // Each new plan has one more breaker frozen, so the run ends.
+      @give_up_on(failed)
+      needs_plan = not failed.is_empty()
       if needs_plan { break }
     }
   }
@@ -74,12 +74,15 @@ fn Rollout.cancel_unconfirmed_writes(edit self) {
   }
 
   if in_doubt.is_empty() or @now.has_stray() { return }
-  for index, reading in send(@site, @now, in_doubt, :cancel) {
-    at = in_doubt[index]
-    @hear(at, reading)
-    if reading is not none and @now.states[at].unconfirmed is not none {
-      @contacts[at] = :lost(:ignores_writes)
-    }
+  for index, reading in send(@site, @now, in_doubt, :cancel) { @hear(in_doubt[index], reading) }
+  @give_up_on(in_doubt.filter(at => @now.states[at].unconfirmed is not none))
+}
+
+// These breakers didn't take their writes. After a stray table, those may never have been sent.
+fn Rollout.give_up_on(edit self, failed: [Size]) {
+  if failed.is_empty() or @now.has_stray() { return }
+  for at in failed {
+    if @contacts[at] is :ready(_) { @contacts[at] = :lost(:ignores_writes) }
   }
 }
 
@@ -127,18 +130,18 @@ fn send(site: Path, now: Grid, targets: [Size], intent: Intent) -> List<Reading?
   }
 
   journal.save(site, now)
-  tasks.map(targets, max_tasks: max_calls, at => {
-    state = now.states[at]
-    write = state.unconfirmed else panic("a write is begun before it's sent")
-    setting = match intent {
-      :install => write.setting
-      :cancel => state.confirmed
-    }
+  with Alarm = breakers.Flag.new() {
+    tasks.map(targets, max_tasks: max_calls, at => {
+      state = now.states[at]
+      write = state.unconfirmed else panic("a write is begun before it's sent")
+      (confirmed, latest) = (now.net.times(at, state.confirmed), now.net.times(at, write.setting))
+      times = match intent {
+        :install => latest
+        :cancel => confirmed
+      }
 
-    breakers.write_and_read_back(
-      now.net.breakers[at].id,
-      write.revision,
-      now.net.times(at, setting),
-    )
-  })
+      id = now.net.breakers[at].id
+      breakers.write_and_read_back(id, write.revision, times, [copy confirmed, copy latest])
+    })
+  }
 }

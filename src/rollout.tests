@@ -142,6 +142,45 @@ test "a table that reads back wrong stops all writes, even once its breaker is u
   expect is_at(:retune)
 }
 
+// Docks comes first, and the others all change in the same wave as it does.
+fn wide_network(size: Size) -> Network {
+  network_of(List.filled_by(size, at => Entry {
+    id: if at == 0 { "docks" } else { "b{at}" },
+    old_ms: [1],
+    new_ms: [2],
+  }))
+}
+
+test "a table that reads back wrong stops the rest of its own wave" {
+  sim.set_max_delay(0ms)
+  set_up(wide_network(3 * max_calls))
+  Breakers.write_time = 100ms
+  Breakers.garbles = true
+  stopped = run_toward(:retune)
+  expect stopped.now.has_stray() and Breakers.writes == max_calls
+  expect stopped.frozen().is_empty()
+
+  Breakers.garbles = false
+  Breakers.held[0] = [2]
+  _ = run_toward(:retune)
+  expect is_at(:retune)
+}
+
+test "a write isn't sent again once any breaker has read back a wrong table" {
+  sim.set_max_delay(0ms)
+  set_up(wide_network(2))
+  Breakers.slow = Set.of(["docks", "b1"])
+  if each(true, false) { _ = run_toward(:retune) }  // Then the writes below are cancellations.
+  Breakers.delayed.clear()
+
+  var rollout = Rollout.survey(".", journal.load(".", Breakers.net))
+  Breakers.write_time = 100ms
+  Breakers.held[0] = [9]
+  rollout.run(:retune, 4, (_, _, is_confirmed) => expect not is_confirmed)
+  expect rollout.now.states[0].stray == [9] and Breakers.delayed.size == 2
+  expect rollout.frozen().is_empty()
+}
+
 test "the margins hold over many runs, as breakers fail and old writes arrive at any wave" {
   var rng = random.new(each(0..150))
   net = random_network(edit rng, 7)

@@ -1,17 +1,23 @@
 import system { FakeDisk }
+import ./breakers { Alarm }
 import ./samples { example }
 
-with Fs, Disk, FileInfo, FileControl = FakeDisk.new()
+with Fs, Disk, FileInfo, FileControl = FakeDisk.new(), Alarm = breakers.Flag.new()
 
 const untouched = Reading { revision: 0, times: [600, 300, 80] }
 const written = Reading { revision: 1, times: [1, 2, 3] }
+
+fn write_to_school(times: [Millis]) -> Reading? {
+  expected: List<List<Millis>> = [untouched.times, written.times, [4, 5, 6], [0, 0, 0], [1, 1, 1]]
+  breakers.write_and_read_back("school", 0, times, expected)
+}
 
 test "a breaker takes a write only at the revision that it's aimed at" {
   create("site", example())
   with Breakers = Simulator { site: "site" } {
     expect breakers.read("school") == untouched
-    expect breakers.write_and_read_back("school", 0, [1, 2, 3]) == written
-    expect breakers.write_and_read_back("school", 0, [4, 5, 6]) == written
+    expect write_to_school([1, 2, 3]) == written
+    expect write_to_school([4, 5, 6]) == written
   }
 }
 
@@ -24,7 +30,7 @@ test "each fault shows as it should, and leaves what it should once it's cleared
   create("site", example())
   with Breakers = Simulator { site: "site" } {
     set_fault("site", "school", fault)
-    expect breakers.write_and_read_back("school", 0, [1, 2, 3]) == during
+    expect write_to_school([1, 2, 3]) == during
     set_fault("site", "school", :healthy)
     expect breakers.read("school") == after
   }
@@ -33,9 +39,7 @@ test "each fault shows as it should, and leaves what it should once it's cleared
 test "of two writes at once to one revision, the breaker takes one" {
   create("site", example())
   with Breakers = Simulator { site: "site" } {
-    readings = simulate(only: [], () => {
-      tasks.map_index(2, at => breakers.write_and_read_back("school", 0, [at, at, at]))
-    })
+    readings = simulate(only: [], () => { tasks.map_index(2, at => write_to_school([at, at, at])) })
 
     expect readings[0] == readings[1] and readings[0]?.revision == 1
   }
