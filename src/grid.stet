@@ -1,5 +1,5 @@
 // What each breaker may be holding. A Grid can't describe a network whose margins may be broken.
-import ./network { Millis, Network, old_setting }
+import ./network { Breaker, Millis, Network, old_setting }
 
 // A breaker counts the writes that it has taken, and only takes one that's aimed at the present
 // count. So once the count has moved on, a write that's still on its way can do nothing.
@@ -25,6 +25,12 @@ pub fn State.is_settled_on(self, setting: Size) -> Bool {
 
 pub spec fn may_hold(state: State, setting: Int) -> Bool {
   setting == state.confirmed or (state.unconfirmed is some(write) and setting == write.setting)
+}
+
+// These are the times of a setting that the breaker may be holding.
+pub spec fn may_show(breaker: Breaker, state: State, times: [Millis]) -> Bool {
+  times == breaker.settings[state.confirmed].times
+    or (state.unconfirmed is some(write) and times == breaker.settings[write.setting].times)
 }
 
 spec fn is_approved(net: Network, at: Int, state: State) -> Bool {
@@ -106,6 +112,16 @@ pub fn Grid.on_old_settings(take net: Network) -> Grid {
 // With a stray table somewhere, the margins can't be vouched for.
 pub fn Grid.has_stray(self) -> Bool { @states.any(state => state.stray is not none) }
 
+// The breaker would keep the margin with its feeder, and with all that it feeds, in this state.
+spec fn suits_neighbors(grid: Grid, at: Int, state: State) -> Bool {
+  every lower, breaker in grid.net.breakers {
+    if breaker.feeder is some(upper) {
+      (lower != at or keeps_margin(grid.net, upper, grid.states[upper], at, state))
+        and (upper != at or keeps_margin(grid.net, at, state, lower, grid.states[lower]))
+    }
+  }
+}
+
 // Records a write that's about to be sent. Returns false, and changes nothing, if the breaker
 // already has an unconfirmed write, or if this one could break a margin.
 pub fn Grid.begin(edit self, at: Size, write: Write) -> Bool {
@@ -120,7 +136,10 @@ pub fn Grid.begin(edit self, at: Size, write: Write) -> Bool {
       }
   }
 
-  claim if result { (old @states)[at].unconfirmed is none }
+  // No write is refused without a reason.
+  claim result
+    == ((old @states)[at].unconfirmed is none
+      and suits_neighbors(old self, at, State { ..(old @states)[at], unconfirmed: write }))
 
   if @states[at].unconfirmed is not none { return false }
   next = State { ..@states[at], unconfirmed: write }
@@ -150,6 +169,22 @@ pub fn Grid.observe(edit self, at: Size, reading: Reading) {
   // A breaker only counts as settled on the table that it read back.
   claim if @states[at].is_settled_on(@states[at].confirmed) {
     @net.breakers[at].settings[@states[at].confirmed].times == reading.times
+  }
+
+  // A table is stray if the breaker wasn't given it, and that's then all that changes.
+  claim if may_show(@net.breakers[at], (old @states)[at], reading.times) {
+    @states[at].stray is none
+  } else {
+    @states[at].stray == reading.times
+      and @states[at].confirmed == (old @states)[at].confirmed
+      and @states[at].unconfirmed == (old @states)[at].unconfirmed
+  }
+
+  // A write that has arrived is confirmed.
+  claim if (old @states)[at].unconfirmed is some(write)
+      and reading.revision > write.revision
+      and reading.times == @net.breakers[at].settings[write.setting].times {
+    @states[at].is_settled_on(write.setting)
   }
 
   state = @states[at]

@@ -51,6 +51,11 @@ pub type Network {
     if breaker.feeder is some(feeder) { feeder < at and @feeds[feeder].has(at) }
   }
 
+  // A breaker lists no others.
+  claim every upper in 0..@feeds.size {
+    every lower in @feeds[upper] { lower < @breakers.size and @breakers[lower].feeder == upper }
+  }
+
 pub fn Network.new(margin: Margin, take currents: List<Amps>) -> Network {
   Network { margin, currents }
 }
