@@ -93,6 +93,7 @@ pub fn Grid.new(take net: Network, take states: List<State>) -> Grid {
   }
 
   claim succeeds == is_safe(old net, old states)
+  claim if succeeds { result.net == old net and result.states == old states }
 
   for lower, breaker in net.breakers {
     upper = breaker.feeder else continue

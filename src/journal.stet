@@ -19,17 +19,64 @@ fn journal_path(site: Path) -> Path { "{site}/journal.json" }
 
 pub fn exists(site: Path) -> Bool { io.exists(journal_path(site)) }
 
+// The entry has the times of each table that the breaker may hold, and the write that's in doubt.
+spec fn Entry.describes(self, breaker: Breaker, state: State) -> Bool {
+  @confirmed_ms == breaker.settings[state.confirmed].times
+    and @stray_ms == state.stray
+    and match state.unconfirmed {
+      some(write) => @unconfirmed is some(sent)
+        and sent.revision == write.revision
+        and sent.times_ms == breaker.settings[write.setting].times
+      none => @unconfirmed is none
+    }
+}
+
+spec fn Journal.describes(self, now: Grid) -> Bool {
+  @fault_currents_amps == now.net.currents and every at, breaker in now.net.breakers {
+    @breakers.get(breaker.id) is some(entry) and entry.describes(breaker, now.states[at])
+  }
+}
+
 pub fn save(site: Path, now: Grid) {
-  claim if succeeds { io.save returned _ }
+  claim if succeeds {
+    any io.save(path, contents, is_durable) returned _ {
+      path == journal_path(site) and contents == encode(now).bytes and is_durable
+    }
+  }
 
   io.save(journal_path(site), encode(now))
 }
 
-pub fn load(site: Path, net: Network) -> Grid { decode(io.read(journal_path(site)), net) }
+pub fn load(site: Path, net: Network) -> Grid {
+  claim if succeeds {
+    any io.read(path, _) returned saved {
+      path == journal_path(site) and result == decode(saved, net)
+    }
+  }
 
-fn encode(now: Grid) -> Text {
+  decode(io.read(journal_path(site)), net)
+}
+
+fn encode(now: Grid) -> Text { json.encode(Journal.new(now)) + "\n" }
+
+fn decode(saved: [u8], net: Network) -> Grid {
+  journal = json.decode_saved<Journal>(saved) catch e {
+    fail Unusable { message: "the journal is damaged: {e}" }
+  }
+
+  journal.to_grid(net)
+}
+
+fn Journal.new(now: Grid) -> Journal {
+  claim result.describes(now)
+
   var breakers = Map<Text, Entry>()
   for at, state in now.states {
+    invariant every done in 0..at {
+      breakers.get(now.net.breakers[done].id) is some(entry)
+        and entry.describes(now.net.breakers[done], now.states[done])
+    }
+
     breakers[now.net.breakers[at].id] = Entry {
       confirmed_ms: now.net.times(at, state.confirmed),
       unconfirmed: state.unconfirmed.map(write => Sent {
@@ -40,29 +87,38 @@ fn encode(now: Grid) -> Text {
     }
   }
 
-  json.encode(Journal { fault_currents_amps: now.net.currents, breakers }) + "\n"
+  Journal { fault_currents_amps: now.net.currents, breakers }
 }
 
-fn decode(saved: [u8], net: Network) -> Grid {
-  journal = json.decode_saved<Journal>(saved) catch e {
-    fail Unusable { message: "the journal is damaged: {e}" }
+fn Journal.to_grid(self, net: Network) -> Grid {
+  claim if succeeds { result.net == net and @describes(result) }
+
+  // No breaker that the site has is forgotten.
+  claim if succeeds {
+    every id, _ in @breakers {
+      any breaker in net.breakers { breaker.id == id }
+    }
   }
 
-  if journal.fault_currents_amps != net.currents {
+  if @fault_currents_amps != net.currents {
     fail Unusable { message: "the site was set up with other fault currents" }
   }
 
   ids = Set.of(net.breakers.map(breaker => copy breaker.id))
-  for id, _ in journal.breakers {
+  for id, _ in @breakers {
     if not ids.has(id) {
       fail Unusable { message: "the network leaves out the site's {id}" }
     }
   }
 
   var states = List<State>()
-  for breaker in net.breakers {
-    entry = journal.breakers.get(breaker.id)
-      else fail Unusable { message: "the site has no {breaker.id}" }
+  for at, breaker in net.breakers {
+    invariant states.size == at and every done in 0..at {
+      @breakers.get(net.breakers[done].id) is some(known)
+        and known.describes(net.breakers[done], states[done])
+    }
+
+    entry = @breakers.get(breaker.id) else fail Unusable { message: "the site has no {breaker.id}" }
     states.push(entry.to_state(breaker))
   }
 
@@ -75,6 +131,8 @@ fn decode(saved: [u8], net: Network) -> Grid {
 }
 
 fn Entry.to_state(self, breaker: Breaker) -> State {
+  claim if succeeds { @describes(breaker, result) }
+
   var state = State { confirmed: listed_setting(breaker, @confirmed_ms), stray: @stray_ms }
   if @unconfirmed is some(sent) {
     setting = listed_setting(breaker, sent.times_ms)
@@ -88,4 +146,23 @@ fn listed_setting(breaker: Breaker, times: [Millis]) -> Size {
   breaker.find_setting(times) else fail Unusable {
     message: "{breaker.id} may hold {times}, which the network doesn't list for it",
   }
+}
+
+// Each breaker in one grid is in the other, with the same tables and the same unconfirmed write.
+spec fn is_remembered(saved: Grid, loaded: Grid) -> Bool {
+  every at, breaker in saved.net.breakers {
+    any now_at, listed in loaded.net.breakers {
+      (was, now) = (saved.states[at], loaded.states[now_at])
+      listed.id == breaker.id
+        and listed.settings[now.confirmed].times == breaker.settings[was.confirmed].times
+        and listed.settings[now.latest()].times == breaker.settings[was.latest()].times
+        and now.unconfirmed?.revision == was.unconfirmed?.revision
+        and now.stray == was.stray
+    }
+  }
+}
+
+// The next run is refused, or knows all that this one saved, however the network has been edited.
+pub proof fn a_restart_forgets_nothing(saved: Grid, edited: Network) {
+  claim (is_remembered(saved, decode(encode(saved), edited))) catch _ { true }
 }

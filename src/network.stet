@@ -56,6 +56,11 @@ pub type Network {
     every lower in @feeds[upper] { lower < @breakers.size and @breakers[lower].feeder == upper }
   }
 
+  // The journal and the link to the breakers go by ids, so no two are the same.
+  claim every at in 0..@breakers.size {
+    every other in 0..at { @breakers[other].id != @breakers[at].id }
+  }
+
 pub fn Network.new(margin: Margin, take currents: List<Amps>) -> Network {
   Network { margin, currents }
 }
@@ -63,6 +68,7 @@ pub fn Network.new(margin: Margin, take currents: List<Amps>) -> Network {
 pub fn Network.add(edit self, take breaker: Breaker) {
   require if breaker.feeder is some(feeder) { feeder < @breakers.size }
   require breaker.covers(@currents.size)
+  proved require every other in @breakers { other.id != breaker.id }
 
   if breaker.feeder is some(feeder) { @feeds[feeder].push(@breakers.size) }
   @feeds.push([])

@@ -38,6 +38,9 @@ pub fn NetworkFile.to_network(self) -> Network {
 
   var net = Network.new(@margin_ms, currents), positions = Map<Text, Size>()
   for entry in from_the_source(@breakers) {
+    invariant every breaker in net.breakers { positions.has(breaker.id) }
+
+    if positions.has(entry.id) { panic("an id that's listed twice has been refused") }
     feeder = entry.fed_by.map(id => positions.get(id) else panic("a feeder comes first"))
     positions[entry.id] = net.breakers.size
 
