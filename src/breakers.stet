@@ -12,8 +12,23 @@ pub port Breakers {
 
 const max_attempts = 3
 
+pub spec fn has_read_back(id: Str, reading: Reading) -> Bool {
+  any Breakers.read(asked) returned :reading(answer) { asked == id and answer == reading }
+}
+
+pub spec fn has_shown(id: Str, times: [Millis]) -> Bool {
+  any Breakers.read(asked) returned :reading(answer) { asked == id and answer.times == times }
+}
+
+// A write that was aimed at this revision can no longer arrive.
+pub spec fn has_moved_past(id: Str, revision: Revision) -> Bool {
+  any Breakers.read(asked) returned :reading(answer) { asked == id and answer.revision > revision }
+}
+
 // Returns none if the breaker doesn't answer.
 pub fn read(id: Str) -> Reading? {
+  claim if result is some(reading) { has_read_back(id, reading) }
+
   var retries = backoff.Backoff.new(max_attempts)
   loop {
     if Breakers.read(id) is :reading(reading) { return reading }
@@ -38,8 +53,12 @@ pub fn write_and_read_back(
   times: [Millis],
   expected: [List<Millis>],
 ) -> Reading? {
+  claim if result is some(reading) { has_read_back(id, reading) }
+
   var retries = backoff.Backoff.new(max_attempts), latest: Reading? = none
   loop {
+    invariant if latest is some(reading) { has_read_back(id, reading) }
+
     // Only a reading counts: a write with no answer may have arrived, and one that was sent may
     // have been lost. Sending it again is harmless, since the breaker takes it at most once.
     if not Alarm.is_raised() { _ = Breakers.write(id, revision, times) }

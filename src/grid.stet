@@ -167,9 +167,12 @@ pub fn Grid.observe(edit self, at: Size, reading: Reading) {
     @states[at].unconfirmed == write and @states[at].confirmed == (old @states)[at].confirmed
   }
 
-  // A breaker only counts as settled on the table that it read back.
+  // A breaker only counts as settled on the table that it read back. Until then, it's as it was.
   claim if @states[at].is_settled_on(@states[at].confirmed) {
     @net.breakers[at].settings[@states[at].confirmed].times == reading.times
+  } else {
+    @states[at].confirmed == (old @states)[at].confirmed
+      and @states[at].unconfirmed == (old @states)[at].unconfirmed
   }
 
   // A table is stray if the breaker wasn't given it, and that's then all that changes.

@@ -31,6 +31,25 @@ claim before Breakers.write(id, revision, times) {
   last journal.save(_, saved) returned _ and rollout.allows_for(saved, id, revision, times)
 }
 
+// A run reads the journal of the site that it has locked, and whose breakers it calls.
+claim before journal.load(site, _) {
+  last lock_site(site) returned _ and last Simulator.new(site) returned _
+}
+
+// Nothing goes round the claims on `set_up` and `carry_out`.
+claim never uses Breakers.write except [carry_out]
+claim never uses journal.save except [set_up, carry_out]
+
+claim never uses files except [
+  files.read,
+  io.make_folders,
+  io.lock,
+  journal.save,
+  simulator.create,
+  simulator.set_fault,
+  Breakers,
+]
+
 // Exit codes.
 const changes_remain = 1
 const could_not_start = 2
@@ -70,6 +89,13 @@ fn lock_site(site: Path) -> io.Lock {
 }
 
 fn set_up(net: Network, site: Path) {
+  // A site that has a journal is never reset.
+  claim before simulator.create(made, _) {
+    made == site and last journal.exists(site) returned false
+  }
+
+  claim before journal.save(saved, _) { saved == site and simulator.create returned _ }
+
   io.make_folders(site)
   _lock = lock_site(site)
   if journal.exists(site) { fail Refused { message: "{site} is already set up" } }
@@ -79,19 +105,28 @@ fn set_up(net: Network, site: Path) {
 
 fn move_toward(goal: Goal, net: Network, site: Path, lookahead: Lookahead) -> u8 {
   _lock = lock_site(site)
-  start = journal.load(site, net)
-  with Breakers = Simulator { site } {
-    var job = Rollout.survey(site, start)
-    job.run(goal, lookahead, (wave_number, step, is_confirmed) => {
-      line = report.step_line(net, wave_number, step)
-      Console.print(if is_confirmed { line } else { "{line} (not confirmed)" })
-    }) catch e {
-      print_lines(report.changes(start, job.now))
-      return io.report(stopped, "retune: stopped, as the journal can't be saved: {e}")
-    }
+  with Breakers = Simulator.new(site) { carry_out(goal, net, site, lookahead) }
+}
 
-    print_outcome(start, job, goal, lookahead)
+fn carry_out(goal: Goal, net: Network, site: Path, lookahead: Lookahead) -> u8 {
+  // No save forgets an unconfirmed write, whether an earlier run sent it or this one did.
+  claim before journal.save(to, saved) {
+    last journal.load(from, _) returned loaded and from == to and rollout.follows(loaded, saved)
   }
+
+  claim before journal.save(_, saved) { rollout.remembers_every_write(saved) }
+
+  start = journal.load(site, net)
+  var job = Rollout.survey(site, start)
+  job.run(goal, lookahead, (wave_number, step, is_confirmed) => {
+    line = report.step_line(net, wave_number, step)
+    Console.print(if is_confirmed { line } else { "{line} (not confirmed)" })
+  }) catch e {
+    print_lines(report.changes(start, job.now))
+    return io.report(stopped, "retune: stopped, as the journal can't be saved: {e}")
+  }
+
+  print_outcome(start, job, goal, lookahead)
 }
 
 fn print_outcome(start: Grid, job: Rollout, goal: Goal, lookahead: Lookahead) -> u8 {

@@ -95,7 +95,9 @@ fn log_failure(failure: Unusable) {
   if not tasks.is_canceled() { Log.line("retune: {system.unquoted_line(failure.message)}") }
 }
 
-pub data Simulator { site: Path }
+pub type Simulator { site: Path }
+
+pub fn Simulator.new(site: Path) -> Simulator { Simulator { site } }
 
 pub Simulator is Breakers {
   fn read(self, id: Str) -> Breakers.read {
