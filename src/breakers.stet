@@ -28,6 +28,9 @@ pub spec fn has_moved_past(id: Str, revision: Revision) -> Bool {
 // Returns none if the breaker doesn't answer.
 pub fn read(id: Str) -> Reading? {
   claim if result is some(reading) { has_read_back(id, reading) }
+  claim every Breakers.read(_) returned answer {
+    if answer is :reading(reading) { result == reading }
+  }
 
   var retries = backoff.Backoff.new(max_attempts)
   loop {
@@ -54,16 +57,34 @@ pub fn write_and_read_back(
   expected: [List<Millis>],
 ) -> Reading? {
   claim if result is some(reading) { has_read_back(id, reading) }
+  claim before Breakers.write(_, _, _) { last Alarm.is_raised returned false }
+
+  // A stray table is the last thing that's read, and the caller and the other tasks hear of it.
+  claim every Breakers.read(_) returned answer {
+    if answer is :reading(reading) and not expected.has(reading.times) { result == reading }
+  }
+
+  claim if result is some(reading) and not expected.has(reading.times) { Alarm.raise called }
 
   var retries = backoff.Backoff.new(max_attempts), latest: Reading? = none
   loop {
-    invariant if latest is some(reading) { has_read_back(id, reading) }
+    invariant if latest is some(reading) {
+      has_read_back(id, reading) and expected.has(reading.times)
+    }
+
+    invariant every Breakers.read(_) returned answer {
+      if answer is :reading(reading) { expected.has(reading.times) }
+    }
 
     // Only a reading counts: a write with no answer may have arrived, and one that was sent may
     // have been lost. Sending it again is harmless, since the breaker takes it at most once.
     if not Alarm.is_raised() { _ = Breakers.write(id, revision, times) }
     if Breakers.read(id) is :reading(reading) {
-      if not expected.has(reading.times) { Alarm.raise() }
+      if not expected.has(reading.times) {
+        Alarm.raise()
+        return reading
+      }
+
       if reading.revision > revision or Alarm.is_raised() { return reading }
       latest = reading
     }

@@ -111,7 +111,11 @@ pub fn Grid.on_old_settings(take net: Network) -> Grid {
 }
 
 // With a stray table somewhere, the margins can't be vouched for.
-pub fn Grid.has_stray(self) -> Bool { @states.any(state => state.stray is not none) }
+pub fn Grid.has_stray(self) -> Bool {
+  claim result == any state in @states { state.stray is not none }
+
+  @states.any(state => state.stray is not none)
+}
 
 // The breaker would keep the margin with its feeder, and with all that it feeds, in this state.
 spec fn suits_neighbors(grid: Grid, at: Int, state: State) -> Bool {

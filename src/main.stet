@@ -36,8 +36,10 @@ claim before journal.load(site, _) {
   last lock_site(site) returned _ and last Simulator.new(site) returned _
 }
 
-// Nothing goes round the claims on `set_up` and `carry_out`.
+// Nothing goes round the claims on the functions that write and save.
 claim never uses Breakers.write except [carry_out]
+claim never uses Breakers.write except [rollout.send]
+claim never uses Breakers.write except [breakers.write_and_read_back]
 claim never uses journal.save except [set_up, carry_out]
 
 claim never uses files except [
@@ -116,8 +118,16 @@ fn carry_out(goal: Goal, net: Network, site: Path, lookahead: Lookahead) -> u8 {
 
   claim before journal.save(_, saved) { rollout.remembers_every_write(saved) }
 
+  // Nothing is written if the journal or the survey has a stray table that hasn't been put right.
+  claim before rollout.send(_, _, _, _) {
+    last journal.load returned loaded
+      and rollout.strays_are_put_right(loaded)
+      and rollout.survey_found_no_stray(loaded)
+  }
+
   start = journal.load(site, net)
   var job = Rollout.survey(site, start)
+  prove Breakers.write never called
   job.run(goal, lookahead, (wave_number, step, is_confirmed) => {
     line = report.step_line(net, wave_number, step)
     Console.print(if is_confirmed { line } else { "{line} (not confirmed)" })

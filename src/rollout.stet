@@ -1,7 +1,7 @@
 // Carries out a retune or a rollback, one wave at a time, and plans again when a breaker fails.
 import tasks
 import ./breakers { Alarm, Breakers, has_moved_past, has_read_back, has_shown }
-import ./grid { Grid, Reading, Revision, Write }
+import ./grid { Grid, Reading, Revision, Write, may_show }
 import ./journal
 import ./network { Goal, Millis }
 import ./routes { Lookahead }
@@ -33,18 +33,64 @@ pub spec fn follows(earlier: Grid, later: Grid) -> Bool {
   }
 }
 
+// The grid has a breaker with this id, which may be holding this table.
+pub spec fn expects(known: Grid, id: Str, times: [Millis]) -> Bool {
+  any at, breaker in known.net.breakers {
+    breaker.id == id and may_show(breaker, known.states[at], times)
+  }
+}
+
+// Each breaker that had a stray table has read back one that it was given.
+pub spec fn strays_are_put_right(known: Grid) -> Bool {
+  every at, breaker in known.net.breakers {
+    known.states[at].stray is none
+      or any Breakers.read(id) returned :reading(reading) {
+        id == breaker.id and may_show(breaker, known.states[at], reading.times)
+      }
+  }
+}
+
+pub spec fn survey_found_no_stray(known: Grid) -> Bool {
+  every breakers.read(id) returned answer {
+    if answer is some(reading) { expects(known, id, reading.times) }
+  }
+}
+
+pub spec fn no_write_found_a_stray() -> Bool {
+  every breakers.write_and_read_back(_, _, _, expected) returned answer {
+    if answer is some(reading) { expected.has(reading.times) }
+  }
+}
+
 // Reads every breaker. One that doesn't answer is taken to be as the journal has it.
 pub fn Rollout.survey(site: Path, take now: Grid) -> Rollout {
   claim result.site == site and follows(old now, result.now)
+  claim Breakers.write never called
+  claim result.now.has_stray() or strays_are_put_right(old now)
+  claim result.now.has_stray() or survey_found_no_stray(old now)
 
   readings = tasks.map(now.net.breakers, max_tasks: max_calls, breaker => breakers.read(breaker.id))
   prove every at, answer in readings {
     if answer is some(reading) { has_read_back(now.net.breakers[at].id, reading) }
   }
 
+  prove every breakers.read(id) returned answer {
+    any at, breaker in now.net.breakers { breaker.id == id and readings[at] == answer }
+  }
+
   var rollout = Rollout { site, now, contacts: List.filled(readings.size, :lost(:unreachable)) }
   for at, reading in readings {
     invariant rollout.site == site and follows(old now, rollout.now)
+    invariant every later in at..readings.size {
+      rollout.now.states[later] == (old now).states[later]
+    }
+
+    invariant every done in 0..at {
+      rollout.now.states[done].stray is not none or match readings[done] {
+        some(heard) => may_show((old now).net.breakers[done], (old now).states[done], heard.times)
+        none => (old now).states[done].stray is none
+      }
+    }
 
     rollout.hear(at, reading)
   }
@@ -68,15 +114,22 @@ pub fn Rollout.run(edit self, goal: Goal, lookahead: Lookahead, on_step: fn(Int,
   claim before journal.save(site, saved) { site == old @site and follows(old @now, saved) }
   claim before journal.save(_, saved) { remembers_every_write(saved) }
 
+  // No wave is started after a stray table, whether the run began with it or has read it back.
+  claim before send(_, now, _, _) {
+    not (old @now).has_stray() and not now.has_stray() and no_write_found_a_stray()
+  }
+
   @cancel_unconfirmed_writes()
 
   var wave_number = 0, needs_plan = true
   while needs_plan and not @now.has_stray() {
     invariant @site == old @site and follows(old @now, @now) and remembers_every_write(@now)
+    invariant @now.has_stray() or (not (old @now).has_stray() and no_write_found_a_stray())
 
     needs_plan = false
     for wave in waves.schedule(@now.net, routes.plan(@now, goal, @frozen(), lookahead)) {
       invariant @site == old @site and follows(old @now, @now) and remembers_every_write(@now)
+      invariant not @now.has_stray() and not (old @now).has_stray() and no_write_found_a_stray()
 
       wave_number += 1
       @write_wave(wave)
@@ -90,7 +143,7 @@ pub fn Rollout.run(edit self, goal: Goal, lookahead: Lookahead, on_step: fn(Int,
       // Each new plan has one more breaker frozen, so the run ends.
       @give_up_on(failed)
       needs_plan = not failed.is_empty()
-      if needs_plan { break }
+      if needs_plan or @now.has_stray() { break }
     }
   }
 
@@ -102,6 +155,8 @@ pub fn Rollout.run(edit self, goal: Goal, lookahead: Lookahead, on_step: fn(Int,
 fn Rollout.cancel_unconfirmed_writes(edit self) {
   var in_doubt = List<Size>()
   for at, state in @now.states {
+    invariant are_distinct(in_doubt) and every earlier in in_doubt { earlier < at }
+
     if state.unconfirmed is not none and @contacts[at] is :ready(_) { in_doubt.push(at) }
   }
 
@@ -119,8 +174,14 @@ fn Rollout.give_up_on(edit self, failed: [Size]) {
 }
 
 fn Rollout.write_wave(edit self, wave: Wave) {
-  for step in wave {
+  for index, step in wave {
     invariant @site == old @site and follows(old @now, @now)
+    invariant @now.has_stray() == (old @now).has_stray()
+    invariant every done in 0..index {
+      wave[done].breaker < @now.states.size
+        and @now.states[wave[done].breaker].unconfirmed is not none
+        and every other in 0..done { wave[other].breaker != wave[done].breaker }
+    }
 
     :ready(revision) = @contacts[step.breaker] else panic("a plan leaves frozen breakers alone")
     is_safe = @now.begin(step.breaker, Write { setting: step.setting, revision })
@@ -134,13 +195,27 @@ fn Rollout.write_wave(edit self, wave: Wave) {
 
 // Sends these breakers' unconfirmed writes, and takes in what they read back.
 fn Rollout.settle(edit self, targets: [Size], intent: Intent) {
+  proved require are_distinct(targets)
+  claim if succeeds { @now.has_stray() or no_write_found_a_stray() }
   claim @site == old @site and follows(old @now, @now)
   claim every Breakers.write(id, revision, times) returned _ {
     allows_for(old @now, id, revision, times)
   }
 
-  for index, answer in send(@site, @now, targets, intent) {
+  answers = send(@site, @now, targets, intent)
+  for index, answer in answers {
     invariant @site == old @site and follows(old @now, @now)
+    invariant every later in index..targets.size {
+      if targets[later] < @now.states.size {
+        @now.states[targets[later]] == (old @now).states[targets[later]]
+      }
+    }
+
+    invariant every done in 0..index {
+      targets[done] < @now.states.size
+        and (@now.states[targets[done]].stray is not none
+          or is_expected(old @now, targets[done], answers[done]))
+    }
 
     @hear(targets[index], answer)
   }
@@ -153,6 +228,19 @@ fn Rollout.hear(edit self, at: Size, answer: Reading?) {
       @contacts[at] = :ready(reading.revision)
     }
     none => @contacts[at] = :lost(:unreachable)
+  }
+}
+
+spec fn are_distinct(targets: [Size]) -> Bool {
+  every index in 0..targets.size {
+    every other in 0..index { targets[other] != targets[index] }
+  }
+}
+
+spec fn is_expected(known: Grid, at: Int, answer: Reading?) -> Bool {
+  if answer is some(reading) {
+    0 <= at < known.states.size
+      and may_show(known.net.breakers[at], known.states[at], reading.times)
   }
 }
 
@@ -178,6 +266,7 @@ pub spec fn remembers_every_write(now: Grid) -> Bool {
 
 // Saves the journal, and then tries to settle these breakers' unconfirmed writes, all at once.
 fn send(site: Path, now: Grid, targets: [Size], intent: Intent) -> List<Reading?> {
+  require every at in targets { at < now.states.size }
   claim before Breakers.write(id, revision, times) {
     last journal.save(_, saved) returned _ and allows_for(saved, id, revision, times)
   }
@@ -190,6 +279,14 @@ fn send(site: Path, now: Grid, targets: [Size], intent: Intent) -> List<Reading?
     result.size == targets.size and every index, answer in result {
       if answer is some(reading) { has_read_back(now.net.breakers[targets[index]].id, reading) }
     }
+  }
+
+  claim before breakers.write_and_read_back(id, _, _, expected) {
+    every times in expected { expects(now, id, times) }
+  }
+
+  claim if succeeds and every index, answer in result { is_expected(now, targets[index], answer) } {
+    no_write_found_a_stray()
   }
 
   journal.save(site, now)
