@@ -12,10 +12,20 @@ pub data Holdup { breaker: Size, cause: Cause }
 // Gives a cause for each breaker that isn't at the goal, by asking what the plan would be if the
 // frozen breakers could be written.
 pub fn explain(now: Grid, goal: Goal, frozen: Set<Size>, lookahead: Lookahead) -> List<Holdup> {
+  // No change that remains is left out.
+  claim every at, breaker in now.net.breakers {
+    now.states[at].is_settled_on(breaker.target(goal)) or result.any(holdup => holdup.breaker == at)
+  }
+
   ideal = routes.plan(now, goal, Set(), lookahead)
   blockers = frozen_breakers_needed(now.net, ideal, frozen)
   var holdups = List<Holdup>()
   for at, breaker in now.net.breakers {
+    invariant every done in 0..at {
+      now.states[done].is_settled_on(now.net.breakers[done].target(goal))
+        or holdups.any(holdup => holdup.breaker == done)
+    }
+
     target = breaker.target(goal)
     if now.states[at].is_settled_on(target) { continue }
 

@@ -48,6 +48,7 @@ pub fn save(site: Path, now: Grid) {
 }
 
 pub fn load(site: Path, net: Network) -> Grid {
+  claim if succeeds { result.net == net }
   claim if succeeds {
     any io.read(path, _) returned saved {
       path == journal_path(site) and result == decode(saved, net)

@@ -110,13 +110,22 @@ fn move_toward(goal: Goal, net: Network, site: Path, lookahead: Lookahead) -> u8
   with Breakers = Simulator.new(site) { carry_out(goal, net, site, lookahead) }
 }
 
+spec fn is_finished(end: Grid, goal: Goal) -> Bool {
+  every at, state in end.states {
+    wanted = if goal is :retune { end.net.breakers[at].new_setting } else { network.old_setting }
+    state.confirmed == wanted and state.unconfirmed is none and state.stray is none
+  }
+}
+
 fn carry_out(goal: Goal, net: Network, site: Path, lookahead: Lookahead) -> u8 {
-  // No save forgets an unconfirmed write, whether an earlier run sent it or this one did.
+  // No save forgets an earlier run's unconfirmed write. `Rollout.run` says the same of its own.
   claim before journal.save(to, saved) {
     last journal.load(from, _) returned loaded and from == to and rollout.follows(loaded, saved)
   }
 
-  claim before journal.save(_, saved) { rollout.remembers_every_write(saved) }
+  claim Rollout.run.calls.size <= 1
+  claim never uses Breakers.write except [Rollout.run]
+  claim never uses journal.save except [Rollout.run]
 
   // Nothing is written if the journal or the survey has a stray table that hasn't been put right.
   claim before rollout.send(_, _, _, _) {
@@ -125,12 +134,25 @@ fn carry_out(goal: Goal, net: Network, site: Path, lookahead: Lookahead) -> u8 {
       and rollout.survey_found_no_stray(loaded)
   }
 
+  // A change is only reported once its breaker has read that table back, in this run.
+  claim before report.write_line(named, _, step, is_confirmed) {
+    if is_confirmed { rollout.has_read_back_step(named, step) }
+  }
+
+  claim before report.change_line(breaker, _, to) {
+    breakers.has_shown(breaker.id, breaker.settings[to].times)
+  }
+
+  // It only exits with 0 if the journal has every breaker confirmed on the table that was asked
+  // for.
+  claim if succeeds and result == 0 {
+    last journal.save(_, saved) returned _ and is_finished(saved, goal)
+  }
+
   start = journal.load(site, net)
   var job = Rollout.survey(site, start)
-  prove Breakers.write never called
   job.run(goal, lookahead, (wave_number, step, is_confirmed) => {
-    line = report.step_line(net, wave_number, step)
-    Console.print(if is_confirmed { line } else { "{line} (not confirmed)" })
+    Console.print(report.write_line(net, wave_number, step, is_confirmed))
   }) catch e {
     print_lines(report.changes(start, job.now))
     return io.report(stopped, "retune: stopped, as the journal can't be saved: {e}")
@@ -140,6 +162,8 @@ fn carry_out(goal: Goal, net: Network, site: Path, lookahead: Lookahead) -> u8 {
 }
 
 fn print_outcome(start: Grid, job: Rollout, goal: Goal, lookahead: Lookahead) -> u8 {
+  claim if result == 0 { is_finished(job.now, goal) }
+
   changes = report.changes(start, job.now)
   print_lines(changes + report.troubles(job))
   if job.now.has_stray() {

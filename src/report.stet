@@ -1,7 +1,7 @@
 // The lines that the commands print.
 import ./grid { Grid }
 import ./holdups { Holdup }
-import ./network { Network }
+import ./network { Breaker, Network }
 import ./rollout { Rollout }
 import ./waves { Step }
 
@@ -10,18 +10,34 @@ pub fn step_line(net: Network, wave_number: Int, step: Step) -> Text {
   "wave {wave_number}: {breaker.id} -> {breaker.settings[step.setting].name}"
 }
 
+// The line for a write that has been tried.
+pub fn write_line(net: Network, wave_number: Int, step: Step, is_confirmed: Bool) -> Text {
+  line = step_line(net, wave_number, step)
+  if is_confirmed { line } else { "{line} (not confirmed)" }
+}
+
 // Has a line for each breaker that has confirmed a setting other than the one that it began with.
 pub fn changes(start: Grid, end: Grid) -> List<Text> {
+  claim before change_line(breaker, _, to) {
+    any at in 0..end.states.size {
+      breaker == end.net.breakers[at]
+        and to == end.states[at].confirmed
+        and at < start.states.size
+        and to != start.states[at].confirmed
+    }
+  }
+
   var lines = List<Text>()
   for at, breaker in end.net.breakers {
     (from, to) = (start.states[at].confirmed, end.states[at].confirmed)
-    if from == to { continue }
-    lines.push(
-      "changed: {breaker.id}: {breaker.settings[from].name} -> {breaker.settings[to].name}"
-    )
+    if from != to { lines.push(change_line(breaker, from, to)) }
   }
 
   lines
+}
+
+fn change_line(breaker: Breaker, from: Size, to: Size) -> Text {
+  "changed: {breaker.id}: {breaker.settings[from].name} -> {breaker.settings[to].name}"
 }
 
 pub fn troubles(rollout: Rollout) -> List<Text> {

@@ -3,7 +3,7 @@ import tasks
 import ./breakers { Alarm, Breakers, has_moved_past, has_read_back, has_shown }
 import ./grid { Grid, Reading, Revision, Write, may_show }
 import ./journal
-import ./network { Goal, Millis }
+import ./network { Goal, Millis, Network }
 import ./routes { Lookahead }
 import ./waves { Step, Wave }
 
@@ -26,10 +26,12 @@ pub spec fn follows(earlier: Grid, later: Grid) -> Bool {
   later.net == earlier.net and every at, breaker in earlier.net.breakers {
     (was, now) = (earlier.states[at], later.states[at])
     is_same_table = now.confirmed == was.confirmed
-    (is_same_table or has_shown(breaker.id, breaker.settings[now.confirmed].times))
-      and if was.unconfirmed is some(write) {
-        (now.unconfirmed == write and is_same_table) or has_moved_past(breaker.id, write.revision)
-      }
+    is_read_back = has_shown(breaker.id, breaker.settings[now.confirmed].times)
+    match was.unconfirmed {
+      none => is_same_table or is_read_back
+      some(write) => (is_same_table and now.unconfirmed == write)
+        or (is_read_back and has_moved_past(breaker.id, write.revision))
+    }
   }
 }
 
@@ -62,10 +64,14 @@ pub spec fn no_write_found_a_stray() -> Bool {
   }
 }
 
+pub spec fn has_read_back_step(net: Network, step: Step) -> Bool {
+  breaker = net.breakers[step.breaker]
+  has_shown(breaker.id, breaker.settings[step.setting].times)
+}
+
 // Reads every breaker. One that doesn't answer is taken to be as the journal has it.
 pub fn Rollout.survey(site: Path, take now: Grid) -> Rollout {
   claim result.site == site and follows(old now, result.now)
-  claim Breakers.write never called
   claim result.now.has_stray() or strays_are_put_right(old now)
   claim result.now.has_stray() or survey_found_no_stray(old now)
 
@@ -111,6 +117,7 @@ pub fn Rollout.frozen(self) -> Set<Size> {
 // wave, and whether it was confirmed. Fails if the journal can't be saved.
 pub fn Rollout.run(edit self, goal: Goal, lookahead: Lookahead, on_step: fn(Int, Step, Bool)) {
   claim follows(old @now, @now)
+  claim if succeeds { last journal.save(_, saved) returned _ and saved == @now }
   claim before journal.save(site, saved) { site == old @site and follows(old @now, saved) }
   claim before journal.save(_, saved) { remembers_every_write(saved) }
 
@@ -123,12 +130,14 @@ pub fn Rollout.run(edit self, goal: Goal, lookahead: Lookahead, on_step: fn(Int,
 
   var wave_number = 0, needs_plan = true
   while needs_plan and not @now.has_stray() {
-    invariant @site == old @site and follows(old @now, @now) and remembers_every_write(@now)
+    invariant @site == old @site and follows(old @now, @now)
+    invariant remembers_every_write(@now)
     invariant @now.has_stray() or (not (old @now).has_stray() and no_write_found_a_stray())
 
     needs_plan = false
     for wave in waves.schedule(@now.net, routes.plan(@now, goal, @frozen(), lookahead)) {
-      invariant @site == old @site and follows(old @now, @now) and remembers_every_write(@now)
+      invariant @site == old @site and follows(old @now, @now)
+      invariant remembers_every_write(@now)
       invariant not @now.has_stray() and not (old @now).has_stray() and no_write_found_a_stray()
 
       wave_number += 1
@@ -153,6 +162,8 @@ pub fn Rollout.run(edit self, goal: Goal, lookahead: Lookahead, on_step: fn(Int,
 // An earlier run's write may still be on its way. Sending the confirmed table to the same revision
 // settles that: whichever of the two arrives first is taken, and the other never can be.
 fn Rollout.cancel_unconfirmed_writes(edit self) {
+  claim @site == old @site and follows(old @now, @now)
+
   var in_doubt = List<Size>()
   for at, state in @now.states {
     invariant are_distinct(in_doubt) and every earlier in in_doubt { earlier < at }
@@ -167,6 +178,8 @@ fn Rollout.cancel_unconfirmed_writes(edit self) {
 
 // These breakers didn't take their writes. After a stray table, those may never have been sent.
 fn Rollout.give_up_on(edit self, failed: [Size]) {
+  claim @site == old @site and @now == old @now
+
   if failed.is_empty() or @now.has_stray() { return }
   for at in failed {
     if @contacts[at] is :ready(_) { @contacts[at] = :lost(:ignores_writes) }
@@ -174,6 +187,15 @@ fn Rollout.give_up_on(edit self, failed: [Size]) {
 }
 
 fn Rollout.write_wave(edit self, wave: Wave) {
+  claim @site == old @site and follows(old @now, @now)
+  claim if succeeds {
+    every step in wave {
+      if @now.states[step.breaker].is_settled_on(step.setting) {
+        has_read_back_step(@now.net, step)
+      }
+    }
+  }
+
   for index, step in wave {
     invariant @site == old @site and follows(old @now, @now)
     invariant @now.has_stray() == (old @now).has_stray()
