@@ -2,6 +2,7 @@ import cli
 import io
 import system
 import ./breakers { Breakers }
+import ./evidence
 import ./grid { Grid }
 import ./holdups
 import ./journal
@@ -28,7 +29,7 @@ data Search is cli.Cli {
 
 // No write is ever sent until the journal has been saved from a grid that allows for it.
 claim before Breakers.write(id, revision, times) {
-  last journal.save(_, saved) returned _ and rollout.allows_for(saved, id, revision, times)
+  last journal.save(_, saved) returned _ and evidence.allows_for(saved, id, revision, times)
 }
 
 // A run reads the journal of the site that it has locked, and whose breakers it calls.
@@ -120,7 +121,7 @@ spec fn is_finished(end: Grid, goal: Goal) -> Bool {
 fn carry_out(goal: Goal, net: Network, site: Path, lookahead: Lookahead) -> u8 {
   // No save forgets an earlier run's unconfirmed write. `Rollout.run` says the same of its own.
   claim before journal.save(to, saved) {
-    last journal.load(from, _) returned loaded and from == to and rollout.follows(loaded, saved)
+    last journal.load(from, _) returned loaded and from == to and evidence.follows(loaded, saved)
   }
 
   claim Rollout.run.calls.size <= 1
@@ -130,13 +131,13 @@ fn carry_out(goal: Goal, net: Network, site: Path, lookahead: Lookahead) -> u8 {
   // Nothing is written if the journal or the survey has a stray table that hasn't been put right.
   claim before rollout.send(_, _, _, _) {
     last journal.load returned loaded
-      and rollout.strays_are_put_right(loaded)
-      and rollout.survey_found_no_stray(loaded)
+      and evidence.strays_are_put_right(loaded)
+      and evidence.survey_found_no_stray(loaded)
   }
 
   // A change is only reported once its breaker has read that table back, in this run.
   claim before report.write_line(named, _, step, is_confirmed) {
-    if is_confirmed { rollout.has_read_back_step(named, step) }
+    if is_confirmed { evidence.has_read_back_step(named, step) }
   }
 
   claim before report.change_line(breaker, _, to) {

@@ -1,9 +1,13 @@
 // Carries out a retune or a rollback, one wave at a time, and plans again when a breaker fails.
 import tasks
-import ./breakers { Alarm, Breakers, has_moved_past, has_read_back, has_shown }
-import ./grid { Grid, Reading, Revision, Write, may_show }
+import ./breakers { Alarm, Breakers, has_read_back }
+import ./evidence {
+  allows_for, expects, follows, has_read_back_step, is_expected, no_write_found_a_stray,
+  remembers_every_write, strays_are_put_right, survey_found_no_stray,
+}
+import ./grid { Grid, Reading, Revision, Write }
 import ./journal
-import ./network { Goal, Millis, Network }
+import ./network { Goal }
 import ./routes { Lookahead }
 import ./waves { Step, Wave }
 
@@ -19,55 +23,6 @@ pub table Trouble | text: Str {
 pub type Contact = ready(Revision) | lost(Trouble)
 
 pub type Rollout { site: Path, pub readonly now: Grid, pub readonly contacts: List<Contact> }
-
-// The later grid has all of the earlier one's unconfirmed writes and confirmed tables, except where
-// a breaker has read back otherwise.
-pub spec fn follows(earlier: Grid, later: Grid) -> Bool {
-  later.net == earlier.net and every at, breaker in earlier.net.breakers {
-    (was, now) = (earlier.states[at], later.states[at])
-    is_same_table = now.confirmed == was.confirmed
-    is_read_back = has_shown(breaker.id, breaker.settings[now.confirmed].times)
-    match was.unconfirmed {
-      none => is_same_table or is_read_back
-      some(write) => (is_same_table and now.unconfirmed == write)
-        or (is_read_back and has_moved_past(breaker.id, write.revision))
-    }
-  }
-}
-
-// The grid has a breaker with this id, which may be holding this table.
-pub spec fn expects(known: Grid, id: Str, times: [Millis]) -> Bool {
-  any at, breaker in known.net.breakers {
-    breaker.id == id and may_show(breaker, known.states[at], times)
-  }
-}
-
-// Each breaker that had a stray table has read back one that it was given.
-pub spec fn strays_are_put_right(known: Grid) -> Bool {
-  every at, breaker in known.net.breakers {
-    known.states[at].stray is none
-      or any Breakers.read(id) returned :reading(reading) {
-        id == breaker.id and may_show(breaker, known.states[at], reading.times)
-      }
-  }
-}
-
-pub spec fn survey_found_no_stray(known: Grid) -> Bool {
-  every breakers.read(id) returned answer {
-    if answer is some(reading) { expects(known, id, reading.times) }
-  }
-}
-
-pub spec fn no_write_found_a_stray() -> Bool {
-  every breakers.write_and_read_back(_, _, _, expected) returned answer {
-    if answer is some(reading) { expected.has(reading.times) }
-  }
-}
-
-pub spec fn has_read_back_step(net: Network, step: Step) -> Bool {
-  breaker = net.breakers[step.breaker]
-  has_shown(breaker.id, breaker.settings[step.setting].times)
-}
 
 // Reads every breaker. One that doesn't answer is taken to be as the journal has it.
 pub fn Rollout.survey(site: Path, take now: Grid) -> Rollout {
@@ -92,10 +47,9 @@ pub fn Rollout.survey(site: Path, take now: Grid) -> Rollout {
     }
 
     invariant every done in 0..at {
-      rollout.now.states[done].stray is not none or match readings[done] {
-        some(heard) => may_show((old now).net.breakers[done], (old now).states[done], heard.times)
-        none => (old now).states[done].stray is none
-      }
+      rollout.now.states[done].stray is not none
+        or (is_expected(old now, done, readings[done])
+          and (readings[done] is not none or (old now).states[done].stray is none))
     }
 
     rollout.hear(at, reading)
@@ -118,6 +72,8 @@ pub fn Rollout.frozen(self) -> Set<Size> {
 pub fn Rollout.run(edit self, goal: Goal, lookahead: Lookahead, on_step: fn(Int, Step, Bool)) {
   claim follows(old @now, @now)
   claim if succeeds { last journal.save(_, saved) returned _ and saved == @now }
+
+  // No save forgets an unconfirmed write, whether the run began with it or has sent it.
   claim before journal.save(site, saved) { site == old @site and follows(old @now, saved) }
   claim before journal.save(_, saved) { remembers_every_write(saved) }
 
@@ -259,32 +215,7 @@ spec fn are_distinct(targets: [Size]) -> Bool {
   }
 }
 
-spec fn is_expected(known: Grid, at: Int, answer: Reading?) -> Bool {
-  if answer is some(reading) {
-    0 <= at < known.states.size
-      and may_show(known.net.breakers[at], known.states[at], reading.times)
-  }
-}
-
 type Intent = install | cancel
-
-// This grid keeps the margins whether or not the write arrives, and is waiting for it.
-pub spec fn allows_for(saved: Grid, id: Str, revision: Revision, times: [Millis]) -> Bool {
-  any at, state in saved.states {
-    settings = saved.net.breakers[at].settings
-    saved.net.breakers[at].id == id
-      and state.unconfirmed is some(write)
-      and write.revision == revision
-      and (times == settings[write.setting].times or times == settings[state.confirmed].times)
-  }
-}
-
-// Each write that has been sent is still waited for, or can no longer arrive.
-pub spec fn remembers_every_write(now: Grid) -> Bool {
-  every Breakers.write(id, revision, times) returned _ {
-    allows_for(now, id, revision, times) or has_moved_past(id, revision)
-  }
-}
 
 // Saves the journal, and then tries to settle these breakers' unconfirmed writes, all at once.
 fn send(site: Path, now: Grid, targets: [Size], intent: Intent) -> List<Reading?> {

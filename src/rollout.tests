@@ -1,7 +1,7 @@
 import random
 import sim
 import system { FakeDisk }
-import ./network { Network }
+import ./network { Millis, Network }
 import ./network_file { Entry }
 import ./samples {
   docks, example, keeps_margins, mill, network_of, north, random_network, south, times_of,
