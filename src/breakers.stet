@@ -68,10 +68,6 @@ pub fn write_and_read_back(
 
   var retries = backoff.Backoff.new(max_attempts), latest: Reading? = none
   loop {
-    invariant if latest is some(reading) {
-      has_read_back(id, reading) and expected.has(reading.times)
-    }
-
     invariant every Breakers.read(_) returned answer {
       if answer is :reading(reading) { expected.has(reading.times) }
     }

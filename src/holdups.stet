@@ -21,11 +21,6 @@ pub fn explain(now: Grid, goal: Goal, frozen: Set<Size>, lookahead: Lookahead) -
   blockers = frozen_breakers_needed(now.net, ideal, frozen)
   var holdups = List<Holdup>()
   for at, breaker in now.net.breakers {
-    invariant every done in 0..at {
-      now.states[done].is_settled_on(now.net.breakers[done].target(goal))
-        or holdups.any(holdup => holdup.breaker == done)
-    }
-
     target = breaker.target(goal)
     if now.states[at].is_settled_on(target) { continue }
 

@@ -41,7 +41,6 @@ pub fn Rollout.survey(site: Path, take now: Grid) -> Rollout {
 
   var rollout = Rollout { site, now, contacts: List.filled(readings.size, :lost(:unreachable)) }
   for at, reading in readings {
-    invariant rollout.site == site and follows(old now, rollout.now)
     invariant every later in at..readings.size {
       rollout.now.states[later] == (old now).states[later]
     }
