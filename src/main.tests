@@ -181,6 +181,43 @@ test "nothing is written while a breaker has a table that it wasn't given" with 
   })
 }
 
+test "an approved table is stray too, if the breaker wasn't given it" with scenarios {
+  with_site(() => {
+    write_file("site/breakers/school.json", `{"revision":1,"times_ms":[500,250,60]}`)
+    before = held()
+    result = run_command("{each("apply", "rollback")} net.json site")
+    expect result.exit_code == 3 and held() == before
+    expect result.stdout == "stray table: school read back [500, 250, 60], and should be on old\n"
+  })
+}
+
+test "nothing is written if the journal can't be saved" with scenarios {
+  with_site(() => {
+    scenarios.main_host().edit_disk(disk => disk.free_bytes = 0)
+    result = run_command("apply net.json site")
+    expect result.exit_code == 3 and result.stdout == "" and is_at(:rollback)
+    expect result.stderr.starts_with("retune: stopped, as the journal can't be saved: ")
+  })
+}
+
+test "an unreachable breaker that's at its goal is reported, and holds up nothing" with scenarios {
+  with_site(() => {
+    is_damaged = each(true, false)
+    if is_damaged {
+      write_file("site/breakers/clinic.json", "")
+    } else {
+      give_fault("clinic", "unreachable")
+    }
+
+    result = run_command("apply net.json site")
+    expect result.exit_code == 0
+    expect result.stdout.ends_with(
+      "unreachable: clinic, taken to be on old\n6 changed, 0 remaining\n"
+    )
+    expect result.stderr.contains("the simulated breaker clinic is damaged") == is_damaged
+  })
+}
+
 test "a temporary table can be approved between runs" with scenarios {
   with_site(() => {
     write_file("draft.json", example_json.replace("[1400, 700, 500]", "[1400, 700, 499]"))

@@ -153,11 +153,11 @@ fn wide_network(size: Size) -> Network {
 
 test "a table that reads back wrong stops the rest of its own wave" {
   sim.set_max_delay(0ms)
-  set_up(wide_network(3 * max_calls))
+  set_up(wide_network(200))
   Breakers.write_time = 100ms
   Breakers.garbles = true
   stopped = run_toward(:retune)
-  expect stopped.now.has_stray() and Breakers.writes == max_calls
+  expect stopped.now.has_stray() and Breakers.writes == 64
   expect stopped.frozen().is_empty()
 
   Breakers.garbles = false
@@ -223,4 +223,32 @@ test "the breakers in a wave are written at the same time" {
   began = Clock.monotonic()
   _ = run_toward(:retune)
   expect is_at(:retune) and 1s <= Clock.monotonic() - began < 2s
+}
+
+test "a call is tried three times, and its breaker is then left alone" {
+  set_up(example())
+  Breakers.silent.add("docks")
+  Breakers.slow.add("school")
+  _ = run_toward(:retune)
+  expect Breakers.read.calls.count(call => call.args.id == "docks") == 3
+  expect Breakers.write.calls.count(call => call.args.id == "docks") == 0
+  expect Breakers.write.calls.count(call => call.args.id == "school") == 3
+}
+
+test "a write that arrives with no answer is confirmed by a reading, after 2 s" {
+  sim.set_max_delay(0ms)
+  set_up(wide_network(1))
+  Breakers.write_time = 1m
+  began = Clock.monotonic()
+  expect run_toward(:retune).now.states[0].is_settled_on(1)
+  expect Breakers.write.calls.size == 1 and Clock.monotonic() - began == 2s
+}
+
+test "a run cancels an earlier run's write by sending the confirmed table to its revision" {
+  set_up(wide_network(1))
+  Breakers.slow.add("docks")
+  _ = run_toward(:retune)
+  Breakers.delayed.clear()
+  _ = run_toward(each(Goal.all))
+  expect Breakers.delayed == List.filled(3, ("docks", Revision(0), [1]))
 }
