@@ -71,6 +71,17 @@ test "a breaker isn't moved from one temporary setting to be left on another" {
   expect "{plan(now, :retune, Set.of([Size(1)]), 4).routes}" == "[[2, 0], [0], [0]]"
 }
 
+test "of two temporary settings, a feeder takes the one that needs fewer writes below it" {
+  temporary_ms: Map<Text, List<Millis>> = Map.of_pairs([("fast", [2, 2, 1]), ("slow", [2, 2, 2])])
+  aside: Map<Text, List<Millis>> = Map.of_pairs([("aside", [0, 0, 0])])
+  net = network_of([
+    Entry { id: "top", old_ms: [2, 1, 2], new_ms: [1, 2, 2], temporary_ms },
+    Entry { id: "a", fed_by: "top", old_ms: [1, 0, 0], new_ms: [0, 1, 0] },
+    Entry { id: "b", fed_by: "top", old_ms: [0, 0, 1], new_ms: [0, 0, 1], temporary_ms: aside },
+  ])
+  expect retune(net) == "[[0, 3, 1], [0, 1], [0]]"
+}
+
 fn Plan.as_order(self, now: Grid) -> Order {
   Order { end: @outcome(now).states, writes: @routes.map(route => route.size - 1) }
 }
@@ -110,7 +121,7 @@ test "a retune from the old tables is as good as the best of every order" {
 }
 
 test "from any safe state, toward either goal, a plan is as good as the best of every order" {
-  var rng = random.new(each(0..1500))
+  var rng = random.new(each(0..4000))
   net = if each(true, false) { random_network(edit rng, 5) } else { tangled_network(edit rng, 5) }
   now = random_grid(edit rng, net)
   frozen = Set.of(positions(net).filter(_ => rng.chance(0.25)))
