@@ -65,23 +65,42 @@ no complete order, the time grows steeply with the lookahead and the number of t
 
 ## How far to trust it
 
-**Proved**
+**Proved**, for a retune and for a rollback
 - In every state that the program can record, each breaker is slower by the margin than all those
-  below it, at every listed current, whichever of the unconfirmed writes have arrived.
-- Every write that's sent, in a retune or a rollback, is allowed for by the state that was last
-  saved to the journal, and is one of that breaker's listed tables.
-- A reading doesn't clear an unconfirmed write until the breaker's revision has moved past it, and
-  only settles a breaker on the table that it shows.
+  below it, at every listed current, whichever of the unconfirmed writes have arrived. The check on
+  a write refuses it only if it could break a margin, or its breaker already has one unconfirmed.
+- Every write that's sent is allowed for by the state that was last saved, and is one of that
+  breaker's listed tables. Each save goes, durably, to the journal that the run loaded, at the site
+  that it locked.
+- Every save keeps each unconfirmed write that was loaded or sent before it, until that breaker has
+  read back a later revision.
+- A saved journal is either refused, or read back with the same tables, unconfirmed writes and stray
+  tables, however the network file has been edited. `setup` doesn't reset a site that has a journal.
+- No wave starts once a breaker has read back a table that it wasn't given, or while the journal has
+  such a table that hasn't been put right. Within a wave, such a reading raises an alarm, and no
+  write is sent without finding the alarm clear.
+- A write is only reported as confirmed, and a breaker as changed, if the breaker has read that table
+  back during the run. Exit code 0 means that the journal has every breaker confirmed on its goal.
 
-**Checked as it runs.** The planner isn't proved. Each write that it proposes goes through the proved
-check, and an unsafe one would end the program before it was sent.
+The claims about a whole run are in src/main.stet and src/rollout.stet, and src/evidence.stet
+defines their terms. They don't say that a run makes progress.
+
+**Checked as it runs**
+- The planner isn't proved. Each write that it proposes goes through the proved check, and an unsafe
+  one would end the program before it was sent.
+- The journal's proof needs each breaker to have its own id, which is checked as the network is read.
 
 **Only tested**
-- That the record matches the real breakers: reading the network file, the journal's contents,
-  acting on the readings, and the simulator. The tests lose and delay calls, kill runs, cut the
-  power and start two runs at once, and look at the tables that the breakers really hold.
-- That the search finishes as many changes as trying every order does, on small random networks.
-- The report, including which breakers hold up a change.
+- That the record matches the real breakers. The proofs stop short of reading the network file, the
+  simulator, holding the lock for the whole run, and a wave's writes all sharing one alarm. They tie
+  a confirmed table to a reading in the run, but not to the latest one. The tests lose and delay
+  calls, kill runs, cut the power and start two runs at once, and look at the tables that the
+  breakers really hold.
+- That a plan is as good as the best of every order, in changes finished, breakers left on temporary
+  tables and writes. That's tried on small random networks, from any safe state, toward either goal.
+- Which breakers hold up a change, against trying every order in the same way. In those tests, the
+  named breakers always allow a safe order, and at most one name in a hundred isn't needed.
+- The wording of the report, the command line, and the retries and time limits.
 
 **Assumed.** A breaker takes a write only at the revision that it's aimed at. Nobody else changes a
-breaker during a run, or while it's unreachable.
+breaker during a run, or while it's unreachable. Nobody else changes the journal.

@@ -144,8 +144,7 @@ fn carry_out(goal: Goal, net: Network, site: Path, lookahead: Lookahead) -> u8 {
     breakers.has_shown(breaker.id, breaker.settings[to].times)
   }
 
-  // It only exits with 0 if the journal has every breaker confirmed on the table that was asked
-  // for.
+  // It only exits with 0 if the journal has every breaker confirmed on its goal.
   claim if succeeds and result == 0 {
     last journal.save(_, saved) returned _ and is_finished(saved, goal)
   }
