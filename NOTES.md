@@ -37,8 +37,8 @@
   doesn't count as remaining.
 - A run first settles an earlier run's unconfirmed write, by writing the last confirmed table again.
 - A table that a breaker wasn't given, even one of its approved ones, stops all writes, including a
-  rollback's and the rest of a wave that's under way. That wave's unsent writes count as unconfirmed.
-  Writes resume once that breaker reads back a table that the journal expects.
+  rollback's and the rest of a wave that's under way. That wave's unsent writes count as
+  unconfirmed. Writes resume once that breaker reads back a table that the journal expects.
 - Only one run can use a site at a time, and a second is refused at once.
 - The network file can be edited between runs. It has to keep the same breakers and fault currents,
   list every table that a breaker may be holding, and have a margin that those tables keep.

@@ -79,8 +79,9 @@ no complete order, the time grows steeply with the lookahead and the number of t
 - No wave starts once a breaker has read back a table that it wasn't given, or while the journal has
   such a table that hasn't been put right. Within a wave, such a reading raises an alarm, and no
   write is sent without finding the alarm clear.
-- A write is only reported as confirmed, and a breaker as changed, if the breaker has read that table
-  back during the run. Exit code 0 means that the journal has every breaker confirmed on its goal.
+- A write is only reported as confirmed, and a breaker as changed, if the breaker has read that
+  table back during the run. Exit code 0 means that the journal has every breaker confirmed on its
+  goal.
 
 The claims about a whole run are in src/main.stet and src/rollout.stet, and src/evidence.stet
 defines their terms. They don't say that a run makes progress.
@@ -88,7 +89,7 @@ defines their terms. They don't say that a run makes progress.
 **Checked as it runs**
 - The planner isn't proved. Each write that it proposes goes through the proved check, and an unsafe
   one would end the program before it was sent.
-- The journal's proof needs each breaker to have its own id, which is checked as the network is read.
+- The journal's proof needs each breaker to have its own id. Reading the network checks that.
 
 **Only tested**
 - That the record matches the real breakers. The proofs stop short of reading the network file, the
