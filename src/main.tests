@@ -167,6 +167,19 @@ test "a write that arrives after its run has ended is picked up by the next" wit
   })
 }
 
+test "a rollback reports undoing a write that had arrived without being confirmed" with scenarios {
+  with_site(() => {
+    give_fault("school", "dies-after-write")
+    expect run_command("apply net.json site").exit_code == 1
+    expect run_command("rollback net.json site").exit_code == 1
+
+    give_fault("school", "healthy")
+    expect run_command("rollback net.json site") == CommandResult {
+      stdout: "wave 1: school -> old\nchanged: school: new -> old\n1 changed, 0 remaining\n",
+    }
+  })
+}
+
 test "nothing is written while a breaker has a table that it wasn't given" with scenarios {
   with_site(() => {
     write_file("site/breakers/clinic.json", `{"revision":1,"times_ms":[1,2,3]}`)
