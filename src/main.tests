@@ -1,5 +1,6 @@
 // These tests run the real main on a simulated machine.
 import json
+import random
 import sim
 import tasks
 import server/scenarios { CommandResult, read_file, run_command, start_command, write_file }
@@ -176,6 +177,44 @@ test "a rollback reports undoing a write that had arrived without being confirme
     give_fault("school", "healthy")
     expect run_command("rollback net.json site") == CommandResult {
       stdout: "wave 1: school -> old\nchanged: school: new -> old\n1 changed, 0 remaining\n",
+    }
+  })
+}
+
+// What the report calls each table that the simulated breakers really hold.
+fn held_names() -> List<Text> {
+  (net, tables) = (example(), held())
+  List.filled_by(tables.size, at => {
+    setting = net.breakers[at].settings.first_where(listed => listed.times == tables[at])
+    copy (setting else panic("a breaker holds a table that isn't listed")).name
+  })
+}
+
+test "over many runs and faults, a report has every change that the breakers show" with scenarios {
+  var rng = random.new(each(0..40))
+  with_site(() => {
+    var reported = held_names()
+    for _ in 0..5 {
+      for breaker in example().breakers {
+        fault = ["unreachable", "dies-after-write", "delays-writes"][rng.below(3)]
+        give_fault(breaker.id, if rng.chance(0.3) { fault } else { "healthy" })
+      }
+
+      before = held_names()
+      stdout = run_command("{["apply", "rollback"][rng.below(2)]} net.json site").stdout
+      after = held_names()
+      for at, breaker in example().breakers {
+        // A breaker that was lost may not have shown its table.
+        line = stdout.lines().first_where(text => text.starts_with("changed: {breaker.id}: "))
+        if not stdout.contains("{breaker.id}, taken to be on") {
+          // If this run didn't change it, an earlier one may have, without being able to say so.
+          from = if before[at] != after[at] { before[at] } else { reported[at] }
+          expect (line is none) == (from == after[at])
+          expect line is none or line == "changed: {breaker.id}: {from} -> {after[at]}"
+        }
+
+        if line?.cut_text(" -> ") is some((_, some(to))) { reported[at] = to }
+      }
     }
   })
 }
