@@ -35,6 +35,8 @@
   that fails is left alone until the next run.
 - An unreachable breaker is taken to be as the journal has it. If that's its goal, it's reported but
   doesn't count as remaining.
+- A breaker is reported as changed if the run leaves it on another table than it found it on, or if
+  the run is the first to confirm an earlier run's write.
 - A run first settles an earlier run's unconfirmed write, by writing the last confirmed table again.
 - A table that a breaker wasn't given, even one of its approved ones, stops all writes, including a
   rollback's and the rest of a wave that's under way. That wave's unsent writes count as

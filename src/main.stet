@@ -151,20 +151,20 @@ fn carry_out(goal: Goal, net: Network, site: Path, lookahead: Lookahead) -> u8 {
 
   start = journal.load(site, net)
   var job = Rollout.survey(site, start)
+  found = job.now
   job.run(goal, lookahead, (wave_number, step, is_confirmed) => {
     Console.print(report.write_line(net, wave_number, step, is_confirmed))
   }) catch e {
-    print_lines(report.changes(start, job.now))
+    print_lines(report.changes(start, found, job.now))
     return io.report(stopped, "retune: stopped, as the journal can't be saved: {e}")
   }
 
-  print_outcome(start, job, goal, lookahead)
+  print_outcome(report.changes(start, found, job.now), job, goal, lookahead)
 }
 
-fn print_outcome(start: Grid, job: Rollout, goal: Goal, lookahead: Lookahead) -> u8 {
+fn print_outcome(changes: [Text], job: Rollout, goal: Goal, lookahead: Lookahead) -> u8 {
   claim if result == 0 { is_finished(job.now, goal) }
 
-  changes = report.changes(start, job.now)
   print_lines(changes + report.troubles(job))
   if job.now.has_stray() {
     return io.report(stopped, "retune: stopped, as a breaker has a table that it wasn't given")

@@ -16,20 +16,24 @@ pub fn write_line(net: Network, wave_number: Int, step: Step, is_confirmed: Bool
   if is_confirmed { line } else { "{line} (not confirmed)" }
 }
 
-// Has a line for each breaker that has confirmed a setting other than the one that it began with.
-pub fn changes(start: Grid, end: Grid) -> List<Text> {
+// Has a line for each breaker that has confirmed a setting other than the one that the run `found`
+// it on, or else the one in the journal that it `loaded`. Those differ if an earlier run's write
+// arrived without being confirmed.
+pub fn changes(loaded: Grid, found: Grid, end: Grid) -> List<Text> {
   claim before change_line(breaker, _, to) {
     any at in 0..end.states.size {
       breaker == end.net.breakers[at]
         and to == end.states[at].confirmed
-        and at < start.states.size
-        and to != start.states[at].confirmed
+        and at < min(loaded.states.size, found.states.size)
+        and (to != found.states[at].confirmed or to != loaded.states[at].confirmed)
     }
   }
 
   var lines = List<Text>()
   for at, breaker in end.net.breakers {
-    (from, to) = (start.states[at].confirmed, end.states[at].confirmed)
+    (recorded, found_on) = (loaded.states[at].confirmed, found.states[at].confirmed)
+    to = end.states[at].confirmed
+    from = if found_on != to { found_on } else { recorded }
     if from != to { lines.push(change_line(breaker, from, to)) }
   }
 
