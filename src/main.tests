@@ -252,6 +252,17 @@ test "nothing is written if the journal can't be saved" with scenarios {
   })
 }
 
+test "a stray table is reported even if the journal can't be saved" with scenarios {
+  with_site(() => {
+    write_file("site/breakers/clinic.json", `{"revision":1,"times_ms":[9000,9000,9000]}`)
+    scenarios.main_host().edit_disk(disk => disk.free_bytes = 0)
+    result = run_command("apply net.json site")
+    expect result.exit_code == 3
+    expect result.stdout
+      == "stray table: clinic read back [9000, 9000, 9000], and should be on old\n"
+  })
+}
+
 test "an unreachable breaker that's at its goal is reported, and holds up nothing" with scenarios {
   with_site(() => {
     is_damaged = each(true, false)
