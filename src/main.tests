@@ -263,6 +263,26 @@ test "a stray table is reported even if the journal can't be saved" with scenari
   })
 }
 
+test "wherever the disk fails, a run that has started names each breaker in trouble"
+    with scenarios {
+  with_site(() => {
+    give_fault("docks", "unreachable")
+    is_stray = each(true, false)
+    if is_stray {
+      write_file("site/breakers/clinic.json", `{"revision":1,"times_ms":[1,2,3]}`)
+    }
+
+    command = each("apply", "rollback")
+    result = simulate(() => run_command("{command} net.json site"))
+
+    // Any other code is from a run that was killed, or refused before it called a breaker.
+    if result.exit_code is 0 | 1 | 3 {
+      expect result.stdout.contains("unreachable: docks, taken to be on old\n")
+      expect not is_stray or result.stdout.contains(": clinic")
+    }
+  })
+}
+
 test "an unreachable breaker that's at its goal is reported, and holds up nothing" with scenarios {
   with_site(() => {
     is_damaged = each(true, false)
