@@ -155,7 +155,7 @@ fn carry_out(goal: Goal, net: Network, site: Path, lookahead: Lookahead) -> u8 {
   job.run(goal, lookahead, (wave_number, step, is_confirmed) => {
     Console.print(report.write_line(net, wave_number, step, is_confirmed))
   }) catch e {
-    print_lines(report.changes(start, found, job.now))
+    print_lines(report.changes(start, found, job.now) + report.troubles(job))
     return io.report(stopped, "retune: stopped, as the journal can't be saved: {e}")
   }
 
