@@ -374,6 +374,17 @@ test "apply, rollback and their reports all follow --lookahead" with scenarios {
   })
 }
 
+test "a long lookahead ends at once when no order could do more" with scenarios {
+  with_site(() => {
+    write_file("draft.json", example_json.replace("[1400, 700, 500]", "[1400, 700, 499]"))
+    expect run_command("plan draft.json --lookahead 30") == run_command("plan draft.json")
+
+    give_fault("docks", "unreachable")
+    held_up = run_command("apply net.json site --lookahead 30")
+    expect held_up.stdout.ends_with("3 changed, 3 remaining\n")
+  })
+}
+
 test "a lookahead that isn't a whole number from 1 up is refused" with scenarios {
   with_site(() => {
     command = each("plan net.json", "apply net.json site", "rollback net.json site")
