@@ -127,3 +127,30 @@ test "from any safe state, toward either goal, a plan is as good as the best of 
   frozen = Set.of(positions(net).filter(_ => rng.chance(0.25)))
   compare_with_every_order(now, Goal.all[rng.below(2)], frozen, rng.between(1, 4))
 }
+
+test "with no limit on the lookahead, a plan still ends, and does all that any order can" {
+  var rng = random.new(each(0..1000))
+  net = random_network(edit rng, 5)
+  now = random_grid(edit rng, net)
+  frozen = Set.of(positions(net).filter(_ => rng.chance(0.25)))
+  goal = Goal.all[rng.below(2)]
+  score = plan(now, goal, frozen, Int.max_value()).as_order(now).score(net, goal)
+
+  orders = allowed_orders(net, now.states, goal, frozen, Int.max_value())
+  best = orders.map(order => order.score(net, goal)).min() else panic("doing nothing is allowed")
+  expect (score.unfinished, score.left_on_temporary) == (best.unfinished, best.left_on_temporary)
+}
+
+test "two breakers that have to take turns, in many small steps, are planned at once" {
+  steps = each(1..=10)
+  var top = Entry { id: "top", old_ms: [steps + 1, 1], new_ms: [1, steps + 1] }
+  var fed = Entry { id: "fed", fed_by: "top", old_ms: [steps, 0], new_ms: [0, steps] }
+  for step in 0..steps {
+    top.temporary_ms["{step}"] = [steps + 1 - step, step + 2]
+    fed.temporary_ms["{step}"] = [steps - step, step]
+  }
+
+  found = plan(Grid.on_old_settings(network_of([top, fed])), :retune, Set(), steps + 1)
+  expect found.end(0) == 1 and found.end(1) == 1
+  expect found.routes.map(route => route.size - 1) == [steps + 1, steps]
+}
