@@ -59,9 +59,13 @@ It's JSON, like [example/network.json](example/network.json).
 | `breakers[].temporary_ms` | Approved temporary tables, by name, if there are any. |
 
 The search considers every order that writes each breaker up to four times, which `--lookahead N`
-changes. Planning 10,000 breakers with two temporary tables each takes about a second. When there's
-no complete order, the time grows steeply with the lookahead and the number of temporary tables:
-1,000 breakers with ten each take about a minute.
+changes. It tries short orders first, and stops once it can tell that no order would finish more.
+Planning 10,000 breakers with two temporary tables each takes well under a second.
+
+Time and memory grow steeply if any breaker really needs many writes, since the whole network is
+then searched that far. With 1,000 breakers that have ten temporary tables each, needing four writes
+takes seconds, and needing five takes minutes. On rare networks, the search can't tell that a change
+is impossible, and goes all the way to the lookahead. So raise that a step at a time.
 
 ## How far to trust it
 

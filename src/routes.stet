@@ -4,7 +4,8 @@
 // breaking the margin between them. The network has no loops, so if every such pair can, the whole
 // network can. The best routes are therefore found one breaker at a time, from the far ends inward.
 import ./grid { Grid, State, are_coordinated }
-import ./network { Breaker, Goal }
+import ./network { Breaker, Goal, Network }
+import ./reach { Matrix, Reach }
 
 // The most writes to one breaker that a search considers.
 pub type Lookahead = Int where it >= 1
@@ -26,7 +27,7 @@ fn states_by_stop(now: Grid, at: Size) -> List<State> {
 }
 
 // `fits[lower][a][b]` says whether lower's feeder at stop a keeps the margin with lower at stop b.
-pub type Links { fits: List<List<List<Bool>>> }
+pub type Links { fits: List<Matrix> }
 
 fn Links.new(now: Grid) -> Links {
   fits = List.filled_by(now.states.size, lower => {
@@ -63,12 +64,27 @@ pub fn Links.can_interleave(self, one: Size, route: [Stop], other: Size, others:
 // Less is better, and an earlier field outweighs the later ones.
 data Cost is Ordered { unfinished: Int, left_on_temporary: Int, writes: Int }
 
+fn Cost.new(breaker: Breaker, route: [Stop], goal: Goal) -> Cost {
+  end = route[route.size - 1]
+  Cost {
+    unfinished: if end == breaker.target(goal) { 0 } else { 1 },
+    left_on_temporary: if breaker.is_temporary(end) { 1 } else { 0 },
+    writes: route.size - 1,
+  }
+}
+
 fn Cost.plus(self, other: Cost) -> Cost {
   Cost {
     unfinished: @unfinished + other.unfinished,
     left_on_temporary: @left_on_temporary + other.left_on_temporary,
     writes: @writes + other.writes,
   }
+}
+
+// What these routes leave undone, however many writes they take.
+fn shortfall(net: Network, routes: [Route], goal: Goal) -> (Int, Int) {
+  costs = List.filled_by(routes.size, at => Cost.new(net.breakers[at], routes[at], goal))
+  (costs.sum(cost => cost.unfinished), costs.sum(cost => cost.left_on_temporary))
 }
 
 // A route, and what it costs along with the best routes below it that fit.
@@ -80,47 +96,50 @@ fn may_end_on(breaker: Breaker, start: Stop, end: Stop, goal: Goal) -> Bool {
 }
 
 // Lists a breaker's routes of up to `max_writes` writes. Staying where it is always counts as one.
-fn candidates(breaker: Breaker, start: Stop, goal: Goal, max_writes: Int) -> List<Candidate> {
+fn list_routes(
+  breaker: Breaker,
+  moves: Matrix,
+  start: Stop,
+  goal: Goal,
+  max_writes: Int,
+) -> List<Route> {
   var walks: List<Route> = [[start]], next = 0
   while next < walks.size and walks[next].size <= max_writes {
     walk = walks[next]
-    for setting in 0..breaker.settings.size {
-      if setting != walk.last() { walks.push(walk + [setting]) }
+    for setting, is_open in moves[walk[walk.size - 1]] {
+      if is_open { walks.push(walk + [setting]) }
     }
 
     next += 1
   }
 
-  var found = List<Candidate>()
-  for route in take walks {
-    end = route[route.size - 1]
-    if route.size > 1 and not may_end_on(breaker, start, end, goal) { continue }
-    cost = Cost {
-      unfinished: if end == breaker.target(goal) { 0 } else { 1 },
-      left_on_temporary: if breaker.is_temporary(end) { 1 } else { 0 },
-      writes: route.size - 1,
-    }
-
-    found.push(Candidate { route, cost })
-  }
-
-  found
+  walks.retain(walk => walk.size == 1 or may_end_on(breaker, start, walk[walk.size - 1], goal))
+  walks
 }
 
-pub type Plan { pub readonly links: Links, pub readonly routes: List<Route> }
+pub type Plan { pub readonly links: Links, reach: Reach, pub readonly routes: List<Route> }
+
+// A plan that writes nothing yet.
+fn Plan.new(now: Grid, frozen: Set<Size>) -> Plan {
+  starts = List.filled_by(now.states.size, at => present_stop(now, at))
+  links = Links.new(now)
+  reach = Reach.new(now.net, links.fits, starts, frozen)
+  Plan { links, reach, routes: starts.map(start => [start]) }
+}
 
 // Finds routes that bring as many breakers to the goal as it can, and never move a frozen one.
 pub fn plan(now: Grid, goal: Goal, frozen: Set<Size>, lookahead: Lookahead) -> Plan {
-  routes: List<Route> = List.filled_by(now.states.size, at => [present_stop(now, at)])
-  var found = Plan { links: Links.new(now), routes }
+  net = now.net
+  var found = Plan.new(now, frozen)
+  unavoidable = shortfall(net, found.best_ends(net, goal), goal)
 
   // Short routes are far quicker to search, and usually enough. Where one search ends, the next
   // may get further, and each one that writes anything lowers the cost, so this ends.
-  while not found.is_complete(now, goal, frozen) {
+  while shortfall(net, found.routes, goal) > unavoidable {
     var extended = copy found
     for max_writes in 1..=lookahead {
-      extended = found.followed_by(found.search(now, goal, frozen, max_writes))
-      if extended.is_complete(now, goal, frozen) { break }
+      extended = found.followed_by(found.search(net, goal, max_writes))
+      if shortfall(net, extended.routes, goal) == unavoidable { break }
     }
 
     if extended.routes == found.routes { break }
@@ -139,14 +158,6 @@ pub fn Plan.outcome(self, now: Grid) -> Grid {
   Grid.new(now.net, states) catch _ { panic("routes that interleave end safely") }
 }
 
-fn Plan.is_complete(self, now: Grid, goal: Goal, frozen: Set<Size>) -> Bool {
-  for at, breaker in now.net.breakers {
-    if @end(at) != breaker.target(goal) and not frozen.has(at) { return false }
-  }
-
-  true
-}
-
 fn Plan.followed_by(self, more: [Route]) -> Plan {
   var longer = copy self
   for at, route in more { longer.routes[at].extend(route[1..]) }
@@ -154,12 +165,40 @@ fn Plan.followed_by(self, more: [Route]) -> Plan {
 }
 
 // Finds the cheapest routes that go on from the end of this plan.
-fn Plan.search(self, now: Grid, goal: Goal, frozen: Set<Size>, max_writes: Int) -> List<Route> {
+fn Plan.search(self, net: Network, goal: Goal, max_writes: Int) -> List<Route> {
+  @links.cheapest(net, goal, at => {
+    list_routes(net.breakers[at], @reach.moves[at], @end(at), goal, max_writes)
+  })
+}
+
+// Finds the best stops to end on that haven't been ruled out, each as a route with no writes. No
+// order does better, whatever the lookahead.
+fn Plan.best_ends(self, net: Network, goal: Goal) -> List<Route> {
+  Links { fits: @reach.pairs }.cheapest(net, goal, at => {
+    breaker = net.breakers[at]
+    var ends: List<Route> = [[@end(at)]]
+    for end in 0..breaker.settings.size {
+      is_in_reach = @reach.moves[at].any(row => row[end])
+      if is_in_reach and may_end_on(breaker, @end(at), end, goal) { ends.push([end]) }
+    }
+
+    ends
+  })
+}
+
+// Chooses one of each breaker's routes, so that they all interleave at the lowest cost.
+fn Links.cheapest(
+  self,
+  net: Network,
+  goal: Goal,
+  routes_of: fn(Size) -> List<Route>,
+) -> List<Route> {
   // For each breaker, the routes that everything below it can work with, cheapest first.
-  var workable = List.filled(now.states.size, List<Candidate>())
-  for at, breaker in reverse now.net.breakers {
-    var options = candidates(breaker, @end(at), goal, if frozen.has(at) { 0 } else { max_writes })
-    for lower in now.net.feeds[at] {
+  var workable = List.filled(net.breakers.size, List<Candidate>())
+  for at, breaker in reverse net.breakers {
+    var options =
+      routes_of(at).map(route => Candidate { route, cost: Cost.new(breaker, route, goal) })
+    for lower in net.feeds[at] {
       var kept = List<Candidate>()
       for option in take options {
         below = @first_to_fit(at, option.route, lower, workable[lower]) else continue
@@ -174,7 +213,7 @@ fn Plan.search(self, now: Grid, goal: Goal, frozen: Set<Size>, max_writes: Int) 
   }
 
   var chosen = List<Route>()
-  for at, breaker in now.net.breakers {
+  for at, breaker in net.breakers {
     best = match breaker.feeder {
       some(upper) => @first_to_fit(upper, chosen[upper], at, workable[at])?.route
       none => workable[at].first()?.route
@@ -186,12 +225,12 @@ fn Plan.search(self, now: Grid, goal: Goal, frozen: Set<Size>, max_writes: Int) 
   chosen
 }
 
-fn Plan.first_to_fit(
+fn Links.first_to_fit(
   self,
   upper: Size,
   route: [Stop],
   lower: Size,
   options: [Candidate],
 ) -> read Candidate? {
-  options.first_where(option => @links.can_interleave(upper, route, lower, option.route))
+  options.first_where(option => @can_interleave(upper, route, lower, option.route))
 }

@@ -91,8 +91,8 @@ fn compare_with_every_order(now: Grid, goal: Goal, frozen: Set<Size>, lookahead:
   orders = allowed_orders(net, now.states, goal, frozen, lookahead)
   best = orders.map(order => order.score(net, goal)).min() else panic("doing nothing is allowed")
 
-  nothing = plan(now, goal, Set.of(positions(net)), 1)
-  once = nothing.followed_by(nothing.search(now, goal, frozen, lookahead)).as_order(now)
+  nothing = Plan.new(now, frozen)
+  once = nothing.followed_by(nothing.search(net, goal, lookahead)).as_order(now)
   expect once.is_allowed(net, now.states, goal)
   expect once.score(net, goal) == best
 
