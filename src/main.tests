@@ -73,6 +73,15 @@ test "a site is set up once, and its breakers can be given faults" with scenario
   })
 }
 
+test "a breaker can have a long name in another alphabet" with scenarios {
+  with_example(() => {
+    id = "Подстанция Северная, ячейка 12, выключатель ввода"
+    write_file("net.json", example_json.replace("school", id))
+    expect run_command("setup net.json site") == CommandResult {}
+    expect run_command("apply net.json site").stdout.contains("changed: {id}: old -> new\n")
+  })
+}
+
 // The tables that the simulated breakers really hold.
 fn held() -> List<List<Millis>> {
   example().breakers.map(breaker => {
