@@ -1,6 +1,7 @@
 import system { FakeDisk }
 import ./breakers { Alarm }
-import ./samples { example }
+import ./network_file { Entry }
+import ./samples { example, network_of }
 
 with Fs, Disk, FileInfo, FileControl = FakeDisk.new(), Alarm = breakers.Flag.new()
 
@@ -42,6 +43,19 @@ test "of two writes at once to one revision, the breaker takes one" {
     readings = simulate(only: [], () => { tasks.map_index(2, at => write_to_school([at, at, at])) })
 
     expect readings[0] == readings[1] and readings[0]?.revision == 1
+  }
+}
+
+test "each id has a breaker of its own, whatever its length and characters" {
+  stem =
+    each("x", ".", "/", "%", "+", "я", "変").repeat(each(1, 2, 28, 42, 83, 249, 250, 251, 2000))
+  ids = ["", "1", "2"].map(ending => stem + ending)
+  create("site", network_of(ids.map(id => Entry { id, old_ms: [9], new_ms: [9] })))
+  with Breakers = Simulator { site: "site" } {
+    for at, id in ids { expect Breakers.write(id, 0, [at]) == :sent }
+    for at, id in ids {
+      expect breakers.read(id) == Reading { revision: 1, times: [at] }
+    }
   }
 }
 
