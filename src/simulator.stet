@@ -1,6 +1,8 @@
 // Simulated breakers. Each is a file in the site's folder, so it keeps its table between commands.
+import codec
 import io
 import json { Json }
+import sha256
 import system
 import tasks
 import ./breakers { Breakers }
@@ -46,7 +48,14 @@ fn Device.receive(edit self, revision: Revision, times: [Millis]) {
 
 pub data Unusable { message: Text }
 
-fn device_path(site: Path, id: Str) -> Path { "{site}/breakers/{id.percent_encode()}.json" }
+const max_file_name_bytes = 255
+
+// An id that's too long for a file's name goes by its hash. No encoded id has a plus sign.
+fn device_path(site: Path, id: Str) -> Path {
+  var name = "{id.percent_encode()}.json"
+  if name.size > max_file_name_bytes { name = "+{codec.hex(sha256.sha256(id))}.json" }
+  "{site}/breakers/{name}"
+}
 
 fn decode(id: Str, saved: [u8]?) -> Device {
   contents = saved else fail Unusable { message: "there's no simulated breaker {id}" }
