@@ -177,6 +177,16 @@ test "a write that arrives after its run has ended is picked up by the next" wit
   })
 }
 
+test "giving a breaker delays-writes again doesn't deliver its write" with scenarios {
+  with_site(() => {
+    give_fault("docks", "delays-writes")
+    expect run_command("apply net.json site").exit_code == 1
+    before = held()
+    give_fault("docks", "delays-writes")
+    expect held() == before
+  })
+}
+
 test "a rollback reports undoing a write that had arrived without being confirmed" with scenarios {
   with_site(() => {
     give_fault("school", "dies-after-write")
