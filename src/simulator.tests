@@ -37,6 +37,20 @@ test "each fault shows as it should, and leaves what it should once it's cleared
   }
 }
 
+test "a delayed write arrives once, at the first change of fault" (faults: List<Fault>) {
+  create("site", example())
+  set_fault("site", "school", :delays_writes)
+  with Breakers = Simulator { site: "site" } { _ = write_to_school(written.times) }
+
+  for at, fault in faults {
+    set_fault("site", "school", fault)
+    has_changed = faults[..at + 1].any(given => given is not :delays_writes)
+    device = load("site", "school")
+    expect Reading { revision: device.revision, times: device.times_ms }
+      == if has_changed { written } else { untouched }
+  }
+}
+
 test "of two writes at once to one revision, the breaker takes one" {
   create("site", example())
   with Breakers = Simulator { site: "site" } {
