@@ -94,6 +94,7 @@ pub fn create(site: Path, net: Network) {
 
 pub fn set_fault(site: Path, id: Str, fault: Fault) {
   change(site, id, (edit device) => {
+    if device.fault == fault { return }
     device.fault = fault
     if device.delayed_ms.take() is some(times) { device.take_table(times) }
   })
