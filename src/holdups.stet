@@ -30,10 +30,7 @@ pub fn explain(now: Grid, goal: Goal, frozen: Set<Size>, lookahead: Lookahead) -
     } else if not blockers[at].is_empty() {
       :waits_for(blockers[at])
     } else {
-      // The ideal plan only got here over several searches, so this is beyond the lookahead.
-      :no_order(
-        neighbors.filter(other => not fits(ideal, at, [target], other, ideal.routes[other][0]))
-      )
+      panic("a change that needs no frozen breaker has already been made")
     }
 
     holdups.push(Holdup { breaker: at, cause })
