@@ -3,12 +3,22 @@
 ## Open questions
 - **Should a retune start if it's known that it can't finish?** The spec reports remaining changes,
   so it does: it makes the changes that are safe, and reports the others.
-- **Is it worth leaving a breaker on a temporary setting so that others can change?** We say no. A
-  temporary setting is only written if the plan also takes the breaker off it again.
+- **Is it worth leaving a breaker on a temporary setting so that others can change?** Only if it's
+  already there. A temporary setting is only written if the plan also takes the breaker off it again.
+  But after a failure, the new plan puts finishing changes first, even one that closes that breaker's
+  way back. The alternative is to leave temporary settings first, and finish fewer changes.
+- **Must every breaker that's named as holding up a change be needed for it?** We say no. The report
+  names those that one best order needs. Where there's a choice of temporary tables, another order
+  may need fewer, so a repair could be hurried for nothing. The alternative is to plan again for each
+  name, which is slow when many breakers are unreachable.
 - **When two changes compete, should the one that was only waiting for a breaker win?** We say no.
   Where no order finishes everything, a breaker that's on a temporary table may free one change by
   staying there and another by leaving. The plan takes the better order, so a change can be held up
   again once the breakers that it named are back. The report then gives its new cause.
+- **What should happen to a site that has lost its journal?** `apply` and `rollback` refuse it.
+  `setup` takes it for an unfinished setup, and remakes every breaker on its old table, without a
+  warning and in no particular order. The alternative is to rebuild the journal from readings, which
+  can't show a write that's still on its way.
 - **Is there one margin, or one for each breaker?** There's one for the whole network.
 
 ## What must always hold
@@ -23,14 +33,15 @@
 ## Other rules
 - The breakers that hold up a change are the unreachable ones that the best order needs for it. The
   change goes through once they're back, unless it competes with another or needs a longer
-  lookahead. When several are named, on rare occasions another order could do without one of them.
+  lookahead.
 - A network is refused if its old tables, or its new ones, break the margin among themselves.
 - Times aren't interpolated between the listed currents, and needn't fall as the current rises.
 - A plan finishes as many changes as it can, then leaves as few breakers as it can on temporary
   tables, and then uses the fewest writes of the orders that it searched. It may move a breaker
   that's already at its goal, but always brings it back.
-- A breaker can be left on a temporary table if a failure partway blocks both ways off it. That's
-  reported as a remaining change. A failure never starts a rollback by itself.
+- A failure partway can leave a breaker on a temporary table, if both ways off it are blocked or
+  staying finishes more changes. That's reported as a remaining change. A failure never starts a
+  rollback by itself.
 - A call is tried three times, for up to 2 s each, with up to 64 breakers called at once. A breaker
   that fails is left alone until the next run.
 - An unreachable breaker is taken to be as the journal has it. If that's its goal, it's reported but
@@ -41,6 +52,9 @@
 - A table that a breaker wasn't given, even one of its approved ones, stops all writes, including a
   rollback's and the rest of a wave that's under way. That wave's unsent writes count as
   unconfirmed. Writes resume once that breaker reads back a table that the journal expects.
+- A run that stops with exit code 3 reports its changes, stray tables and lost breakers, but not the
+  changes that remain. If a run is killed, or can't save the journal, the next only knows of a stray
+  table by reading that breaker again.
 - Only one run can use a site at a time, and a second is refused at once.
 - The network file can be edited between runs. It has to keep the same breakers and fault currents,
   list every table that a breaker may be holding, and have a margin that those tables keep.

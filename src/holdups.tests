@@ -183,3 +183,17 @@ test "a change that competes with another can be held up again, and then names t
   expect next.states.map(state => state.confirmed) == [1, 0, 0, 0]
   expect explain(next, :retune, Set.of([far]), 4).last()?.cause == :waits_for([far])
 }
+
+// With "slower", `top` has to change first, and with "slow" it needn't. See NOTES.md's questions.
+test "a change names the breakers that one best order needs, though another may need fewer" {
+  temporary_ms: Map<Text, List<Millis>> = Map.of_pairs([("slower", [3, 3]), ("slow", [2, 2])])
+  net = network_of([
+    Entry { id: "top", old_ms: [3, 3], new_ms: [4, 4] },
+    Entry { id: "middle", fed_by: "top", old_ms: [2, 1], new_ms: [1, 2], temporary_ms },
+    Entry { id: "far", fed_by: "middle", old_ms: [1, 0], new_ms: [0, 1] },
+  ])
+  (top, middle, far) = (Size(0), Size(1), Size(2))
+  frozen = Set.of([top, far])
+  expect explain(stalled(net, frozen), :retune, frozen, 4)[middle].cause == :waits_for([top, far])
+  expect stalled(net, Set.of([top])).states[middle].is_settled_on(1)
+}

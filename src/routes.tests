@@ -60,6 +60,18 @@ test "a breaker that can't finish leaves its temporary setting if it can" {
   expect plan(now, :retune, Set.of([mill, docks]), 4).routes[north] == [2, 0]
 }
 
+// See NOTES.md's questions.
+test "a breaker stays on its temporary setting if that lets another change finish" {
+  temporary_ms: Map<Text, List<Millis>> = Map.of_pairs([("slow", [2, 2])])
+  net = network_of([
+    Entry { id: "top", old_ms: [2, 1], new_ms: [1, 2], temporary_ms },
+    Entry { id: "frozen", fed_by: "top", old_ms: [1, 0], new_ms: [0, 1] },
+    Entry { id: "free", fed_by: "top", old_ms: [1, 0], new_ms: [0, 1] },
+  ])
+  now = Grid.new(net, [State { confirmed: 2 }, State { confirmed: 0 }, State { confirmed: 0 }])
+  expect "{plan(now, :retune, Set.of([Size(1)]), 4).routes}" == "[[2], [0], [0, 1]]"
+}
+
 test "a breaker isn't moved from one temporary setting to be left on another" {
   temporary_ms: Map<Text, List<Millis>> = Map.of_pairs([("here", [5, 1]), ("next", [4, 4])])
   net = network_of([
