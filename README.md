@@ -44,6 +44,7 @@ each one may be holding.
 | 1 | Some changes remain, and each has its cause. |
 | 2 | The command line, the network or the site can't be used. No breaker's table was changed. |
 | 3 | The run stopped: a breaker has a table that it wasn't given, or the journal can't be saved. |
+| 101, 141 | The run's output couldn't be written, or it hit a bug. As after a kill, run it again. |
 
 ## The network file
 
@@ -88,7 +89,7 @@ is impossible, and goes all the way to the lookahead. So raise that a step at a 
   goal.
 
 The claims about a whole run are in src/main.stet and src/rollout.stet, and src/evidence.stet
-defines their terms. They don't say that a run makes progress.
+defines their terms. They don't say that a run makes progress, or that its report is complete.
 
 **Checked as it runs**
 - The planner isn't proved. Each write that it proposes goes through the proved check, and an unsafe
@@ -104,8 +105,10 @@ defines their terms. They don't say that a run makes progress.
 - That a plan is as good as the best of every order, in changes finished, breakers left on temporary
   tables and writes. That's tried on small random networks, from any safe state, toward either goal.
 - Which breakers hold up a change, against trying every order in the same way. In those tests, the
-  named breakers always allow a safe order, and at most one name in a hundred isn't needed.
-- The wording of the report, the command line, and the retries and time limits.
+  named breakers always allow a safe order, and at most one name in a hundred isn't needed. A
+  particular network can have more.
+- That the report lists every change, stray table and lost breaker, and words them rightly.
+- The command line, including which goal each command heads for, and the retries and time limits.
 
 **Assumed.** A breaker takes a write only at the revision that it's aimed at. Nobody else changes a
 breaker during a run, or while it's unreachable. Nobody else changes the journal.
