@@ -1,25 +1,14 @@
 # Notes
 
 ## Open questions
-- **Should a retune start if it's known that it can't finish?** The spec reports remaining changes,
-  so it does: it makes the changes that are safe, and reports the others.
-- **Is it worth leaving a breaker on a temporary setting so that others can change?** Only if it's
-  already there. A temporary setting is only written if the plan also takes the breaker off it again.
-  But after a failure, the new plan puts finishing changes first, even one that closes that breaker's
-  way back. The alternative is to leave temporary settings first, and finish fewer changes.
 - **Must every breaker that's named as holding up a change be needed for it?** We say no. The report
   names those that one best order needs. Where there's a choice of temporary tables, another order
   may need fewer, so a repair could be hurried for nothing. The alternative is to plan again for each
   name, which is slow when many breakers are unreachable.
-- **When two changes compete, should the one that was only waiting for a breaker win?** We say no.
-  Where no order finishes everything, a breaker that's on a temporary table may free one change by
-  staying there and another by leaving. The plan takes the better order, so a change can be held up
-  again once the breakers that it named are back. The report then gives its new cause.
 - **What should happen to a site that has lost its journal?** `apply` and `rollback` refuse it.
   `setup` takes it for an unfinished setup, and remakes every breaker on its old table, without a
   warning and in no particular order. The alternative is to rebuild the journal from readings, which
   can't show a write that's still on its way.
-- **Is there one margin, or one for each breaker?** There's one for the whole network.
 
 ## What must always hold
 1. At every listed fault current, each breaker is slower than every breaker that it feeds, by at
@@ -34,14 +23,20 @@
 - The breakers that hold up a change are the unreachable ones that the best order needs for it. The
   change goes through once they're back, unless it competes with another or needs a longer
   lookahead.
+- There's one margin for the whole network.
 - A network is refused if its old tables, or its new ones, break the margin among themselves.
 - Times aren't interpolated between the listed currents, and needn't fall as the current rises.
+- A retune that can't finish still makes its safe changes, and reports the others.
 - A plan finishes as many changes as it can, then leaves as few breakers as it can on temporary
   tables, and then uses the fewest writes of the orders that it searched. It may move a breaker
   that's already at its goal, but always brings it back.
-- A failure partway can leave a breaker on a temporary table, if both ways off it are blocked or
-  staying finishes more changes. That's reported as a remaining change. A failure never starts a
-  rollback by itself.
+- When two changes compete, the better order wins, even over one that was only waiting for a
+  breaker. So a change can be held up again once the breakers that it named are back, and the report
+  then gives its new cause.
+- A temporary table is only written if the plan also takes the breaker off it again. But after a
+  failure, finishing changes comes before leaving a temporary table. So a breaker stays on one if
+  both ways off it are blocked, or if staying finishes more changes. That's reported as a remaining
+  change. A failure never starts a rollback by itself.
 - A call is tried three times, for up to 2 s each, with up to 64 breakers called at once. A breaker
   that fails is left alone until the next run.
 - An unreachable breaker is taken to be as the journal has it. If that's its goal, it's reported but

@@ -159,7 +159,7 @@ test "the next run makes the change, whether or not the named breakers' writes h
 }
 
 // While `far` is unreachable, `middle` can go back to its old table, which frees `top`, or stay on
-// its temporary one, which frees `near`. This is the open question in NOTES.md.
+// its temporary one, which frees `near`. The better order wins.
 test "a change that competes with another can be held up again, and then names the next breaker" {
   temporary_ms: Map<Text, List<Millis>> = Map.of_pairs([("t", [2, 2, 2])])
   near_temporary: Map<Text, List<Millis>> = Map.of_pairs([("t", [0, 1, 1])])

@@ -60,7 +60,7 @@ test "a breaker that can't finish leaves its temporary setting if it can" {
   expect plan(now, :retune, Set.of([mill, docks]), 4).routes[north] == [2, 0]
 }
 
-// See NOTES.md's questions.
+// Finishing changes comes before leaving a temporary table.
 test "a breaker stays on its temporary setting if that lets another change finish" {
   temporary_ms: Map<Text, List<Millis>> = Map.of_pairs([("slow", [2, 2])])
   net = network_of([
