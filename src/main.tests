@@ -3,7 +3,9 @@ import json
 import random
 import sim
 import tasks
-import server/scenarios { CommandResult, read_file, run_command, start_command, write_file }
+import server/scenarios {
+  CommandResult, read_file, remove_file, run_command, start_command, write_file,
+}
 
 import ./network { Millis }
 import ./network_file { Entry, NetworkFile }
@@ -418,6 +420,20 @@ test "a site without a journal is refused" with scenarios {
     expect run_command("apply net.json .").exit_code == 2
     write_file("site/journal.json", "")
     expect run_command("apply net.json site").exit_code == 2 and is_at(:rollback)
+  })
+}
+
+test "setup doesn't reset a retuned site that has lost its journal" with scenarios {
+  with_site(() => {
+    expect run_command("apply net.json site").exit_code == 0
+    remove_file("site/journal.json")
+    expect run_command("setup net.json site") == refused(
+      "the journal of site is missing, and breakers/docks.json has taken a write. "
+        + "Set up a new site in a fresh folder."
+    )
+
+    expect is_at(:retune) and read_file("site/journal.json") is none
+    expect run_command("{each("apply", "rollback")} net.json site").exit_code == 2
   })
 }
 
