@@ -437,6 +437,92 @@ test "setup doesn't reset a retuned site that has lost its journal" with scenari
   })
 }
 
+fn all_files() -> Map<Text, List<u8>> {
+  var files = Map<Text, List<u8>>()
+  scenarios.main_host().edit_disk(disk => files = disk.files)
+  files
+}
+
+// None of these breakers feeds another.
+fn flat_network(ids: [Text], old_ms: Millis, new_ms: Millis) -> Text {
+  breakers = ids.map(id => Entry { id, old_ms: [old_ms], new_ms: [new_ms] })
+  json.encode(NetworkFile { margin_ms: 1, fault_currents_amps: [1000], breakers })
+}
+
+test "without a journal, setup leaves a site as it is if any breaker has been used" with scenarios {
+  // Their files have a plain name, a hidden one, one like an unfinished save's, and a hashed one.
+  ids: List<Text> = ["a", ".b", ".a.json.0123456789abcdef.saving~", "я".repeat(99)]
+  used = each(0..4)
+  with_example(() => {
+    entries = List.filled_by(ids.size, at => {
+      Entry { id: ids[at], old_ms: [5], new_ms: [if at == used { 6 } else { 5 }] }
+    })
+
+    file = NetworkFile { margin_ms: 1, fault_currents_amps: [1000], breakers: entries }
+    write_file("net.json", json.encode(file))
+    expect run_command("setup net.json site") == CommandResult {}
+    give_fault(ids[used], each("healthy", "dies-after-write", "delays-writes"))
+    _ = run_command("apply net.json site")
+    if each(true, false) { _ = run_command("rollback net.json site") }
+
+    remove_file("site/journal.json")
+    write_file("net.json", flat_network(if each(true, false) { ids } else { ["other"] }, 5, 6))
+    expect_setup_to_be_refused()
+  })
+}
+
+fn expect_setup_to_be_refused() {
+  before = all_files()
+  result = run_command("setup net.json site")
+  expect result.exit_code == 2 and result.stdout == ""
+  expect result.stderr.starts_with("retune: the journal of site is missing, and breakers/")
+  expect all_files() == before
+}
+
+test "nor does it replace a breaker that's damaged or can't be read" with scenarios {
+  with_site(() => {
+    remove_file("site/journal.json")
+    path = "site/breakers/{each("school", "unlisted")}.json"
+    match each<Text?>("", `{"revision":0}`, `{"revision":-1,"times_ms":[1]}`, "[]", none) {
+      some(contents) => write_file(path, contents)
+      none => {
+        write_file(path, `{"revision":0,"times_ms":[1]}`)
+        scenarios.main_host().edit_disk(disk => disk.denied = [path])
+      }
+    }
+
+    expect_setup_to_be_refused()
+  })
+}
+
+test "a site that was never written can be set up again, whatever else is there" with scenarios {
+  with_site(() => {
+    give_fault("docks", each("unreachable", "dies-after-write", "delays-writes"))
+    write_file("site/breakers/school.json", `{"revision":0,"times_ms":[450,450]}`)
+    write_file("site/breakers/.mill.json.0123456789abcdef.saving~", `{"revis`)
+    write_file("site/breakers/notes.txt", "Ask about the docks.")
+    remove_file("site/journal.json")
+    expect run_command("setup net.json site") == CommandResult {} and is_at(:rollback)
+    expect run_command("apply net.json site").stdout.starts_with(example_waves) and is_at(:retune)
+  })
+}
+
+test "a setup that's cut short can be run again, with the same network or another" with scenarios {
+  with_example(() => {
+    write_file("net.json", flat_network(["a", "b", "c"], 5, 6))
+    write_file("edited.json", flat_network(["b", "c", "d"], 7, 8))
+    first = simulate(() => run_command("setup net.json site"))
+
+    next = each("net.json", "edited.json")
+    if read_file("site/journal.json") is none {
+      expect first.exit_code != 0 and run_command("setup {next} site") == CommandResult {}
+      expect run_command("apply {next} site").stdout.ends_with("3 changed, 0 remaining\n")
+    } else {
+      expect run_command("setup {next} site") == refused("site is already set up")
+    }
+  })
+}
+
 test "after a kill, a power cut or a bad disk, the margins hold and either goal can be reached"
     with scenarios {
   with_site(() => {

@@ -48,13 +48,16 @@ fn Device.receive(edit self, revision: Revision, times: [Millis]) {
 
 pub data Unusable { message: Text }
 
+fn breakers_path(site: Path) -> Path { "{site}/breakers" }
+fn file_path(site: Path, name: Str) -> Path { "{site}/breakers/{name}" }
+
 const max_file_name_bytes = 255
 
 // An id that's too long for a file's name goes by its hash. No encoded id has a plus sign.
 fn device_path(site: Path, id: Str) -> Path {
   var name = "{id.percent_encode()}.json"
   if name.size > max_file_name_bytes { name = "+{codec.hex(sha256.sha256(id))}.json" }
-  "{site}/breakers/{name}"
+  file_path(site, name)
 }
 
 fn decode(id: Str, saved: [u8]?) -> Device {
@@ -83,9 +86,29 @@ fn change(site: Path, id: Str, apply: readonly fn(edit Device)) {
   }
 }
 
+// The file is a sound breaker's, which has never taken a write and isn't holding one back.
+spec fn is_unused(saved: [u8]) -> Bool {
+  device = json.decode_saved<Device>(saved) catch _ { return false }
+  device.revision == 0 and device.delayed_ms is none
+}
+
+// The site's breakers have been listed, and each one has been read and found unused.
+spec fn is_found_unused(site: Path) -> Bool {
+  last io.list_names(folder) returned names and folder == breakers_path(site) and every name in names {
+    if name.ends_with(".json") {
+      any io.read(path, _) returned saved { path == file_path(site, name) and is_unused(saved) }
+    }
+  }
+}
+
 // Makes a breaker on its old table for each one in the network.
 pub fn create(site: Path, net: Network) {
-  io.make_folders("{site}/breakers")
+  // A site at which any breaker has been used is never changed, and never counts as new.
+  claim before io.save(_, _, _) { is_found_unused(site) }
+  claim if succeeds { is_found_unused(site) }
+  claim never uses files except [files.read, io.make_folders, io.save]
+
+  io.make_folders(breakers_path(site))
   _ = tasks.map(net.breakers, max_tasks: 16, breaker => {
     device = Device { times_ms: breaker.settings[old_setting].times }
     io.save(device_path(site, breaker.id), json.encode(device) + "\n")
