@@ -5,10 +5,6 @@
   names those that one best order needs. Where there's a choice of temporary tables, another order
   may need fewer, so a repair could be hurried for nothing. The alternative is to plan again for each
   name, which is slow when many breakers are unreachable.
-- **What should happen to a site that has lost its journal?** `apply` and `rollback` refuse it.
-  `setup` takes it for an unfinished setup, and remakes every breaker on its old table, without a
-  warning and in no particular order. The alternative is to rebuild the journal from readings, which
-  can't show a write that's still on its way.
 
 ## What must always hold
 1. At every listed fault current, each breaker is slower than every breaker that it feeds, by at
@@ -18,6 +14,7 @@
 3. A breaker is only ever given its old table, its new table or one of its approved temporary ones.
 4. A change is only reported as done once the breaker has read it back.
 5. An unreachable breaker only holds up the changes that need it, and each of those names it.
+6. `setup` never changes a site at which any breaker has been written.
 
 ## Other rules
 - The breakers that hold up a change are the unreachable ones that the best order needs for it. The
@@ -50,6 +47,9 @@
 - A run that stops with exit code 3 reports its changes, stray tables and lost breakers, but not the
   changes that remain. If a run is killed, or can't save the journal, the next only knows of a stray
   table by reading that breaker again.
+- At a site with no journal, `setup` takes each file in breakers/ that ends with .json for a breaker,
+  and one that it can't read for a damaged one. If none has been used, it remakes the network's
+  breakers, which clears their faults, and leaves the other files alone.
 - Only one run can use a site at a time, and a second is refused at once.
 - The network file can be edited between runs. It has to keep the same breakers and fault currents,
   list every table that a breaker may be holding, and have a margin that those tables keep.

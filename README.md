@@ -38,6 +38,11 @@ The other faults are `dies-after-write`, and `delays-writes`, which holds a writ
 fault is changed. A site is a folder with a file for each simulated breaker, and a journal of what
 each one may be holding.
 
+**A site that has lost its journal can't be recovered, and a new one needs a fresh folder.** `apply`
+and `rollback` refuse it. So does `setup`, if any breaker there has taken a write, is holding one
+back or is damaged, even one that the network doesn't list. A setup that was killed can be run again,
+with the same network or an edited one.
+
 | Exit code | Meaning |
 |-|-|
 | 0 | No change remains. |
@@ -80,7 +85,9 @@ is impossible, and goes all the way to the lookahead. So raise that a step at a 
 - Every save keeps each unconfirmed write that was loaded or sent before it, until that breaker has
   read back a later revision.
 - A saved journal is either refused, or read back with the same tables, unconfirmed writes and stray
-  tables, however the network file has been edited. `setup` doesn't reset a site that has a journal.
+  tables, however the network file has been edited.
+- `setup` doesn't reset a site that has a journal. At any other, it saves no file until it has read
+  every breaker's, and found that none has taken a write, is holding one back or is damaged.
 - No wave starts once a breaker has read back a table that it wasn't given, or while the journal has
   such a table that hasn't been put right. Within a wave, such a reading raises an alarm, and no
   write is sent without finding the alarm clear.
@@ -97,17 +104,18 @@ defines their terms. They don't say that a run makes progress, or that its repor
 - The journal's proof needs each breaker to have its own id. Reading the network checks that.
 
 **Only tested**
-- That the record matches the real breakers. The proofs stop short of reading the network file, the
-  simulator, holding the lock for the whole run, and a wave's writes all sharing one alarm. They tie
-  a confirmed table to a reading in the run, but not to the latest one. The tests lose and delay
-  calls, kill runs, cut the power and start two runs at once, and look at the tables that the
-  breakers really hold.
+- That the record matches the real breakers. The proofs stop short of reading the network file, how
+  simulated breakers take writes, holding the lock for the whole run, and a wave's writes all sharing
+  one alarm. They tie a confirmed table to a reading in the run, but not to the latest one. The tests
+  lose and delay calls, kill runs, cut the power and start two runs at once, and look at the tables
+  that the breakers really hold.
 - That a plan is as good as the best of every order, in changes finished, breakers left on temporary
   tables and writes. That's tried on small random networks, from any safe state, toward either goal.
 - Which breakers hold up a change, against trying every order in the same way. In those tests, the
   named breakers always allow a safe order, and at most one name in a hundred isn't needed. A
   particular network can have more.
 - That the report lists every change, stray table and lost breaker, and words them rightly.
+- That a setup can be run again after a kill, a power cut or a disk error.
 - The command line, including which goal each command heads for, and the retries and time limits.
 
 **Assumed.** A breaker takes a write only at the revision that it's aimed at. Nobody else changes a

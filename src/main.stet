@@ -102,7 +102,13 @@ fn set_up(net: Network, site: Path) {
   io.make_folders(site)
   _lock = lock_site(site)
   if journal.exists(site) { fail Refused { message: "{site} is already set up" } }
-  simulator.create(site, net)
+  simulator.create(site, net) catch simulator.Used(used) {
+    fail Refused {
+      message: "the journal of {site} is missing, and {used.file} {used.sign}. "
+        + "Set up a new site in a fresh folder.",
+    }
+  }
+
   journal.save(site, Grid.on_old_settings(net))  // This is last, as it marks the site as whole.
 }
 

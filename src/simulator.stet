@@ -94,14 +94,35 @@ spec fn is_unused(saved: [u8]) -> Bool {
 
 // The site's breakers have been listed, and each one has been read and found unused.
 spec fn is_found_unused(site: Path) -> Bool {
-  last io.list_names(folder) returned names and folder == breakers_path(site) and every name in names {
-    if name.ends_with(".json") {
-      any io.read(path, _) returned saved { path == file_path(site, name) and is_unused(saved) }
+  last io.list_names(folder) returned names
+    and folder == breakers_path(site)
+    and every name in names {
+      if name.ends_with(".json") {
+        any io.read(path, _) returned saved { path == file_path(site, name) and is_unused(saved) }
+      }
     }
+}
+
+// A breaker's file shows that the site is, or may be, more than an unfinished setup.
+pub data Used { file: Text, sign: Text }
+
+// Looks at every breaker that's there, whichever network it came from.
+fn check_unused(site: Path) {
+  claim if succeeds { is_found_unused(site) }
+
+  for name in io.list_names(breakers_path(site)) {
+    // A save that was killed leaves a file with another ending.
+    if not name.ends_with(".json") { continue }
+
+    file = "breakers/{name}"
+    saved = io.read(file_path(site, name)) catch _ { fail Used { file, sign: "can't be read" } }
+    device = json.decode_saved<Device>(saved) catch _ { fail Used { file, sign: "is damaged" } }
+    if device.revision > 0 { fail Used { file, sign: "has taken a write" } }
+    if device.delayed_ms is not none { fail Used { file, sign: "is holding a write back" } }
   }
 }
 
-// Makes a breaker on its old table for each one in the network.
+// Makes a breaker on its old table for each one in the network, unless the site has been used.
 pub fn create(site: Path, net: Network) {
   // A site at which any breaker has been used is never changed, and never counts as new.
   claim before io.save(_, _, _) { is_found_unused(site) }
@@ -109,6 +130,7 @@ pub fn create(site: Path, net: Network) {
   claim never uses files except [files.read, io.make_folders, io.save]
 
   io.make_folders(breakers_path(site))
+  check_unused(site)
   _ = tasks.map(net.breakers, max_tasks: 16, breaker => {
     device = Device { times_ms: breaker.settings[old_setting].times }
     io.save(device_path(site, breaker.id), json.encode(device) + "\n")

@@ -33,3 +33,9 @@ grep -qF '[1000,700,500]' site/breakers/north.json
 expect_exit 0 rollback "$network" site
 expect_text '6 changed, 0 remaining'
 grep -qF '[1400,700,300]' site/breakers/north.json
+
+# The breakers are back on their old tables, but they've been written.
+rm site/journal.json
+expect_exit 2 setup "$network" site
+expect_text 'the journal of site is missing'
+[ ! -e site/journal.json ]
