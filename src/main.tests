@@ -163,6 +163,78 @@ test "each remaining change names the breaker that holds it up" with scenarios {
   })
 }
 
+// Sets up `top`, which feeds `middle`, which feeds `far`. Each has its tables as JSON fields.
+fn with_line_of_three(top: Str, middle: Str, far: Str, scene: fn()) {
+  source = `{"margin_ms":100,"fault_currents_amps":[1000,4000],"breakers":[`
+    + `{"id":"top",`
+    + top
+    + `},`
+    + `{"id":"middle","fed_by":"top",`
+    + middle
+    + `},`
+    + `{"id":"far","fed_by":"middle",`
+    + far
+    + `}]}`
+  scenarios.run(main, autostart: false, files: [("net.json", source.bytes)], () => {
+    expect run_command("setup net.json site") == CommandResult {}
+    scene()
+  })
+}
+
+fn expect_holdups_without_top_and_far(command: Str, on: Str, middle: Str, far: Str) {
+  for id in ["top", "far"] { give_fault(id, "unreachable") }
+  expect run_command("{command} net.json site") == CommandResult {
+    exit_code: 1,
+    stdout: """
+      unreachable: top, taken to be on {on}
+      unreachable: far, taken to be on {on}
+      remaining: top, on {on}: held up by top
+      remaining: middle, on {on}: held up by {middle}
+      remaining: far, on {on}: held up by {far}
+      0 changed, 3 remaining
+
+      """,
+  }
+}
+
+// With "slower", `top` has to change first, and with "slow" it needn't.
+test "a feeder is only named if every temporary table needs it" with scenarios {
+  (temporary, names) = each(
+    (`{"slower":[400,400],"slow":[300,300]}`, "far"),
+    (`{"slow":[300,300],"slower":[400,400]}`, "far"),
+    (`{"slower":[400,400]}`, "top, far"),
+  )
+  top = `"old_ms":[400,400],"new_ms":[500,500]`
+  middle = `"old_ms":[300,200],"new_ms":[200,300],"temporary_ms":` + temporary
+  with_line_of_three(top, middle, `"old_ms":[200,100],"new_ms":[100,200]`, () => {
+    expect_holdups_without_top_and_far("apply", "old", middle: names, far: names)
+
+    give_fault("far", "healthy")
+    is_done = run_command("apply net.json site").stdout.ends_with("2 changed, 1 remaining\n")
+    expect is_done == (names == "far")
+  })
+}
+
+test "a rollback names only the breakers that it needs" with scenarios {
+  top = `"old_ms":[500,500],"new_ms":[400,400]`
+  middle = `"old_ms":[200,300],"new_ms":[300,200],`
+    + `"temporary_ms":{"slower":[400,400],"slow":[300,300]}`
+  with_line_of_three(top, middle, `"old_ms":[100,200],"new_ms":[200,100]`, () => {
+    expect run_command("apply net.json site").exit_code == 0
+    expect_holdups_without_top_and_far("rollback", "new", middle: "far", far: "far")
+  })
+}
+
+// With "faster", `far` has to change first, and with "fast" it needn't.
+test "a breaker below is only named if every temporary table needs it" with scenarios {
+  top = `"old_ms":[400,300],"new_ms":[300,400]`
+  middle = `"old_ms":[300,200],"new_ms":[200,300],`
+    + `"temporary_ms":{"faster":[150,150],"fast":[200,200]}`
+  with_line_of_three(top, middle, `"old_ms":[100,100],"new_ms":[50,50]`, () => {
+    expect_holdups_without_top_and_far("apply", "old", middle: "top", far: "far")
+  })
+}
+
 test "a write that arrives after its run has ended is picked up by the next" with scenarios {
   with_site(() => {
     give_fault("docks", "delays-writes")
