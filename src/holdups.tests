@@ -59,10 +59,15 @@ test "a change goes through once the breakers that it names are back" {
 // Where a run ends: all that's safe has been done, and each breaker that's in doubt is frozen.
 data Stall { now: Grid, goal: Goal, frozen: Set<Size>, lookahead: Lookahead }
 
-fn random_stall(edit rng: random.Rng, net: Network, lookahead: Lookahead) -> Stall {
+fn random_stall(
+  edit rng: random.Rng,
+  net: Network,
+  lookahead: Lookahead,
+  lost_share: F64 = 0.25,
+) -> Stall {
   start = random_grid(edit rng, net)
   frozen = Set.of(
-    positions(net).filter(at => rng.chance(0.25) or start.states[at].unconfirmed is not none)
+    positions(net).filter(at => rng.chance(lost_share) or start.states[at].unconfirmed is not none)
   )
   goal = Goal.all[rng.below(2)]
   Stall { now: routes.plan(start, goal, frozen, lookahead).outcome(start), goal, frozen, lookahead }
@@ -112,21 +117,43 @@ test "each cause agrees with trying every order, from any state and toward eithe
   }
 }
 
-test "a breaker is seldom named for a change that could do without it" {
-  var names = 0, spare_names = 0
-  for seed in 0..600 {
-    var rng = random.new(seed)
-    stall = random_stall(edit rng, tangled_network(edit rng, 5), 4)
-    for holdup in stall.holdups() {
-      :waits_for(blockers) = holdup.cause else continue
-      names += blockers.size
-      spare_names += blockers.count(spare => {
-        stall.has_order(holdup.breaker, back: blockers.filter(other => other != spare), 4)
-      })
+// Says whether a run could finish a change. It may take one order after another, each of them
+// within the lookahead.
+fn Stall.has_orders_in_a_row(self, at: Size, back: [Size]) -> Bool {
+  away = @frozen.difference(Set.of(back))
+  var ends: List<List<State>> = [@now.states], next = 0
+  while next < ends.size {
+    for order in allowed_orders(@now.net, copy ends[next], @goal, away, @lookahead) {
+      if is_done(@now.net, at, order.end[at], @goal) { return true }
+      ends.push_unique(order.end)
     }
+
+    next += 1
   }
 
-  expect names >= 500 and spare_names <= names / 100
+  false
+}
+
+test "the named breakers are enough for a change, and it can do without none of them" {
+  var rng = random.new(each(0..4000))
+  size = rng.between(3, 6)
+  net = if each(true, false) {
+    random_network(edit rng, size, 3)
+  } else {
+    tangled_network(edit rng, size)
+  }
+
+  stall = random_stall(edit rng, net, rng.between(1, 4), lost_share: 0.5)
+  for holdup in stall.holdups() {
+    :waits_for(blockers) = holdup.cause else continue
+    expect blockers.is_sorted() and blockers.all(blocker => stall.frozen.has(blocker))
+    expect stall.has_orders_in_a_row(holdup.breaker, back: blockers)
+    for needed in blockers {
+      others = blockers.filter(other => other != needed)
+      expect others.size == blockers.size - 1
+      expect not stall.has_order(holdup.breaker, back: others, stall.lookahead)
+    }
+  }
 }
 
 test "without temporary tables, every breaker that's named is needed" {
@@ -182,18 +209,4 @@ test "a change that competes with another can be held up again, and then names t
   next = routes.plan(now, :retune, Set.of([far]), 4).outcome(now)
   expect next.states.map(state => state.confirmed) == [1, 0, 0, 0]
   expect explain(next, :retune, Set.of([far]), 4).last()?.cause == :waits_for([far])
-}
-
-// With "slower", `top` has to change first, and with "slow" it needn't. See NOTES.md's questions.
-test "a change names the breakers that one best order needs, though another may need fewer" {
-  temporary_ms: Map<Text, List<Millis>> = Map.of_pairs([("slower", [3, 3]), ("slow", [2, 2])])
-  net = network_of([
-    Entry { id: "top", old_ms: [3, 3], new_ms: [4, 4] },
-    Entry { id: "middle", fed_by: "top", old_ms: [2, 1], new_ms: [1, 2], temporary_ms },
-    Entry { id: "far", fed_by: "middle", old_ms: [1, 0], new_ms: [0, 1] },
-  ])
-  (top, middle, far) = (Size(0), Size(1), Size(2))
-  frozen = Set.of([top, far])
-  expect explain(stalled(net, frozen), :retune, frozen, 4)[middle].cause == :waits_for([top, far])
-  expect stalled(net, Set.of([top])).states[middle].is_settled_on(1)
 }
