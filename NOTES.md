@@ -1,10 +1,7 @@
 # Notes
 
 ## Open questions
-- **Must every breaker that's named as holding up a change be needed for it?** We say no. The report
-  names those that one best order needs. Where there's a choice of temporary tables, another order
-  may need fewer, so a repair could be hurried for nothing. The alternative is to plan again for each
-  name, which is slow when many breakers are unreachable.
+None.
 
 ## What must always hold
 1. At every listed fault current, each breaker is slower than every breaker that it feeds, by at
@@ -13,13 +10,15 @@
    late. A crash doesn't make the program forget such a write.
 3. A breaker is only ever given its old table, its new table or one of its approved temporary ones.
 4. A change is only reported as done once the breaker has read it back.
-5. An unreachable breaker only holds up the changes that need it, and each of those names it.
+5. An unreachable breaker only holds up the changes that need it. The breakers named as holding up a
+   change are enough for it, and it can do without none of them.
 6. `setup` never changes a site at which any breaker has been written.
 
 ## Other rules
-- The breakers that hold up a change are the unreachable ones that the best order needs for it. The
-  change goes through once they're back, unless it competes with another or needs a longer
-  lookahead.
+- The names on a "held up by" line are enough if, with those breakers back and the other lost ones
+  away, some order that a run may take finishes the change. They're all needed if, with any one of
+  them away too, no such order within the lookahead does. Of several such sets, the report gives a
+  smallest one, and the same one every time.
 - There's one margin for the whole network.
 - A network is refused if its old tables, or its new ones, break the margin among themselves.
 - Times aren't interpolated between the listed currents, and needn't fall as the current rises.

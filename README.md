@@ -28,6 +28,9 @@ The last command prints:
     remaining: docks, on old: held up by docks
     3 changed, 3 remaining
 
+The breakers after "held up by" are enough for that change, and no order within the lookahead can do
+without any of them.
+
 Run it again to carry on, even after a kill or a power cut, or go back:
 
     tmp/main fault tmp/site docks healthy
@@ -111,9 +114,8 @@ defines their terms. They don't say that a run makes progress, or that its repor
   that the breakers really hold.
 - That a plan is as good as the best of every order, in changes finished, breakers left on temporary
   tables and writes. That's tried on small random networks, from any safe state, toward either goal.
-- Which breakers hold up a change, against trying every order in the same way. In those tests, the
-  named breakers always allow a safe order, and at most one name in a hundred isn't needed. A
-  particular network can have more.
+- That the breakers named as holding up a change are enough for it, and that it can do without none
+  of them, against trying every order in the same way.
 - That the report lists every change, stray table and lost breaker, and words them rightly.
 - That a setup can be run again after a kill, a power cut or a disk error.
 - The command line, including which goal each command heads for, and the retries and time limits.

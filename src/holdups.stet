@@ -1,6 +1,7 @@
 // Explains why changes remain once everything that's safe has been done.
 import ./grid { Grid }
 import ./network { Goal, Network }
+import ./repairs
 import ./routes { Lookahead, Plan }
 
 pub type Cause =
@@ -18,7 +19,7 @@ pub fn explain(now: Grid, goal: Goal, frozen: Set<Size>, lookahead: Lookahead) -
   }
 
   ideal = routes.plan(now, goal, Set(), lookahead)
-  blockers = frozen_breakers_needed(now.net, ideal, frozen)
+  blockers = fewest_blockers(now.net, ideal, goal, frozen, lookahead)
   var holdups = List<Holdup>()
   for at, breaker in now.net.breakers {
     target = breaker.target(goal)
@@ -42,6 +43,29 @@ pub fn explain(now: Grid, goal: Goal, frozen: Set<Size>, lookahead: Lookahead) -
 // Says whether a breaker can follow a route while its neighbor stays at one stop.
 fn fits(plan: Plan, at: Size, route: [Size], neighbor: Size, stop: Size) -> Bool {
   plan.links.can_interleave(at, route, neighbor, [stop])
+}
+
+// For each change that the ideal plan finishes, lists the frozen breakers that it needs there,
+// unless an order within the lookahead needs fewer. The plan may be longer than any such order.
+fn fewest_blockers(
+  net: Network,
+  ideal: Plan,
+  goal: Goal,
+  frozen: Set<Size>,
+  lookahead: Lookahead,
+) -> List<List<Size>> {
+  var blockers = frozen_breakers_needed(net, ideal, frozen)
+
+  // A change that remains needs at least one.
+  if blockers.all(names => names.size <= 1) { return blockers }
+
+  for at, found in repairs.fewest(net, ideal, goal, frozen, lookahead) {
+    if found is some(fewer) and fewer.count() < blockers[at].size {
+      blockers[at] = fewer.breakers()
+    }
+  }
+
+  blockers
 }
 
 // For each breaker, lists the frozen ones that have to move for it to follow its route: itself,

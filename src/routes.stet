@@ -158,6 +158,11 @@ pub fn Plan.outcome(self, now: Grid) -> Grid {
   Grid.new(now.net, states) catch _ { panic("routes that interleave end safely") }
 }
 
+// Lists the routes of up to `max_writes` writes that a breaker might take in place of its own.
+pub fn Plan.options(self, net: Network, at: Size, goal: Goal, max_writes: Int) -> List<Route> {
+  list_routes(net.breakers[at], @reach.moves[at], @routes[at][0], goal, max_writes)
+}
+
 fn Plan.followed_by(self, more: [Route]) -> Plan {
   var longer = copy self
   for at, route in more { longer.routes[at].extend(route[1..]) }
