@@ -74,7 +74,8 @@ Planning 10,000 breakers with two temporary tables each takes well under a secon
 Time and memory grow steeply if any breaker really needs many writes, since the whole network is
 then searched that far. With 1,000 breakers that have ten temporary tables each, needing four writes
 takes seconds, and needing five takes minutes. On rare networks, the search can't tell that a change
-is impossible, and goes all the way to the lookahead. So raise that a step at a time.
+is impossible, or that it can't do with fewer of the unreachable breakers, and goes all the way to
+the lookahead. So raise that a step at a time.
 
 ## How far to trust it
 

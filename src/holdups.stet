@@ -1,5 +1,6 @@
 // Explains why changes remain once everything that's safe has been done.
 import ./grid { Grid }
+import ./leeway
 import ./network { Goal, Network }
 import ./repairs
 import ./routes { Lookahead, Plan }
@@ -56,12 +57,30 @@ fn fewest_blockers(
 ) -> List<List<Size>> {
   var blockers = frozen_breakers_needed(net, ideal, frozen)
 
-  // A change that remains needs at least one.
-  if blockers.all(names => names.size <= 1) { return blockers }
+  // These changes might do with fewer. One that remains needs at least one.
+  var unsure = List<Size>()
+  for at, breaker in net.breakers {
+    target = breaker.target(goal)
+    if ideal.start(at) != target and ideal.end(at) == target and blockers[at].size > 1 {
+      unsure.push(at)
+    }
+  }
 
-  for at, found in repairs.fewest(net, ideal, goal, frozen, lookahead) {
-    if found is some(fewer) and fewer.count() < blockers[at].size {
-      blockers[at] = fewer.breakers()
+  if unsure.is_empty() { return blockers }
+
+  // Short routes are far quicker to search, and usually enough.
+  unavoidable = leeway.repairs_needed(net, ideal, goal, frozen)
+  for max_writes in 1..=lookahead {
+    unsure.retain(at => {
+      blockers[at].size > max(1, unavoidable[at] else panic("the ideal plan finishes this change"))
+    })
+
+    if unsure.is_empty() { break }
+    found = repairs.fewest(net, ideal, goal, frozen, max_writes)
+    for at in unsure {
+      if found[at] is some(fewer) and fewer.count() < blockers[at].size {
+        blockers[at] = fewer.breakers()
+      }
     }
   }
 
@@ -72,8 +91,7 @@ fn fewest_blockers(
 // its neighbors, or those that hold up a breaker that it needs.
 fn frozen_breakers_needed(net: Network, plan: Plan, frozen: Set<Size>) -> List<List<Size>> {
   needed_by = List.filled_by(net.breakers.size, at => {
-    net.neighbors(at)
-      .filter(other => not fits(plan, other, plan.routes[other], at, plan.routes[at][0]))
+    net.neighbors(at).filter(other => not fits(plan, other, plan.routes[other], at, plan.start(at)))
   })
 
   var blockers = List.filled(net.breakers.size, List<Size>())

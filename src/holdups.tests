@@ -156,6 +156,39 @@ test "the named breakers are enough for a change, and it can do without none of 
   }
 }
 
+// The fewest breakers that any order needs back for a change.
+fn Stall.fewest_back(self, at: Size, max_writes: Int) -> Size? {
+  allowed_orders(@now.net, @now.states, @goal, Set(), max_writes)
+    .filter(order => is_done(@now.net, at, order.end[at], @goal))
+    .map(order => Size(@frozen.count(lost => order.writes[lost] > 0)))
+    .min()
+}
+
+test "the search for repairs agrees with trying every order, and its floor is never too high" {
+  var rng = random.new(each(0..1500))
+  net = if each(true, false) { random_network(edit rng, 5) } else { tangled_network(edit rng, 5) }
+  stall = random_stall(edit rng, net, rng.between(1, 4), lost_share: 0.5)
+  Stall { now, goal, frozen, lookahead } = stall
+  ideal = routes.plan(now, goal, Set(), lookahead)
+  found = repairs.fewest(net, ideal, goal, frozen, lookahead)
+  floors = leeway.repairs_needed(net, ideal, goal, frozen)
+  for at in positions(net) {
+    expect found[at].map(some_of => some_of.breakers().size) == stall.fewest_back(at, lookahead)
+    if stall.fewest_back(at, long_order) is some(count) {
+      expect floors[at] is some(floor) and floor <= count
+    }
+  }
+}
+
+test "with no limit on the lookahead, the search for names still ends, with the fewest" {
+  var rng = random.new(each(0..1000))
+  stall = random_stall(edit rng, random_network(edit rng, 5, 3), Int.max_value(), lost_share: 0.5)
+  for holdup in stall.holdups() {
+    :waits_for(blockers) = holdup.cause else continue
+    expect blockers.size == stall.fewest_back(holdup.breaker, Int.max_value())
+  }
+}
+
 test "without temporary tables, every breaker that's named is needed" {
   var rng = random.new(each(0..500))
   stall = random_stall(edit rng, random_network(edit rng, 8, max_temporary: 0), 4)

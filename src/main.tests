@@ -475,6 +475,10 @@ test "a long lookahead ends at once when no order could do more" with scenarios 
     give_fault("docks", "unreachable")
     held_up = run_command("apply net.json site --lookahead 30")
     expect held_up.stdout.ends_with("3 changed, 3 remaining\n")
+
+    give_fault("south", "unreachable")
+    expect run_command("apply net.json site --lookahead {Int.max_value()}").stdout
+      .contains("remaining: intake, on old: held up by south, docks\n")
   })
 }
 

@@ -39,28 +39,43 @@ pub fn Reach.new(net: Network, fits: [Matrix], starts: [Stop], frozen: Set<Size>
 // Keeps only what a breaker and its feeder can get to from where they start.
 fn Reach.narrow(edit self, net: Network, starts: [Stop], lower: Size) {
   upper = net.breakers[lower].feeder else return
-  var reached = cleared(@pairs[lower])
-  var upper_moves = cleared(@moves[upper]), lower_moves = cleared(@moves[lower])
-  var waiting: List<(Stop, Stop)> = [(starts[upper], starts[lower])]
-  while waiting.pop() is some((above, below)) {
-    if reached[above][below] { continue }
-    reached[above][below] = true
-    for next, is_open in @moves[upper][above] {
-      if not is_open or not @pairs[lower][next][below] { continue }
-      upper_moves[above][next] = true
-      waiting.push((next, below))
+  (@pairs[lower], @moves[upper], @moves[lower]) =
+    explore(@pairs[lower], @moves[upper], @moves[lower], (starts[upper], starts[lower]))
+}
+
+// Follows two neighbors from their starts, through the pairs of stops and the moves that are open.
+// Returns the pairs that they get to, and the moves that each one gets to make.
+pub fn explore(
+  pairs: Matrix,
+  moves: Matrix,
+  other_moves: Matrix,
+  starts: (Stop, Stop),
+) -> (Matrix, Matrix, Matrix) {
+  var reached = cleared(pairs), made = cleared(moves), other_made = cleared(other_moves)
+  var waiting: List<(Stop, Stop)> = [starts]
+  while waiting.pop() is some((stop, other)) {
+    if reached[stop][other] { continue }
+    reached[stop][other] = true
+    for next, is_open in moves[stop] {
+      if not is_open or not pairs[next][other] { continue }
+      made[stop][next] = true
+      waiting.push((next, other))
     }
 
-    for next, is_open in @moves[lower][below] {
-      if not is_open or not @pairs[lower][above][next] { continue }
-      lower_moves[below][next] = true
-      waiting.push((above, next))
+    for next, is_open in other_moves[other] {
+      if not is_open or not pairs[stop][next] { continue }
+      other_made[other][next] = true
+      waiting.push((stop, next))
     }
   }
 
-  @pairs[lower] = reached
-  @moves[upper] = upper_moves
-  @moves[lower] = lower_moves
+  (reached, made, other_made)
 }
 
-fn cleared(matrix: Matrix) -> Matrix { matrix.map(row => List.filled(row.size, false)) }
+// `result[a][b]` says whether a breaker might ever be at a while its neighbor is at b.
+pub fn Reach.between(self, at: Size, neighbor: Size) -> Matrix {
+  if at < neighbor { return @pairs[neighbor] }
+  List.filled_by(@moves[at].size, stop => @pairs[at].map(row => row[stop]))
+}
+
+pub fn cleared(matrix: Matrix) -> Matrix { matrix.map(row => List.filled(row.size, false)) }

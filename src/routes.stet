@@ -91,7 +91,7 @@ fn shortfall(net: Network, routes: [Route], goal: Goal) -> (Int, Int) {
 data Candidate { route: Route, cost: Cost }
 
 // No plan strands a breaker on a temporary setting, or undoes a change that it has made.
-fn may_end_on(breaker: Breaker, start: Stop, end: Stop, goal: Goal) -> Bool {
+pub fn may_end_on(breaker: Breaker, start: Stop, end: Stop, goal: Goal) -> Bool {
   end == breaker.target(goal) or (not breaker.is_temporary(end) and start != breaker.target(goal))
 }
 
@@ -117,7 +117,11 @@ fn list_routes(
   walks
 }
 
-pub type Plan { pub readonly links: Links, reach: Reach, pub readonly routes: List<Route> }
+pub type Plan {
+  pub readonly links: Links,
+  pub readonly reach: Reach,
+  pub readonly routes: List<Route>,
+}
 
 // A plan that writes nothing yet.
 fn Plan.new(now: Grid, frozen: Set<Size>) -> Plan {
@@ -149,6 +153,8 @@ pub fn plan(now: Grid, goal: Goal, frozen: Set<Size>, lookahead: Lookahead) -> P
   found
 }
 
+pub fn Plan.start(self, at: Size) -> Stop { @routes[at][0] }
+
 // Where a breaker stands once the plan has been carried out.
 pub fn Plan.end(self, at: Size) -> Stop { @routes[at][@routes[at].size - 1] }
 
@@ -160,7 +166,7 @@ pub fn Plan.outcome(self, now: Grid) -> Grid {
 
 // Lists the routes of up to `max_writes` writes that a breaker might take in place of its own.
 pub fn Plan.options(self, net: Network, at: Size, goal: Goal, max_writes: Int) -> List<Route> {
-  list_routes(net.breakers[at], @reach.moves[at], @routes[at][0], goal, max_writes)
+  list_routes(net.breakers[at], @reach.moves[at], @start(at), goal, max_writes)
 }
 
 fn Plan.followed_by(self, more: [Route]) -> Plan {
