@@ -1,6 +1,6 @@
 import random
 import ./every_order { allowed_orders, is_done }
-import ./grid { State }
+import ./grid { State, Write }
 import ./network { Millis }
 import ./network_file { Entry }
 import ./samples {
@@ -242,4 +242,24 @@ test "a change that competes with another can be held up again, and then names t
   next = routes.plan(now, :retune, Set.of([far]), 4).outcome(now)
   expect next.states.map(state => state.confirmed) == [1, 0, 0, 0]
   expect explain(next, :retune, Set.of([far]), 4).last()?.cause == :waits_for([far])
+}
+
+// `top` needs `middle` off its temporary table. If `unsure` is still on old, `middle` can go back.
+// But if its write arrived, a run won't undo that, and `middle` has to go on, which needs `lost`.
+test "the names don't count on undoing a write that may have finished its change" {
+  temporary_ms: Map<Text, List<Millis>> = Map.of_pairs([("t", [2, 2, 2])])
+  net = network_of([
+    Entry { id: "top", old_ms: [3, 3, 3], new_ms: [3, 3, 2] },
+    Entry { id: "middle", fed_by: "top", old_ms: [2, 1, 1], new_ms: [1, 2, 1], temporary_ms },
+    Entry { id: "unsure", fed_by: "middle", old_ms: [1, 0, 0], new_ms: [0, 1, 0] },
+    Entry { id: "lost", fed_by: "middle", old_ms: [1, 0, 0], new_ms: [0, 1, 0] },
+  ])
+  (unsure, lost) = (Size(2), Size(3))
+  var states = [Size(0), 2, 0, 0].map(confirmed => State { confirmed })
+  states[unsure].unconfirmed = Write { setting: 1, revision: 0 }
+  expect explain(Grid.new(net, states), :retune, Set.of([unsure, lost]), 4)[0].cause
+    == :waits_for([unsure, lost])
+
+  states[unsure] = State { confirmed: 1 }
+  expect routes.plan(Grid.new(net, states), :retune, Set.of([lost]), 4).end(0) == 0
 }
