@@ -69,7 +69,10 @@ fn random_stall(
   frozen = Set.of(
     positions(net).filter(at => rng.chance(lost_share) or start.states[at].unconfirmed is not none)
   )
-  goal = Goal.all[rng.below(2)]
+  stall_from(start, Goal.all[rng.below(2)], frozen, lookahead)
+}
+
+fn stall_from(start: Grid, goal: Goal, frozen: Set<Size>, lookahead: Lookahead) -> Stall {
   Stall { now: routes.plan(start, goal, frozen, lookahead).outcome(start), goal, frozen, lookahead }
 }
 
@@ -262,4 +265,41 @@ test "the names don't count on undoing a write that may have finished its change
 
   states[unsure] = State { confirmed: 1 }
   expect routes.plan(Grid.new(net, states), :retune, Set.of([lost]), 4).end(0) == 0
+}
+
+// Lists each way in which these breakers' unconfirmed writes may turn out.
+fn Stall.outcomes(self, back: [Size]) -> List<Stall> {
+  var mixes: List<List<State>> = [@now.states]
+  for at in back {
+    write = @now.states[at].unconfirmed else continue
+    mixes = mixes.flat_map(mix => [mix[at].confirmed, write.setting].map(confirmed => {
+      mix[..at] + [State { confirmed }] + mix[at + 1..]
+    }))
+  }
+
+  mixes.map(states => {
+    Stall { ..self, now: Grid.new(@now.net, states) catch _ { panic("any mix is safe") } }
+  })
+}
+
+test "the named breakers are enough, whichever of their unconfirmed writes have arrived" {
+  var rng = random.new(each(0..4000))
+  net = tangled_network(edit rng, 5)
+  goal = Goal.all[rng.below(2)]
+
+  // As after a failed wave, many breakers have been sent their goal.
+  var start = random_grid(edit rng, net)
+  for at, breaker in net.breakers {
+    setting = breaker.target(goal)
+    if setting != start.states[at].confirmed and rng.chance(0.5) {
+      _ = start.begin(at, Write { setting, revision: 0 })
+    }
+  }
+
+  frozen = positions(net).filter(at => rng.chance(0.25) or start.states[at].unconfirmed is not none)
+  stall = stall_from(start, goal, Set.of(frozen), rng.between(1, 4))
+  for holdup in stall.holdups() {
+    :waits_for(back) = holdup.cause else continue
+    for outcome in stall.outcomes(back) { expect outcome.has_orders_in_a_row(holdup.breaker, back) }
+  }
 }
