@@ -1,7 +1,10 @@
 # Notes
 
 ## Open questions
-None.
+- **Which names are right for a change that depends on an unconfirmed write?** Until that breaker is
+  read, nobody knows whether the write arrived, and the two cases can need different repairs. We
+  only count an order that works in both, so the names are always enough. Once the breaker is back,
+  one of them may turn out not to have been needed.
 
 ## What must always hold
 1. At every listed fault current, each breaker is slower than every breaker that it feeds, by at

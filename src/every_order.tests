@@ -26,11 +26,13 @@ pub fn Order.score(self, net: Network, goal: Goal) -> Score {
   }
 }
 
-// A breaker that's written doesn't end on a temporary table, or further from the goal than it was.
+// A breaker that's written doesn't end on a temporary table, or further from the goal than it may
+// have been.
 pub fn Order.is_allowed(self, net: Network, start: [State], goal: Goal) -> Bool {
   positions(net).all(at => {
     if @writes[at] == 0 or is_done(net, at, @end[at], goal) { return true }
-    not is_stranded(net, at, @end[at]) and not is_done(net, at, start[at], goal)
+    may_have_held = [start[at].confirmed, start[at].latest()].map(confirmed => State { confirmed })
+    not is_stranded(net, at, @end[at]) and not may_have_held.any(was => is_done(net, at, was, goal))
   })
 }
 

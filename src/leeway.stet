@@ -3,7 +3,7 @@
 // few.
 import ./network { Goal, Network }
 import ./reach { Matrix, cleared, explore }
-import ./routes { Plan, Stop, may_end_on }
+import ./routes { Plan, Stop }
 import ./sides
 
 // The moves that a breaker might make, and the stops that it might then end on, once this many
@@ -16,10 +16,8 @@ pub fn repairs_needed(net: Network, ideal: Plan, goal: Goal, frozen: Set<Size>) 
   choices = sides.gather<List<Leeway>>(
     net,
     at => {
-      moves = ideal.reach.moves[at]
-      ends =
-        List.filled_by(moves.size, end => may_end_on(net.breakers[at], ideal.start(at), end, goal))
-      [Leeway { repairs: 0, moves, ends }]
+      ends = ideal.allowed_ends(net, at, ideal.start(at), goal)
+      [Leeway { repairs: 0, moves: ideal.reach.moves[at], ends }]
     },
     (ones, others) => worth_having(ones.flat_map(one => others.map(other => one.within(other)))),
     (from, known, to) => {

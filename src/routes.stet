@@ -90,19 +90,8 @@ fn shortfall(net: Network, routes: [Route], goal: Goal) -> (Int, Int) {
 // A route, and what it costs along with the best routes below it that fit.
 data Candidate { route: Route, cost: Cost }
 
-// No plan strands a breaker on a temporary setting, or undoes a change that it has made.
-pub fn may_end_on(breaker: Breaker, start: Stop, end: Stop, goal: Goal) -> Bool {
-  end == breaker.target(goal) or (not breaker.is_temporary(end) and start != breaker.target(goal))
-}
-
 // Lists a breaker's routes of up to `max_writes` writes. Staying where it is always counts as one.
-fn list_routes(
-  breaker: Breaker,
-  moves: Matrix,
-  start: Stop,
-  goal: Goal,
-  max_writes: Int,
-) -> List<Route> {
+fn list_routes(moves: Matrix, start: Stop, ends: [Bool], max_writes: Int) -> List<Route> {
   var walks: List<Route> = [[start]], next = 0
   while next < walks.size and walks[next].size <= max_writes {
     walk = walks[next]
@@ -113,11 +102,12 @@ fn list_routes(
     next += 1
   }
 
-  walks.retain(walk => walk.size == 1 or may_end_on(breaker, start, walk[walk.size - 1], goal))
+  walks.retain(walk => walk.size == 1 or ends[walk[walk.size - 1]])
   walks
 }
 
 pub type Plan {
+  states: List<State>,
   pub readonly links: Links,
   pub readonly reach: Reach,
   pub readonly routes: List<Route>,
@@ -128,7 +118,7 @@ fn Plan.new(now: Grid, frozen: Set<Size>) -> Plan {
   starts = List.filled_by(now.states.size, at => present_stop(now, at))
   links = Links.new(now)
   reach = Reach.new(now.net, links.fits, starts, frozen)
-  Plan { links, reach, routes: starts.map(start => [start]) }
+  Plan { states: now.states, links, reach, routes: starts.map(start => [start]) }
 }
 
 // Finds routes that bring as many breakers to the goal as it can, and never move a frozen one.
@@ -164,9 +154,22 @@ pub fn Plan.outcome(self, now: Grid) -> Grid {
   Grid.new(now.net, states) catch _ { panic("routes that interleave end safely") }
 }
 
+// Says which stops a breaker may be taken to and left on, from this one. No plan strands it on a
+// temporary setting, or undoes its change, even one that's only made if a write in doubt arrived.
+pub fn Plan.allowed_ends(self, net: Network, at: Size, from: Stop, goal: Goal) -> List<Bool> {
+  breaker = net.breakers[at]
+  (target, in_doubt) = (breaker.target(goal), breaker.settings.size)
+  state = if from == in_doubt { @states[at] } else { State { confirmed: from } }
+  may_be_done = state.confirmed == target or state.latest() == target
+  List.filled_by(
+    in_doubt + 1,
+    end => end == target or not (may_be_done or breaker.is_temporary(end)),
+  )
+}
+
 // Lists the routes of up to `max_writes` writes that a breaker might take in place of its own.
 pub fn Plan.options(self, net: Network, at: Size, goal: Goal, max_writes: Int) -> List<Route> {
-  list_routes(net.breakers[at], @reach.moves[at], @start(at), goal, max_writes)
+  list_routes(@reach.moves[at], @start(at), @allowed_ends(net, at, @start(at), goal), max_writes)
 }
 
 fn Plan.followed_by(self, more: [Route]) -> Plan {
@@ -178,7 +181,7 @@ fn Plan.followed_by(self, more: [Route]) -> Plan {
 // Finds the cheapest routes that go on from the end of this plan.
 fn Plan.search(self, net: Network, goal: Goal, max_writes: Int) -> List<Route> {
   @links.cheapest(net, goal, at => {
-    list_routes(net.breakers[at], @reach.moves[at], @end(at), goal, max_writes)
+    list_routes(@reach.moves[at], @end(at), @allowed_ends(net, at, @end(at), goal), max_writes)
   })
 }
 
@@ -186,11 +189,9 @@ fn Plan.search(self, net: Network, goal: Goal, max_writes: Int) -> List<Route> {
 // order does better, whatever the lookahead.
 fn Plan.best_ends(self, net: Network, goal: Goal) -> List<Route> {
   Links { fits: @reach.pairs }.cheapest(net, goal, at => {
-    breaker = net.breakers[at]
     var ends: List<Route> = [[@end(at)]]
-    for end in 0..breaker.settings.size {
-      is_in_reach = @reach.moves[at].any(row => row[end])
-      if is_in_reach and may_end_on(breaker, @end(at), end, goal) { ends.push([end]) }
+    for end, is_allowed in @allowed_ends(net, at, @end(at), goal) {
+      if is_allowed and @reach.moves[at].any(row => row[end]) { ends.push([end]) }
     }
 
     ends
