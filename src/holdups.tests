@@ -192,6 +192,35 @@ test "with no limit on the lookahead, the search for names still ends, with the 
   }
 }
 
+// `top` and `hub` cross, so `hub` needs one of its temporary tables. Each of those is too fast for
+// a few of the lost breakers below it, which have a fault current each.
+test "of many temporary tables, the one that needs the fewest lost breakers gives the names" {
+  var rng = random.new(each(0..10))
+  count = 20
+  clashes = List.filled_by(count, _ => Set.of(List.filled_by(4, _ => Size(2 + rng.below(count)))))
+  (slow, slower) = (List.filled(count, Millis(2)), List.filled(count, Millis(3)))
+  top = Entry { id: "top", old_ms: [3, 2] + slower, new_ms: [2, 3] + slower }
+  var hub = Entry { id: "hub", fed_by: "top", old_ms: [2, 1] + slow, new_ms: [1, 2] + slow }
+  for index, too_slow in clashes {
+    hub.temporary_ms["{index}"] =
+      List.filled_by(2 + count, at => if at < 2 or too_slow.has(at) { 1 } else { 2 })
+  }
+
+  net = network_of(
+    [top, hub] + List.filled_by(count, index => Entry {
+      id: "b{index}",
+      fed_by: "hub",
+      old_ms: List.filled_by(2 + count, at => if at == 2 + index { 1 } else { 0 }),
+      new_ms: List.filled(2 + count, 0),
+    })
+  )
+
+  frozen = Set.of(positions(net)[2..])
+  :waits_for(names) =
+    explain(stalled(net, frozen), :retune, frozen, 4)[0].cause else panic("no order")
+  expect clashes.has(Set.of(names)) and clashes.all(other => other.size >= names.size)
+}
+
 test "without temporary tables, every breaker that's named is needed" {
   var rng = random.new(each(0..500))
   stall = random_stall(edit rng, random_network(edit rng, 8, max_temporary: 0), 4)

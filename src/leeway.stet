@@ -19,7 +19,9 @@ pub fn repairs_needed(net: Network, ideal: Plan, goal: Goal, frozen: Set<Size>) 
       ends = ideal.allowed_ends(net, at, ideal.start(at), goal)
       [Leeway { repairs: 0, moves: ideal.reach.moves[at], ends }]
     },
-    (ones, others) => worth_having(ones.flat_map(one => others.map(other => one.within(other)))),
+    (ones, others) => {
+      pooled(worth_having(ones.flat_map(one => others.map(other => one.within(other)))))
+    },
     (from, known, to) => {
       pairs = ideal.reach.between(to, from)
       starts = (ideal.start(to), ideal.start(from))
@@ -90,6 +92,25 @@ fn worth_having(take choices: List<Leeway>) -> List<Leeway> {
   kept
 }
 
+// Lost breakers that each close a different table can be combined in any number of ways.
+const max_choices = 32
+
+// If there are too many choices, lets each number of repairs open all that any choice of that many
+// does. That can only lower a count, so the search may go on longer, but finds the same number.
+fn pooled(take choices: List<Leeway>) -> List<Leeway> {
+  if choices.size <= max_choices { return choices }
+
+  var pools = Map<Size, Leeway>()
+  for choice in choices {
+    edit pool = pools.get_or_insert(choice.repairs, choice)
+    pool.moves =
+      List.filled_by(pool.moves.size, from => either(pool.moves[from], choice.moves[from]))
+    pool.ends = either(pool.ends, choice.ends)
+  }
+
+  worth_having(pools.values())
+}
+
 fn Leeway.covers(self, other: Leeway) -> Bool {
   if @repairs > other.repairs or not includes(@ends, other.ends) { return false }
   for from, row in @moves {
@@ -101,6 +122,10 @@ fn Leeway.covers(self, other: Leeway) -> Bool {
 
 fn both(one: [Bool], other: [Bool]) -> List<Bool> {
   List.filled_by(one.size, at => one[at] and other[at])
+}
+
+fn either(one: [Bool], other: [Bool]) -> List<Bool> {
+  List.filled_by(one.size, at => one[at] or other[at])
 }
 
 fn includes(all: [Bool], some_of: [Bool]) -> Bool {
