@@ -20,8 +20,8 @@
 ## Other rules
 - The names on a "held up by" line are enough if, with those breakers back and the other lost ones
   away, some order that a run may take finishes the change. They're all needed if, with any one of
-  them away too, no such order within the lookahead does. Of several such sets, the report gives a
-  smallest one, and the same one every time.
+  them away too, no such order within the lookahead does. Of several such sets, the report gives the
+  same one every time, and no order within the lookahead needs fewer breakers.
 - There's one margin for the whole network.
 - A network is refused if its old tables, or its new ones, break the margin among themselves.
 - Times aren't interpolated between the listed currents, and needn't fall as the current rises.
@@ -49,9 +49,9 @@
 - A run that stops with exit code 3 reports its changes, stray tables and lost breakers, but not the
   changes that remain. If a run is killed, or can't save the journal, the next only knows of a stray
   table by reading that breaker again.
-- At a site with no journal, `setup` takes each file in breakers/ that ends with .json for a breaker,
-  and one that it can't read for a damaged one. If none has been used, it remakes the network's
-  breakers, which clears their faults, and leaves the other files alone.
+- At a site with no journal, `setup` takes each .json file in breakers/ for a breaker, and one that
+  it can't read for a damaged one. If none has been used, it remakes the network's breakers, which
+  clears their faults, and leaves the other files alone.
 - Only one run can use a site at a time, and a second is refused at once.
 - The network file can be edited between runs. It has to keep the same breakers and fault currents,
   list every table that a breaker may be holding, and have a margin that those tables keep.

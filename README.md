@@ -29,7 +29,7 @@ The last command prints:
     3 changed, 3 remaining
 
 The breakers after "held up by" are enough for that change, and no order within the lookahead can do
-without any of them.
+without any of them. If one has an unconfirmed write, an order has to work whether or not it arrived.
 
 Run it again to carry on, even after a kill or a power cut, or go back:
 
@@ -69,7 +69,8 @@ It's JSON, like [example/network.json](example/network.json).
 
 The search considers every order that writes each breaker up to four times, which `--lookahead N`
 changes. It tries short orders first, and stops once it can tell that no order would finish more.
-Planning 10,000 breakers with two temporary tables each takes well under a second.
+Planning 10,000 breakers with two temporary tables each takes well under a second. So does working
+out what holds up each change, for 20,000 of which 1,000 are unreachable.
 
 Time and memory grow steeply if any breaker really needs many writes, since the whole network is
 then searched that far. With 1,000 breakers that have ten temporary tables each, needing four writes
@@ -91,7 +92,8 @@ the lookahead. So raise that a step at a time.
 - A saved journal is either refused, or read back with the same tables, unconfirmed writes and stray
   tables, however the network file has been edited.
 - `setup` doesn't reset a site that has a journal. At any other, it saves no file until it has read
-  every breaker's, and found that none has taken a write, is holding one back or is damaged.
+  each .json file in the breakers' folder, and found that none is damaged, or shows a write that was
+  taken or is being held back.
 - No wave starts once a breaker has read back a table that it wasn't given, or while the journal has
   such a table that hasn't been put right. Within a wave, such a reading raises an alarm, and no
   write is sent without finding the alarm clear.
@@ -118,7 +120,8 @@ defines their terms. They don't say that a run makes progress, or that its repor
 - That the breakers named as holding up a change are enough for it, and that it can do without none
   of them, against trying every order in the same way.
 - That the report lists every change, stray table and lost breaker, and words them rightly.
-- That a setup can be run again after a kill, a power cut or a disk error.
+- That every breaker's file is among those that `setup` checks, and that a setup can be run again
+  after a kill, a power cut or a disk error.
 - The command line, including which goal each command heads for, and the retries and time limits.
 
 **Assumed.** A breaker takes a write only at the revision that it's aimed at. Nobody else changes a
