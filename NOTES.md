@@ -1,10 +1,11 @@
 # Notes
 
 ## Open questions
-- **Which names are right for a change that depends on an unconfirmed write?** Until that breaker is
-  read, nobody knows whether the write arrived, and the two cases can need different repairs. We
-  only count an order that works in both, so the names are always enough. Once the breaker is back,
-  one of them may turn out not to have been needed.
+- **Should `propose` count on a plan that searches more than once?** A plan can take one order after
+  another, and so finish more than any one order within the lookahead. We weigh each choice by its
+  best single order, as the ticket words it, and set that against all that `plan` finishes. With a
+  short lookahead, a table can then be proposed that a run could do without, or none proposed though
+  one would help. A longer lookahead puts both right.
 
 ## What must always hold
 1. At every listed fault current, each breaker is slower than every breaker that it feeds, by at
@@ -16,12 +17,27 @@
 5. An unreachable breaker only holds up the changes that need it. The breakers named as holding up a
    change are enough for it, and it can do without none of them.
 6. `setup` never changes a site at which any breaker has been written.
+7. With the proposed tables approved, a retune of healthy breakers from their old tables, with the
+   same lookahead, finishes every change that `propose` doesn't list as remaining.
+8. A proposed table is always one that its breaker allows.
+9. `propose` approves nothing by itself, and never changes an existing file.
 
 ## Other rules
+- No other choice of allowed candidates, by any order within the lookahead, finishes more changes
+  than the one that `propose` gives, or as many with fewer tables, or as many with as few and fewer
+  of them slower. Of equal choices it gives the same one every time. If none finishes more than
+  `plan` does, it proposes nothing.
+- A candidate with the same times as one of its breaker's tables is never proposed. A temporary
+  table's name counts as taken even if it only repeats another table's times.
+- `may_propose` may repeat a word, but can't be null.
+- A site that accepts a network accepts the copy that `--out` writes, even part-way through a retune.
+  The copy keeps each field and its order, but not the spacing.
 - The names on a "held up by" line are enough if, with those breakers back and the other lost ones
   away, some order that a run may take finishes the change. They're all needed if, with any one of
   them away too, no such order within the lookahead does. Of several such sets, the report gives the
   same one every time, and no order within the lookahead needs fewer breakers.
+- For those names, an order only counts if it works whether or not an unconfirmed write arrived. So
+  once that breaker is back, one of the names may turn out not to have been needed.
 - There's one margin for the whole network.
 - A network is refused if its old tables, or its new ones, break the margin among themselves.
 - Times aren't interpolated between the listed currents, and needn't fall as the current rises.
