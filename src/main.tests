@@ -27,6 +27,17 @@ test "a missing or invalid network is refused" with scenarios {
   })
 }
 
+test "each command that reads a network refuses another word in may_propose" with scenarios {
+  with_site(() => {
+    write_file(
+      "x",
+      example_json.replace(`"mill",`, `"mill", "may_propose": ["faster", "quicker"],`),
+    )
+    result = run_command(each("plan x", "setup x other", "apply x site", "rollback x site"))
+    expect result.exit_code == 2 and result.stdout == "" and result.stderr.contains("may_propose")
+  })
+}
+
 const example_waves = """
   wave 1: north -> temporary slow
   wave 1: school -> new

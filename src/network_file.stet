@@ -20,7 +20,11 @@ pub data Entry is Json {
   old_ms: List<Millis>,
   new_ms: List<Millis>,
   temporary_ms: Map<Text, List<Millis>> = Map(),
+  may_propose: List<Candidate> = [:slower, :faster],
 }
+
+// A table with the longer of a breaker's old and new times at each current, or with the shorter.
+pub type Candidate = slower | faster
 
 pub data Invalid { message: Text }
 

@@ -1,4 +1,4 @@
-import ./samples { example_json }
+import ./samples { example, example_json }
 
 // Says why the example is refused once `from` has been replaced in it.
 fn refusal(from: Str, to: Str) -> Text {
@@ -55,6 +55,18 @@ test "a bad number, name or field is refused" {
   expect refusal(`"school"`, each(`" "`, `"a\nb"`)).contains("breakers[3].id")
   expect refusal(`"slow"`, `""`) == "north has a temporary table with a blank or unprintable name"
   expect refusal("fed_by", "fedby").contains("fedby")
+}
+
+test "may_propose lists slower, faster, both or neither" {
+  north = `"id": "north",`
+  allowed = each(`[]`, `["slower"]`, `["faster"]`, `["faster", "slower"]`, `["faster", "faster"]`)
+  expect parse(example_json.replace(north, north + `"may_propose": ` + allowed + ",")) == example()
+}
+
+test "anything else in may_propose is refused, by the field's name" {
+  north = `"id": "north",`
+  other = each(`["faster", "quicker"]`, `["Slower"]`, `[""]`, `[0]`, `[null]`, `"faster"`, `null`)
+  expect refusal(north, north + `"may_propose": ` + other + ",").contains("breakers[1].may_propose")
 }
 
 test "a damaged file is read or refused" (position: u16, byte: u8?) {
