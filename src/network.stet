@@ -7,6 +7,9 @@ pub type Amps = Int where it >= 1
 // A table that a breaker may be given. It has an opening time for each of the fault currents.
 pub data Setting { name: Text, times: List<Millis> }
 
+// A table with the longer of a breaker's old and new times at each current, or with the shorter.
+pub type Candidate = slower | faster
+
 // A retune heads for the new tables, and a rollback for the old ones.
 pub type Goal = retune | rollback
 

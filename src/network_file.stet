@@ -1,6 +1,6 @@
 // Reads the engineer's file, and refuses one that doesn't describe a coordinated network.
 import json { Json }
-import ./network { Amps, Breaker, Goal, Margin, Millis, Network, Setting }
+import ./network { Amps, Breaker, Candidate, Goal, Margin, Millis, Network, Setting }
 
 pub type Name = Text where is_name(it), "can't be blank or have control characters"
 
@@ -22,9 +22,6 @@ pub data Entry is Json {
   temporary_ms: Map<Text, List<Millis>> = Map(),
   may_propose: List<Candidate> = [:slower, :faster],
 }
-
-// A table with the longer of a breaker's old and new times at each current, or with the shorter.
-pub type Candidate = slower | faster
 
 pub data Invalid { message: Text }
 
@@ -58,7 +55,11 @@ pub fn NetworkFile.to_network(self) -> Network {
 }
 
 // Puts each breaker before those that it feeds, and otherwise keeps the file's order.
-fn from_the_source(entries: [Entry]) -> List<Entry> {
+pub fn from_the_source(entries: [Entry]) -> List<Entry> {
+  claim if succeeds {
+    every entry in result { entries.has(entry) }
+  }
+
   var ids = Set<Text>()
   for entry in entries {
     if not ids.add(entry.id) { fail Invalid { message: "{entry.id} is listed twice" } }
