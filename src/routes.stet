@@ -61,6 +61,9 @@ pub fn Links.can_interleave(self, one: Size, route: [Stop], other: Size, others:
   reached[others.size - 1]
 }
 
+// What a search keeps low. The whole network's is the sum of its breakers'.
+pub trait Price: Ordered + Plain { plus(self, other: Self) -> Self }
+
 // Less is better, and an earlier field outweighs the later ones.
 data Cost is Ordered { unfinished: Int, left_on_temporary: Int, writes: Int }
 
@@ -73,11 +76,13 @@ fn Cost.new(breaker: Breaker, route: [Stop], goal: Goal) -> Cost {
   }
 }
 
-fn Cost.plus(self, other: Cost) -> Cost {
-  Cost {
-    unfinished: @unfinished + other.unfinished,
-    left_on_temporary: @left_on_temporary + other.left_on_temporary,
-    writes: @writes + other.writes,
+Cost is Price {
+  fn plus(self, other: Cost) -> Cost {
+    Cost {
+      unfinished: @unfinished + other.unfinished,
+      left_on_temporary: @left_on_temporary + other.left_on_temporary,
+      writes: @writes + other.writes,
+    }
   }
 }
 
@@ -88,7 +93,7 @@ fn shortfall(net: Network, routes: [Route], goal: Goal) -> (Int, Int) {
 }
 
 // A route, and what it costs along with the best routes below it that fit.
-data Candidate { route: Route, cost: Cost }
+data Priced<P> { route: Route, cost: P }
 
 // Lists a breaker's routes of up to `max_writes` writes. Staying where it is always counts as one.
 fn list_routes(moves: Matrix, start: Stop, ends: [Bool], max_writes: Int) -> List<Route> {
@@ -180,41 +185,49 @@ fn Plan.followed_by(self, more: [Route]) -> Plan {
 
 // Finds the cheapest routes that go on from the end of this plan.
 fn Plan.search(self, net: Network, goal: Goal, max_writes: Int) -> List<Route> {
-  @links.cheapest(net, goal, at => {
-    list_routes(@reach.moves[at], @end(at), @allowed_ends(net, at, @end(at), goal), max_writes)
-  })
+  @links.cheapest(
+    net,
+    (at, route) => Cost.new(net.breakers[at], route, goal),
+    at => {
+      list_routes(@reach.moves[at], @end(at), @allowed_ends(net, at, @end(at), goal), max_writes)
+    },
+  )
 }
 
 // Finds the best stops to end on that haven't been ruled out, each as a route with no writes. No
 // order does better, whatever the lookahead.
 fn Plan.best_ends(self, net: Network, goal: Goal) -> List<Route> {
-  Links { fits: @reach.pairs }.cheapest(net, goal, at => {
-    var ends: List<Route> = [[@end(at)]]
-    for end, is_allowed in @allowed_ends(net, at, @end(at), goal) {
-      if is_allowed and @reach.moves[at].any(row => row[end]) { ends.push([end]) }
-    }
+  links = Links { fits: @reach.pairs }
+  links.cheapest(
+    net,
+    (at, route) => Cost.new(net.breakers[at], route, goal),
+    at => {
+      var ends: List<Route> = [[@end(at)]]
+      for end, is_allowed in @allowed_ends(net, at, @end(at), goal) {
+        if is_allowed and @reach.moves[at].any(row => row[end]) { ends.push([end]) }
+      }
 
-    ends
-  })
+      ends
+    },
+  )
 }
 
 // Chooses one of each breaker's routes, so that they all interleave at the lowest cost.
-fn Links.cheapest(
+pub fn Links.cheapest<P: Price>(
   self,
   net: Network,
-  goal: Goal,
+  cost_of: fn(Size, Route) -> P,
   routes_of: fn(Size) -> List<Route>,
 ) -> List<Route> {
   // For each breaker, the routes that everything below it can work with, cheapest first.
-  var workable = List.filled(net.breakers.size, List<Candidate>())
-  for at, breaker in reverse net.breakers {
-    var options =
-      routes_of(at).map(route => Candidate { route, cost: Cost.new(breaker, route, goal) })
+  var workable = List.filled(net.breakers.size, List<Priced<P>>())
+  for at in reverse 0..net.breakers.size {
+    var options = routes_of(at).map(route => Priced { route, cost: cost_of(at, route) })
     for lower in net.feeds[at] {
-      var kept = List<Candidate>()
+      var kept = List<Priced<P>>()
       for option in take options {
         below = @first_to_fit(at, option.route, lower, workable[lower]) else continue
-        kept.push(Candidate { route: option.route, cost: option.cost.plus(below.cost) })
+        kept.push(Priced { route: option.route, cost: option.cost.plus(below.cost) })
       }
 
       options = kept
@@ -237,12 +250,12 @@ fn Links.cheapest(
   chosen
 }
 
-fn Links.first_to_fit(
+fn Links.first_to_fit<P: Price>(
   self,
   upper: Size,
   route: [Stop],
   lower: Size,
-  options: [Candidate],
-) -> read Candidate? {
+  options: [Priced<P>],
+) -> read Priced<P>? {
   options.first_where(option => @can_interleave(upper, route, lower, option.route))
 }
