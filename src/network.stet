@@ -5,7 +5,13 @@ pub type Margin = Int where it >= 1
 pub type Amps = Int where it >= 1
 
 // A table that a breaker may be given. It has an opening time for each of the fault currents.
-pub data Setting { name: Text, times: List<Millis> }
+pub data Setting {
+  name: Text,
+  times: List<Millis>,
+
+  // Only `propose` sets this, on a table that it's weighing and that hasn't been approved.
+  candidate: Candidate? = none,
+}
 
 // A table with the longer of a breaker's old and new times at each current, or with the shorter.
 pub type Candidate = slower | faster
@@ -76,6 +82,13 @@ pub fn Network.add(edit self, take breaker: Breaker) {
   if breaker.feeder is some(feeder) { @feeds[feeder].push(@breakers.size) }
   @feeds.push([])
   @breakers.push(breaker)
+}
+
+// Does nothing if the breaker already has a setting with these times.
+pub fn Network.add_setting(edit self, at: Size, take setting: Setting) {
+  require at < @breakers.size and setting.times.size == @currents.size
+
+  if @breakers[at].find_setting(setting.times) is none { @breakers[at].settings.push(setting) }
 }
 
 pub fn Network.times(self, at: Size, setting: Size) -> [Millis] {

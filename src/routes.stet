@@ -119,7 +119,7 @@ pub type Plan {
 }
 
 // A plan that writes nothing yet.
-fn Plan.new(now: Grid, frozen: Set<Size>) -> Plan {
+pub fn Plan.new(now: Grid, frozen: Set<Size>) -> Plan {
   starts = List.filled_by(now.states.size, at => present_stop(now, at))
   links = Links.new(now)
   reach = Reach.new(now.net, links.fits, starts, frozen)

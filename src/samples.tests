@@ -19,19 +19,25 @@ pub fn example() -> Network {
 }
 
 // A network with a margin of 1 ms, and as many fault currents as its tables have times.
-pub fn network_of(breakers: [Entry]) -> Network {
-  file = NetworkFile {
+pub fn file_of(breakers: [Entry]) -> NetworkFile {
+  NetworkFile {
     margin_ms: 1,
     fault_currents_amps: List.filled_by(breakers[0].old_ms.size, at => 1000 * (at + 1)),
     breakers,
   }
+}
 
-  file.to_network() catch e { panic("{e.message}") }
+pub fn network_of(breakers: [Entry]) -> Network {
+  file_of(breakers).to_network() catch e { panic("{e.message}") }
 }
 
 // The margins are tight and the tables often cross, so the order matters, and a temporary table is
 // often needed and often not enough.
 pub fn random_network(edit rng: random.Rng, size: Size, max_temporary: Size = 2) -> Network {
+  network_of(random_entries(edit rng, size, max_temporary))
+}
+
+fn random_entries(edit rng: random.Rng, size: Size, max_temporary: Size) -> List<Entry> {
   var entries = List.filled_by(size, at => Entry {
     id: "b{at}",
     fed_by: if at == 0 or rng.chance(0.1) { none } else { "b{rng.below(at)}" },
@@ -53,7 +59,7 @@ pub fn random_network(edit rng: random.Rng, size: Size, max_temporary: Size = 2)
     }
   }
 
-  network_of(entries)
+  entries
 }
 
 fn just_above(edit rng: random.Rng, tables: [List<Millis>]) -> List<Millis> {
@@ -66,6 +72,10 @@ fn just_above(edit rng: random.Rng, tables: [List<Millis>]) -> List<Millis> {
 // Any table may clash with any of its feeder's, so routes can be long and changes can compete. Each
 // table has a fault current of its own, at which it's slow and those that clash with it are fast.
 pub fn tangled_network(edit rng: random.Rng, size: Size) -> Network {
+  network_of(tangled_entries(edit rng, size))
+}
+
+fn tangled_entries(edit rng: random.Rng, size: Size) -> List<Entry> {
   feeders = List.filled_by(size, at => if at == 0 { none } else { some(rng.below(at)) })
   counts = List.filled_by(size, _ => rng.between(2, 4))
   var tables = List<List<List<Millis>>>(), usual_ms = List<Millis>()
@@ -83,13 +93,49 @@ pub fn tangled_network(edit rng: random.Rng, size: Size) -> Network {
     }
   }
 
-  network_of(List.filled_by(size, at => Entry {
+  List.filled_by(size, at => Entry {
     id: "b{at}",
     fed_by: feeders[at].map(upper => "b{upper}"),
     old_ms: tables[at][0],
     new_ms: tables[at][1],
     temporary_ms: Map.of(tables[at][2..], times => ("{times}", copy times)),
-  }))
+  })
+}
+
+// Most neighbors cross, so a table that gets one pair past often needs another further on.
+fn crossing_entries(edit rng: random.Rng, size: Size) -> List<Entry> {
+  var entries = List<Entry>(), heights = List<Int>()
+  for at in 0..size {
+    feeder = if at == 0 { none } else { some(max(rng.below(at), rng.below(at))) }
+    heights.push(if feeder is some(upper) { heights[upper] - 1 } else { size })
+    low = Millis(heights[at])
+    var entry = Entry {
+      id: "b{at}",
+      fed_by: feeder.map(upper => "b{upper}"),
+      old_ms: [low + 1, low],
+      new_ms: [low, low + 1],
+    }
+
+    if rng.chance(0.3) {
+      entry.temporary_ms["t"] = List.filled_by(2, _ => low - 1 + rng.below(4))
+    }
+
+    entries.push(entry)
+  }
+
+  entries
+}
+
+// A network of one of those kinds, in which some breakers limit what may be proposed.
+pub fn random_file(edit rng: random.Rng, size: Size) -> NetworkFile {
+  var entries = match rng.below(3) {
+    0 => random_entries(edit rng, size, rng.below(3))
+    1 => tangled_entries(edit rng, size)
+    else => crossing_entries(edit rng, size)
+  }
+
+  for edit entry in entries { entry.may_propose.retain(_ => rng.chance(0.7)) }
+  file_of(entries)
 }
 
 // The spec's rule, for breakers that really hold these times. It uses none of the program's checks.

@@ -1,0 +1,82 @@
+// Chooses which candidates to propose.
+//
+// It gives every breaker all the candidates that it allows, and searches for routes as a plan does.
+// Here a route pays for the candidates that it passes through, so the cheapest routes use the best
+// choice of them.
+import ./candidates { Table, is_allowed }
+import ./grid { Grid }
+import ./network { Breaker, Candidate, Network, Setting }
+import ./network_file { NetworkFile }
+import ./routes { Lookahead, Plan, Price, Route, Stop }
+
+// Less is better, and an earlier field outweighs the later ones.
+data Cost is Ordered { unfinished: Int, tables: Int, slower: Int }
+
+Cost is Price {
+  fn plus(self, other: Cost) -> Cost {
+    Cost {
+      unfinished: @unfinished + other.unfinished,
+      tables: @tables + other.tables,
+      slower: @slower + other.slower,
+    }
+  }
+}
+
+fn Cost.new(breaker: Breaker, route: [Stop]) -> Cost {
+  Cost {
+    unfinished: if route.last() == breaker.new_setting { 0 } else { 1 },
+    tables: Candidate.all.count(candidate => passes_through(breaker, route, candidate)),
+    slower: if passes_through(breaker, route, :slower) { 1 } else { 0 },
+  }
+}
+
+fn passes_through(breaker: Breaker, route: [Stop], candidate: Candidate) -> Bool {
+  route.any(stop => breaker.settings[stop].candidate == candidate)
+}
+
+// Gives the best choice of tables, or none of them unless it leaves fewer changes unfinished than
+// `to_beat`.
+pub fn choose(file: NetworkFile, lookahead: Lookahead, to_beat: Size) -> List<Table> {
+  claim if succeeds {
+    every offer in result {
+      any entry in file.breakers { is_allowed(entry, offer) }
+    }
+  }
+
+  if to_beat == 0 { return [] }
+
+  var net = file.to_network(), positions = Map<Text, Size>()
+  for at, breaker in net.breakers { positions[breaker.id] = at }
+
+  offers = candidates.allowed(file)
+  for offer in offers {
+    setting = Setting { name: offer.name, times: offer.times, candidate: offer.candidate }
+    net.add_setting(position_of(offer, positions), setting)
+  }
+
+  found = cheapest_routes(net, lookahead)
+  if total_cost(net, found).unfinished >= to_beat { return [] }
+  offers.filter(offer => {
+    at = position_of(offer, positions)
+    passes_through(net.breakers[at], found[at], offer.candidate)
+  })
+}
+
+fn position_of(offer: Table, positions: Map<Text, Size>) -> Size {
+  positions.get(offer.id) else panic("the network has each of its file's breakers")
+}
+
+fn total_cost(net: Network, found: [Route]) -> Cost {
+  var total = Cost { unfinished: 0, tables: 0, slower: 0 }
+  for at, route in found { total = total.plus(Cost.new(net.breakers[at], route)) }
+  total
+}
+
+fn cheapest_routes(net: Network, lookahead: Lookahead) -> List<Route> {
+  plan = Plan.new(Grid.on_old_settings(net), Set())
+  plan.links.cheapest(
+    net,
+    (at, route) => Cost.new(net.breakers[at], route),
+    at => plan.options(net, at, :retune, lookahead),
+  )
+}

@@ -1,0 +1,80 @@
+import random
+import ./every_choice { Pick, allowed_picks, best_merit, merit }
+import ./network { Millis }
+import ./network_file { Entry }
+import ./samples { file_of, positions, random_file }
+
+fn left_by_plan(file: NetworkFile, lookahead: Lookahead) -> Size {
+  net = file.to_network()
+  plan = routes.plan(Grid.on_old_settings(net), :retune, Set(), lookahead)
+  positions(net).count(at => plan.end(at) != net.breakers[at].new_setting)
+}
+
+fn proposed(breakers: [Entry], lookahead: Lookahead = 4) -> Text {
+  file = file_of(breakers)
+  offers = choose(file, lookahead, left_by_plan(file, lookahead))
+  offers.map(offer => "{offer.id} {offer.name}").join(", ")
+}
+
+// Each breaker feeds the next, and crosses it.
+fn crossing_line(allowed: [List<Candidate>]) -> List<Entry> {
+  List.filled_by(allowed.size, at => {
+    low = Millis(allowed.size - at)
+    Entry {
+      id: "b{at}",
+      fed_by: if at == 0 { none } else { "b{at - 1}" },
+      old_ms: [low + 1, low],
+      new_ms: [low, low + 1],
+      may_propose: allowed[at],
+    }
+  })
+}
+
+const both: List<Candidate> = [:slower, :faster]
+
+test "a pair that crosses gets one table, and a faster one if that's allowed" {
+  expect proposed(crossing_line([both, both])) == "b1 faster"
+  expect proposed(crossing_line([both, [:slower]])) == "b0 slower"
+  expect proposed(crossing_line([[:faster], [:slower]])) == ""
+}
+
+test "one slower table is better than two faster ones" {
+  line = crossing_line([both, both])
+  expect proposed(line + [Entry { ..line[1], id: "twin" }]) == "b0 slower"
+}
+
+test "tables that would each get one pair past aren't proposed if they can't work together" {
+  expect proposed(crossing_line([[], both, []])) == ""
+  expect proposed(crossing_line([both, both, []])) == "b0 slower, b1 slower"
+}
+
+test "an approved table is used for nothing, whatever may_propose says" {
+  var line = crossing_line([both, both, []])
+  line[2].temporary_ms["quick"] = [1, 1]
+  expect proposed(line) == "b1 faster"
+}
+
+test "a candidate is no use with a lookahead of one write" {
+  expect proposed(crossing_line([both, both]), lookahead: 1) == ""
+  expect proposed(crossing_line([both, both]), lookahead: 2) == "b1 faster"
+}
+
+fn compare_with_every_choice(file: NetworkFile, lookahead: Lookahead) {
+  to_beat = left_by_plan(file, lookahead)
+  picks = choose(file, lookahead, to_beat)
+    .map(offer => Pick { id: offer.id, candidate: offer.candidate, times: offer.times })
+  expect picks.all(pick => allowed_picks(file).has(pick))
+
+  best = best_merit(file, lookahead)
+  if best.unfinished < to_beat {
+    expect merit(file, picks, lookahead) == best
+  } else {
+    expect picks.is_empty()
+  }
+}
+
+test "a proposal is as good as the best of every choice, by every order" {
+  var rng = random.new(each(0..1500))
+  file = random_file(edit rng, rng.between(2, 5))
+  compare_with_every_choice(file, rng.between(1, 4))
+}
