@@ -1,6 +1,7 @@
 // The temporary tables that may be proposed for a breaker.
+import json
 import ./network { Candidate, Millis }
-import ./network_file { Entry, NetworkFile, from_the_source }
+import ./network_file { Entry, Invalid, NetworkFile, from_the_source }
 
 // One of the candidates of the breaker `id`, and the name that it would be approved under.
 pub data Table { id: Text, candidate: Candidate, name: Text, times: List<Millis> }
@@ -61,4 +62,24 @@ fn free_name(entry: Entry, candidate: Candidate) -> Text {
   }
 
   name
+}
+
+// Copies a valid network file, with these tables after each breaker's own temporary ones. It edits
+// the JSON itself, so that no other field is added, dropped or moved.
+pub fn add_to_copy(source: [u8], offers: [Table]) -> Text {
+  var document = json.parse(source).tree() catch e { fail Invalid { message: "{e}" } }
+  var indexes = Map<Text, Size>()
+  for index, entry in document.list_at("breakers") else panic("a valid file lists its breakers") {
+    indexes[entry.get("id")?.as_text() else panic("each breaker in a valid file has an id")] = index
+  }
+
+  for offer in offers {
+    index = indexes.get(offer.id) else panic("a table is for one of the file's breakers")
+    times: json.Tree = :list(offer.times.map(time => json.from_int(time)))
+    if not document.put_at(["breakers", "{index}", "temporary_ms", offer.name], times) {
+      panic("a valid file has its temporary tables in an object")
+    }
+  }
+
+  json.pretty(document.json()) + "\n"
 }
