@@ -1,4 +1,5 @@
 // The lines that the commands print.
+import ./crossings { Crossing, Shortfall }
 import ./grid { Grid }
 import ./holdups { Holdup }
 import ./network { Breaker, Network }
@@ -74,6 +75,16 @@ pub fn remaining(end: Grid, holdups: [Holdup]) -> List<Text> {
   }
 
   lines
+}
+
+pub fn crossing_line(net: Network, crossing: Crossing) -> Text {
+  (upper, lower) = (net.breakers[crossing.upper].id, net.breakers[crossing.lower].id)
+  "crossing: {upper} feeds {lower}: {shortfall_text(net, upper, crossing.upper_first)}, "
+    + shortfall_text(net, lower, crossing.lower_first)
+}
+
+fn shortfall_text(net: Network, first: Str, shortfall: Shortfall) -> Text {
+  "{first} first is {shortfall.ms} ms short at {net.currents[shortfall.current]} A"
 }
 
 fn setting_text(now: Grid, at: Size) -> Text {
