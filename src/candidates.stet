@@ -7,7 +7,7 @@ import ./network_file { Entry, Invalid, NetworkFile, from_the_source }
 pub data Table { id: Text, candidate: Candidate, name: Text, times: List<Millis> }
 
 // The table is a candidate that this breaker allows, and wouldn't replace one that's approved.
-pub spec fn is_allowed(entry: Entry, offer: Table) -> Bool {
+spec fn is_allowed(entry: Entry, offer: Table) -> Bool {
   offer.id == entry.id
     and entry.may_propose.has(offer.candidate)
     and not entry.temporary_ms.has(offer.name)
@@ -22,12 +22,14 @@ pub spec fn is_allowed(entry: Entry, offer: Table) -> Bool {
     }
 }
 
+pub spec fn is_offered(file: NetworkFile, offer: Table) -> Bool {
+  any entry in file.breakers { is_allowed(entry, offer) }
+}
+
 // Lists a valid file's allowed tables in the network's order, with a breaker's slower first.
 pub fn allowed(file: NetworkFile) -> List<Table> {
   claim if succeeds {
-    every offer in result {
-      any entry in file.breakers { is_allowed(entry, offer) }
-    }
+    every offer in result { is_offered(file, offer) }
   }
 
   var offers = List<Table>()

@@ -2,12 +2,15 @@ import cli
 import io
 import system
 import ./breakers { Breakers }
+import ./candidates
+import ./crossings
 import ./evidence
 import ./grid { Grid }
 import ./holdups
 import ./journal
 import ./network { Goal, Network }
 import ./network_file
+import ./proposal
 import ./report
 import ./rollout { Rollout }
 import ./routes { Lookahead }
@@ -17,14 +20,22 @@ import ./waves
 // Installs new trip settings in an order that keeps each breaker slower than those it feeds.
 type Command is cli.Cli =
   | plan(network: cli.File, Search)  // print the order of the writes, and write nothing
+  | propose(network: cli.File, Proposing)  // find temporary tables that would finish more changes
   | setup(network: cli.File, site: cli.File)  // make simulated breakers, on their old tables
   | apply(network: cli.File, site: cli.File, Search)  // install the new tables
   | rollback(network: cli.File, site: cli.File, Search)  // put the old tables back
   // simulate a fault: unreachable, dies-after-write, delays-writes or healthy
   | fault(site: cli.File, breaker: Text, fault: Fault)
 
+const default_lookahead = 4
+
 data Search is cli.Cli {
-  lookahead: Lookahead = 4,  // search orders that write one breaker up to N times
+  lookahead: Lookahead = default_lookahead,  // search orders that write one breaker up to N times
+}
+
+data Proposing is cli.Cli {
+  lookahead: Lookahead = default_lookahead,  // search orders that write one breaker up to N times
+  out: cli.File?,  // also write a copy of the network that has those tables, to a new file
 }
 
 // No write is ever sent until the journal has been saved from a grid that allows for it.
@@ -42,11 +53,13 @@ claim never uses Breakers.write except [carry_out]
 claim never uses Breakers.write except [rollout.send]
 claim never uses Breakers.write except [breakers.write_and_read_back]
 claim never uses journal.save except [set_up, carry_out]
+claim never uses io.save_new except [propose]
 
 claim never uses files except [
   files.read,
   io.make_folders,
   io.lock,
+  io.save_new,
   journal.save,
   simulator.create,
   simulator.set_fault,
@@ -63,7 +76,11 @@ type Refused { message: Text }
 
 fn read_network(path: Path) -> Network {
   source = io.read(path)
-  network_file.parse(source) catch e { fail Refused { message: "{path}: {e.message}" } }
+  network_file.parse(source) catch e { fail bad_network(path, e) }
+}
+
+fn bad_network(path: Path, problem: network_file.Invalid) -> Refused {
+  Refused { message: "{path}: {problem.message}" }
 }
 
 fn print_lines(lines: [Text]) {
@@ -79,7 +96,48 @@ fn print_plan(net: Network, lookahead: Lookahead) -> u8 {
 
   end = plan.outcome(start)
   remaining = holdups.explain(end, :retune, Set(), lookahead)
+  print_lines(report.remaining(end, remaining) + report.advice(remaining))
+  if remaining.is_empty() { 0 } else { changes_remain }
+}
+
+// Where a retune of healthy breakers ends, from their old tables.
+fn planned_end(net: Network, lookahead: Lookahead) -> Grid {
+  start = Grid.on_old_settings(net)
+  routes.plan(start, :retune, Set(), lookahead).outcome(start)
+}
+
+fn propose(path: Path, out: Path?, lookahead: Lookahead) -> u8 {
+  // It approves nothing. All that it can write is the new file that was asked for.
+  claim never uses Breakers
+  claim never uses files except [files.read, io.save_new]
+  claim before io.save_new(to, _, _) { out == to }
+
+  // Each table that's printed or put in the copy is one that its breaker allows.
+  claim before report.proposal_line(offer) {
+    last network_file.decode returned file and candidates.is_offered(file, offer)
+  }
+
+  claim before candidates.add_to_copy(copied, offers) {
+    last network_file.decode(copied) returned file
+      and every offer in offers { candidates.is_offered(file, offer) }
+  }
+
+  source = io.read(path)
+  file = network_file.decode(source)
+  stuck = planned_end(file.to_network(), lookahead)
+  offers = proposal.choose(file, stuck, lookahead)
+
+  // What remains is planned from the copy itself, just as a retune that uses it will be.
+  copied = candidates.add_to_copy(source, offers)
+  approved = network_file.parse(copied) catch _ { panic("a copy only adds valid tables") }
+  end = planned_end(approved, lookahead)
+  remaining = holdups.explain(end, :retune, Set(), lookahead)
+  if out is some(to) { io.save_new(to, copied) }
+
+  print_lines(crossings.unfinished(stuck).map(pair => report.crossing_line(stuck.net, pair)))
+  for offer in offers { Console.print(report.proposal_line(offer)) }
   print_lines(report.remaining(end, remaining))
+  Console.print("{offers.size} proposed, {remaining.size} remaining")
   if remaining.is_empty() { 0 } else { changes_remain }
 }
 
@@ -177,7 +235,7 @@ fn print_outcome(changes: [Text], job: Rollout, goal: Goal, lookahead: Lookahead
   }
 
   remaining = holdups.explain(job.now, goal, job.frozen(), lookahead)
-  print_lines(report.remaining(job.now, remaining))
+  print_lines(report.remaining(job.now, remaining) + report.advice(remaining))
   Console.print("{changes.size} changed, {remaining.size} remaining")
   if remaining.is_empty() { 0 } else { changes_remain }
 }
@@ -185,6 +243,13 @@ fn print_outcome(changes: [Text], job: Rollout, goal: Goal, lookahead: Lookahead
 fn run(command: Command) -> u8 {
   match command {
     :plan(file, search) => print_plan(read_network(file.path()), search.lookahead)
+    :propose(file, options) => propose(
+      file.path(),
+      options.out?.path(),
+      options.lookahead,
+    ) catch network_file.Invalid(e) {
+      fail bad_network(file.path(), e)
+    }
     :setup(file, site) => {
       set_up(read_network(file.path()), site.path())
       0

@@ -4,7 +4,7 @@ import random
 import sim
 import tasks
 import server/scenarios {
-  CommandResult, read_file, remove_file, run_command, start_command, write_file,
+  CommandResult, read_file, read_file_bytes, remove_file, run_command, start_command, write_file,
 }
 
 import ./network { Millis }
@@ -33,7 +33,8 @@ test "each command that reads a network refuses another word in may_propose" wit
       "x",
       example_json.replace(`"mill",`, `"mill", "may_propose": ["faster", "quicker"],`),
     )
-    result = run_command(each("plan x", "setup x other", "apply x site", "rollback x site"))
+    result =
+      run_command(each("plan x", "propose x", "setup x other", "apply x site", "rollback x site"))
     expect result.exit_code == 2 and result.stdout == "" and result.stderr.contains("may_propose")
   })
 }
@@ -495,7 +496,8 @@ test "a long lookahead ends at once when no order could do more" with scenarios 
 
 test "a lookahead that isn't a whole number from 1 up is refused" with scenarios {
   with_site(() => {
-    command = each("plan net.json", "apply net.json site", "rollback net.json site")
+    command =
+      each("plan net.json", "propose net.json", "apply net.json site", "rollback net.json site")
     result = run_command("{command} --lookahead {each("0", "-1", "1.5", "deep", "")}")
     expect result.exit_code == 2 and result.stdout == "" and result.stderr.contains("--lookahead")
     expect is_at(:rollback)
@@ -675,5 +677,155 @@ test "a breaker can fail at any moment of a run" with scenarios {
 
     give_fault("north", "healthy")
     expect run_command("rollback net.json site").exit_code == 0 and is_at(:rollback)
+  })
+}
+
+const crossed_json = """
+  \{"margin_ms": 200, "fault_currents_amps": [1000, 4000, 12000], "breakers": [
+    \{"id": "intake", "old_ms": [2400, 1500, 1000], "new_ms": [2600, 1500, 900]},
+    \{"id": "north", "fed_by": "intake", "old_ms": [1400, 700, 300], "new_ms": [1000, 700, 500]},
+    \{"id": "mill", "fed_by": "north", "old_ms": [1200, 400, 100], "new_ms": [800, 400, 300]},
+    \{"id": "school", "fed_by": "north", "old_ms": [600, 300, 80], "new_ms": [500, 250, 60]}]}
+  """
+
+fn with_network(source: Str, scene: fn()) {
+  scenarios.run(main, autostart: false, files: [("net.json", source.bytes)], scene)
+}
+
+const crossed_proposal = """
+  crossing: north feeds mill: north first is 400 ms short at 1000 A, mill first is 200 ms short at 12000 A
+  propose: mill: faster [800, 400, 100]
+  1 proposed, 0 remaining
+
+  """
+
+test "propose gets a retune that's part-way past a crossing, by way of its copy" with scenarios {
+  with_network(crossed_json, () => {
+    expect run_command("setup net.json site") == CommandResult {}
+    expect run_command("apply net.json site").stdout.ends_with("2 changed, 2 remaining\n")
+
+    var before = all_files()
+    expect run_command("propose net.json") == CommandResult { stdout: crossed_proposal }
+    expect all_files() == before
+
+    expect run_command("propose net.json --out approved.json")
+      == CommandResult { stdout: crossed_proposal }
+    before["approved.json"] = read_file_bytes("approved.json") else panic("the copy is missing")
+    expect all_files() == before
+
+    expect run_command("apply approved.json site") == CommandResult {
+      stdout: """
+        wave 1: mill -> temporary faster
+        wave 2: north -> new
+        wave 3: mill -> new
+        changed: north: old -> new
+        changed: mill: old -> new
+        2 changed, 0 remaining
+
+        """,
+    }
+  })
+}
+
+test "one table can serve two crossings, under a name that's free" with scenarios {
+  source = """
+    \{"margin_ms": 100, "fault_currents_amps": [8000, 2000, 500], "breakers": [
+      \{"id": "pump", "fed_by": "bus", "old_ms": [200, 400, 700], "new_ms": [300, 500, 600]},
+      \{"id": "yard", "old_ms": [300, 600, 900], "new_ms": [400, 600, 800],
+        "temporary_ms": \{"slow": [400, 600, 900]}},
+      \{"id": "bus", "old_ms": [300, 500, 800], "new_ms": [400, 600, 700],
+        "temporary_ms": \{"slower": [300, 500, 900]}},
+      \{"id": "crane", "fed_by": "yard", "old_ms": [200, 400, 800], "new_ms": [300, 400, 700]},
+      \{"id": "kiln", "fed_by": "bus", "old_ms": [150, 300, 650], "new_ms": [220, 450, 500]}]}
+    """
+  with_network(source, () => {
+    expect run_command("propose net.json") == CommandResult {
+      stdout: """
+        crossing: bus feeds pump: bus first is 100 ms short at 500 A, pump first is 100 ms short at 8000 A
+        crossing: bus feeds kiln: bus first is 50 ms short at 500 A, kiln first is 50 ms short at 2000 A
+        propose: bus: slower-2 [400, 600, 800]
+        1 proposed, 0 remaining
+
+        """,
+    }
+  })
+}
+
+test "may_propose limits the candidates, and not the approved tables" with scenarios {
+  source = """
+    \{"margin_ms": 100, "fault_currents_amps": [1000, 4000], "breakers": [
+      \{"id": "top", "old_ms": [600, 400], "new_ms": [500, 500]},
+      \{"id": "middle", "fed_by": "top", "old_ms": [500, 300], "new_ms": [400, 400]},
+      \{"id": "low", "fed_by": "middle", "old_ms": [400, 200], "new_ms": [300, 300],
+        "may_propose": ["slower"]},
+      \{"id": "spur", "fed_by": "top", "old_ms": [500, 250], "new_ms": [350, 380],
+        "may_propose": [], "temporary_ms": \{"quick": [350, 250]}}]}
+    """
+  with_network(source, () => {
+    expect run_command("propose net.json") == CommandResult {
+      stdout: """
+        crossing: top feeds middle: top first is 100 ms short at 1000 A, middle first is 100 ms short at 4000 A
+        crossing: middle feeds low: middle first is 100 ms short at 1000 A, low first is 100 ms short at 4000 A
+        crossing: top feeds spur: top first is 100 ms short at 1000 A, spur first is 80 ms short at 4000 A
+        propose: top: slower [600, 500]
+        propose: middle: slower [500, 400]
+        2 proposed, 0 remaining
+
+        """,
+    }
+  })
+}
+
+const partly_stuck_json = """
+  \{"margin_ms": 100, "fault_currents_amps": [1000, 4000], "breakers": [
+    \{"id": "grid", "old_ms": [1000, 800], "new_ms": [900, 900],
+      "may_propose": ["faster"]},
+    \{"id": "ring", "fed_by": "grid", "old_ms": [900, 700], "new_ms": [800, 800],
+      "may_propose": []},
+    \{"id": "east", "fed_by": "ring", "old_ms": [700, 500], "new_ms": [650, 700]},
+    \{"id": "farm", "fed_by": "east", "old_ms": [600, 400], "new_ms": [500, 600]},
+    \{"id": "west", "fed_by": "ring", "old_ms": [500, 300], "new_ms": [400, 400]},
+    \{"id": "quarry", "fed_by": "west", "old_ms": [400, 200], "new_ms": [300, 300],
+      "may_propose": ["slower"]}]}
+  """
+
+test "propose lists what would remain, and no table that wouldn't help" with scenarios {
+  with_network(partly_stuck_json, () => {
+    expect run_command("propose net.json") == CommandResult {
+      exit_code: 1,
+      stdout: """
+        crossing: grid feeds ring: grid first is 100 ms short at 1000 A, ring first is 100 ms short at 4000 A
+        crossing: east feeds farm: east first is 50 ms short at 1000 A, farm first is 200 ms short at 4000 A
+        crossing: west feeds quarry: west first is 100 ms short at 1000 A, quarry first is 100 ms short at 4000 A
+        propose: west: slower [500, 400]
+        remaining: grid, on old: no safe order was found past ring
+        remaining: ring, on old: no safe order was found past grid
+        remaining: east, on old: no safe order was found past ring, farm
+        remaining: farm, on old: no safe order was found past east
+        1 proposed, 4 remaining
+
+        """,
+    }
+  })
+}
+
+test "propose refuses a bad network, and writes no copy" with scenarios {
+  with_example(() => {
+    expect run_command("propose x --out y") == refused(`"x": no such file or folder`)
+    write_file("x", example_json.replace(`"mill"`, `"docks"`))
+    expect run_command("propose x --out y") == refused("x: docks is listed twice")
+    expect read_file("y") is none
+  })
+}
+
+test "propose refuses a file that exists or can't be written, and prints nothing" with scenarios {
+  with_network(crossed_json, () => {
+    expect run_command("setup net.json site") == CommandResult {}
+    write_file("empty", "")
+    out = each("net.json", "empty", "site", "site/journal.json", "nowhere/x.json", "net.json/x")
+    before = all_files()
+    result = run_command("propose net.json --out {out}")
+    expect result.exit_code == 2 and result.stdout == "" and result.stderr.contains(out)
+    expect all_files() == before
   })
 }

@@ -25,9 +25,11 @@ pub data Entry is Json {
 
 pub data Invalid { message: Text }
 
-pub fn parse(source: [u8]) -> Network {
-  file = json.decode_strict<NetworkFile>(source) catch e { fail Invalid { message: "{e}" } }
-  file.to_network()
+pub fn parse(source: [u8]) -> Network { decode(source).to_network() }
+
+// This only checks the file's form. `to_network` checks the rest.
+pub fn decode(source: [u8]) -> NetworkFile {
+  json.decode_strict<NetworkFile>(source) catch e { fail Invalid { message: "{e}" } }
 }
 
 pub fn NetworkFile.to_network(self) -> Network {

@@ -3,7 +3,7 @@
 // It gives every breaker all the candidates that it allows, and searches for routes as a plan does.
 // Here a route pays for the candidates that it passes through, so the cheapest routes use the best
 // choice of them.
-import ./candidates { Table, is_allowed }
+import ./candidates { Table, is_offered }
 import ./grid { Grid }
 import ./network { Breaker, Candidate, Network, Setting }
 import ./network_file { NetworkFile }
@@ -34,19 +34,20 @@ fn passes_through(breaker: Breaker, route: [Stop], candidate: Candidate) -> Bool
   route.any(stop => breaker.settings[stop].candidate == candidate)
 }
 
-// Gives the best choice of tables, or none of them unless it leaves fewer changes unfinished than
-// `to_beat`.
-pub fn choose(file: NetworkFile, lookahead: Lookahead, to_beat: Size) -> List<Table> {
+// Gives the best choice of tables, if it gets further than the plan that ends at `stuck` without
+// any.
+pub fn choose(file: NetworkFile, stuck: Grid, lookahead: Lookahead) -> List<Table> {
   claim if succeeds {
-    every offer in result {
-      any entry in file.breakers { is_allowed(entry, offer) }
-    }
+    every offer in result { is_offered(file, offer) }
+  }
+
+  var net = copy stuck.net, positions = Map<Text, Size>(), to_beat = 0
+  for at, breaker in net.breakers {
+    positions[breaker.id] = at
+    if not stuck.states[at].is_settled_on(breaker.new_setting) { to_beat += 1 }
   }
 
   if to_beat == 0 { return [] }
-
-  var net = file.to_network(), positions = Map<Text, Size>()
-  for at, breaker in net.breakers { positions[breaker.id] = at }
 
   offers = candidates.allowed(file)
   for offer in offers {

@@ -1,18 +1,18 @@
 import random
 import ./every_choice { Pick, allowed_picks, best_merit, merit }
+import ./every_order { is_done }
 import ./network { Millis }
 import ./network_file { Entry }
 import ./samples { file_of, positions, random_file }
 
-fn left_by_plan(file: NetworkFile, lookahead: Lookahead) -> Size {
-  net = file.to_network()
-  plan = routes.plan(Grid.on_old_settings(net), :retune, Set(), lookahead)
-  positions(net).count(at => plan.end(at) != net.breakers[at].new_setting)
+fn planned_end(file: NetworkFile, lookahead: Lookahead) -> Grid {
+  start = Grid.on_old_settings(file.to_network())
+  routes.plan(start, :retune, Set(), lookahead).outcome(start)
 }
 
 fn proposed(breakers: [Entry], lookahead: Lookahead = 4) -> Text {
   file = file_of(breakers)
-  offers = choose(file, lookahead, left_by_plan(file, lookahead))
+  offers = choose(file, planned_end(file, lookahead), lookahead)
   offers.map(offer => "{offer.id} {offer.name}").join(", ")
 }
 
@@ -60,8 +60,9 @@ test "a candidate is no use with a lookahead of one write" {
 }
 
 fn compare_with_every_choice(file: NetworkFile, lookahead: Lookahead) {
-  to_beat = left_by_plan(file, lookahead)
-  picks = choose(file, lookahead, to_beat)
+  stuck = planned_end(file, lookahead)
+  to_beat = positions(stuck.net).count(at => not is_done(stuck.net, at, stuck.states[at], :retune))
+  picks = choose(file, stuck, lookahead)
     .map(offer => Pick { id: offer.id, candidate: offer.candidate, times: offer.times })
   expect picks.all(pick => allowed_picks(file).has(pick))
 

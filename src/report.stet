@@ -1,4 +1,5 @@
 // The lines that the commands print.
+import ./candidates { Table }
 import ./crossings { Crossing, Shortfall }
 import ./grid { Grid }
 import ./holdups { Holdup }
@@ -60,7 +61,7 @@ pub fn troubles(rollout: Rollout) -> List<Text> {
 }
 
 pub fn remaining(end: Grid, holdups: [Holdup]) -> List<Text> {
-  var lines = holdups.map(holdup => {
+  holdups.map(holdup => {
     cause = match holdup.cause {
       :waits_for(blockers) => "held up by {names(end.net, blockers)}"
       :no_order(neighbors) => "no safe order was found past {names(end.net, neighbors)}"
@@ -69,13 +70,14 @@ pub fn remaining(end: Grid, holdups: [Holdup]) -> List<Text> {
     id = end.net.breakers[holdup.breaker].id
     "remaining: {id}, on {setting_text(end, holdup.breaker)}: {cause}"
   })
-
-  if holdups.any(holdup => holdup.cause is :no_order(_)) {
-    lines.push("Approve another temporary table, or search further with --lookahead.")
-  }
-
-  lines
 }
+
+pub fn advice(holdups: [Holdup]) -> List<Text> {
+  if not holdups.any(holdup => holdup.cause is :no_order(_)) { return [] }
+  ["Approve another temporary table, or search further with --lookahead."]
+}
+
+pub fn proposal_line(offer: Table) -> Text { "propose: {offer.id}: {offer.name} {offer.times}" }
 
 pub fn crossing_line(net: Network, crossing: Crossing) -> Text {
   (upper, lower) = (net.breakers[crossing.upper].id, net.breakers[crossing.lower].id)
