@@ -65,7 +65,7 @@ test "plan names the tables that cross with no way past" with scenarios {
       wave 3: intake -> new
       remaining: north, on old: no safe order was found past mill
       remaining: mill, on old: no safe order was found past north
-      Approve another temporary table, or search further with --lookahead.
+      Run propose to find temporary tables that would get past, or search further with --lookahead.
 
       """)
   })
@@ -440,7 +440,8 @@ fn needing_writes(count: Size) -> Text {
   })
 }
 
-const search_further = "Approve another temporary table, or search further with --lookahead.\n"
+const search_further =
+  "Run propose to find temporary tables that would get past, or search further with --lookahead.\n"
 
 test "plan searches four writes deep, unless --lookahead says otherwise" with scenarios {
   with_example(() => {
@@ -803,6 +804,20 @@ test "propose lists what would remain, and no table that wouldn't help" with sce
         remaining: east, on old: no safe order was found past ring, farm
         remaining: farm, on old: no safe order was found past east
         1 proposed, 4 remaining
+
+        """,
+    }
+
+    expect run_command("plan net.json") == CommandResult {
+      exit_code: 1,
+      stdout: """
+        remaining: grid, on old: no safe order was found past ring
+        remaining: ring, on old: no safe order was found past grid
+        remaining: east, on old: no safe order was found past ring, farm
+        remaining: farm, on old: no safe order was found past east
+        remaining: west, on old: no safe order was found past quarry
+        remaining: quarry, on old: no safe order was found past west
+        Run propose to find temporary tables that would get past, or search further with --lookahead.
 
         """,
     }

@@ -74,7 +74,7 @@ pub fn remaining(end: Grid, holdups: [Holdup]) -> List<Text> {
 
 pub fn advice(holdups: [Holdup]) -> List<Text> {
   if not holdups.any(holdup => holdup.cause is :no_order(_)) { return [] }
-  ["Approve another temporary table, or search further with --lookahead."]
+  ["Run propose to find temporary tables that would get past, or search further with --lookahead."]
 }
 
 pub fn proposal_line(offer: Table) -> Text { "propose: {offer.id}: {offer.name} {offer.times}" }
