@@ -9,7 +9,7 @@ import server/scenarios {
 
 import ./network { Millis }
 import ./network_file { Entry, NetworkFile }
-import ./samples { example, example_json, keeps_margins, times_of }
+import ./samples { example, example_json, keeps_margins, random_file, times_of }
 
 fn with_example(scene: fn()) {
   scenarios.run(main, autostart: false, files: [("net.json", example_json)], scene)
@@ -97,11 +97,11 @@ test "a breaker can have a long name in another alphabet" with scenarios {
 }
 
 // The tables that the simulated breakers really hold.
-fn held() -> List<List<Millis>> {
-  example().breakers.map(breaker => {
-    saved = read_file("site/breakers/{breaker.id}.json") else panic("a breaker's file is missing")
-    json.parse(saved).at("times_ms").decode<List<Millis>>()
-  })
+fn held() -> List<List<Millis>> { example().breakers.map(breaker => held_by(breaker.id)) }
+
+fn held_by(id: Str) -> List<Millis> {
+  saved = read_file("site/breakers/{id}.json") else panic("a breaker's file is missing")
+  json.parse(saved).at("times_ms").decode<List<Millis>>()
 }
 
 fn is_at(goal: Goal) -> Bool {
@@ -842,5 +842,96 @@ test "propose refuses a file that exists or can't be written, and prints nothing
     result = run_command("propose net.json --out {out}")
     expect result.exit_code == 2 and result.stdout == "" and result.stderr.contains(out)
     expect all_files() == before
+  })
+}
+
+test "the copy is written even if it adds nothing, or changes remain" with scenarios {
+  with_example(() => {
+    expect run_command("propose net.json --out same.json")
+      == CommandResult { stdout: "0 proposed, 0 remaining\n" }
+    expect json.equals(read_file_bytes("same.json") else [], example_json)
+
+    write_file("stuck.json", partly_stuck_json)
+    expect run_command("propose stuck.json --out better.json").exit_code == 1
+    expect run_command("propose better.json").stdout.ends_with("0 proposed, 4 remaining\n")
+  })
+}
+
+test "propose searches four writes deep, unless --lookahead says otherwise" with scenarios {
+  with_example(() => {
+    (writes, option, summary) = each(
+      (5, "", "1 proposed, 0 remaining\n"),
+      (5, "--lookahead 5", "0 proposed, 0 remaining\n"),
+      (4, "", "0 proposed, 0 remaining\n"),
+      (4, "--lookahead 1", "0 proposed, 4 remaining\n"),
+    )
+    write_file("deep.json", needing_writes(writes))
+    expect run_command("propose deep.json {option}").stdout.ends_with(summary)
+  })
+}
+
+fn remaining_lines(result: CommandResult) -> List<Text> {
+  result.stdout.lines().filter(line => line.starts_with("remaining: ")).map(line => copy line)
+}
+
+test "with the copy, a retune finishes each change that propose doesn't list" with scenarios {
+  var rng = random.new(each(0..150))
+  file = random_file(edit rng, rng.between(2, 7))
+  option = "--lookahead {rng.between(1, 4)}"
+  with_network(json.encode(file), () => {
+    proposed = run_command("propose net.json --out approved.json {option}")
+    expect run_command("propose net.json {option}") == proposed
+    expect proposed.exit_code == if remaining_lines(proposed).is_empty() { 0 } else { 1 }
+
+    expect run_command("setup net.json site") == CommandResult {}
+    applied = run_command("apply approved.json site {option}")
+    expect applied.exit_code == proposed.exit_code
+    expect remaining_lines(applied) == remaining_lines(proposed)
+    for entry in file.breakers {
+      is_listed = proposed.stdout.contains("remaining: {entry.id},")
+      expect held_by(entry.id) == if is_listed { entry.old_ms } else { entry.new_ms }
+    }
+  })
+}
+
+test "a site takes the copy while one breaker is on a temporary table and one is in doubt"
+    with scenarios {
+  // Docks now crosses south.
+  source = example_json
+    .replace("[1200, 600, 350]", "[1200, 600, 650]")
+    .replace("[1500, 900, 600]", "[1500, 900, 850]")
+    .replace("[2600, 1500, 900]", "[2600, 1500, 1100]")
+  with_example(() => {
+    write_file("net.json", source)
+    expect run_command("setup net.json site") == CommandResult {}
+    give_fault("mill", "dies-after-write")
+    expect run_command("apply net.json site").stdout.contains("north, on temporary slow")
+    expect run_command("propose net.json --out copy.json").stdout.contains("propose: docks: faster")
+
+    expect run_command("apply copy.json site").stdout.ends_with("2 changed, 2 remaining\n")
+    give_fault("mill", "healthy")
+    expect run_command("{each("apply", "rollback")} copy.json site").exit_code == 0
+  })
+}
+
+test "after a kill, a power cut or a bad disk, the copy is whole or isn't there" with scenarios {
+  with_network(crossed_json, () => {
+    expect run_command("propose net.json --out whole.json").exit_code == 0
+    result = simulate(() => run_command("propose net.json --out copy.json"))
+    expect read_file("net.json") == crossed_json
+    expect result.exit_code != 2 or result.stdout == ""
+    if read_file("copy.json") is none {
+      expect result.exit_code != 0 and result.stdout == ""
+      expect run_command("propose net.json --out copy.json").exit_code == 0
+    }
+
+    expect read_file("copy.json") == read_file("whole.json")
+  })
+}
+
+test "of two runs that write the same file at once, one is refused" with scenarios {
+  with_network(crossed_json, () => {
+    write_file("other.json", example_json)
+    scenarios.check_concurrent("propose net.json --out x.json", "propose other.json --out x.json")
   })
 }
