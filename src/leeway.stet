@@ -1,67 +1,84 @@
-// Finds how many repairs a change needs in any order, however long, so that the search for fewer
-// can stop. As in reach.stet, it only asks which moves might be open, so it occasionally counts too
-// few.
+// Finds a price that no order can beat, however long it is, so that a search for a lower one can
+// stop. As in reach.stet, it only asks which moves might be open, so it's occasionally too low.
 import ./network { Goal, Network }
 import ./reach { Matrix, cleared, explore }
-import ./routes { Plan, Stop }
+import ./routes { Plan, Price, Stop }
 import ./sides
 
-// The moves that a breaker might make, and the stops that it might then end on, once this many
-// frozen breakers are back.
-data Leeway { repairs: Size, moves: Matrix, ends: List<Bool> }
+// The moves that a breaker might make, and the stops that it might then end on, at this price.
+data Leeway<P> { price: P, moves: Matrix, ends: List<Bool> }
 
 // For each breaker, gives a number of repairs that it can't be taken to its goal without, or none
 // if no number would do. `ideal` is a plan with nothing frozen.
 pub fn repairs_needed(net: Network, ideal: Plan, goal: Goal, frozen: Set<Size>) -> List<Size?> {
-  choices = sides.gather<List<Leeway>>(
+  choices =
+    left_by_sides(net, ideal, goal, Size(0), (at, known) => with_own(at, known, ideal, frozen))
+  List.filled_by(choices.size, at => {
+    target = net.breakers[at].target(goal)
+    with_own(at, choices[at], ideal, frozen)
+      .filter(leeway => leeway.can_finish(ideal.start(at), target))
+      .map(leeway => leeway.price)
+      .min()
+  })
+}
+
+// Gives each breaker the choices that all its sides leave it, with what those sides pay for each.
+// `paid_by(at, choices)` adds what a breaker pays for itself.
+fn left_by_sides<P: Price>(
+  net: Network,
+  plan: Plan,
+  goal: Goal,
+  nothing: P,
+  paid_by: fn(Size, [Leeway<P>]) -> List<Leeway<P>>,
+) -> List<List<Leeway<P>>> {
+  sides.gather<List<Leeway<P>>>(
     net,
     at => {
-      ends = ideal.allowed_ends(net, at, ideal.start(at), goal)
-      [Leeway { repairs: 0, moves: ideal.reach.moves[at], ends }]
+      ends = plan.allowed_ends(net, at, plan.start(at), goal)
+      [Leeway { price: nothing, moves: plan.reach.moves[at], ends }]
     },
-    (ones, others) => {
-      pooled(worth_having(ones.flat_map(one => others.map(other => one.within(other)))))
-    },
+    (ones, others) => pooled(combined(ones, others)),
     (from, known, to) => {
-      pairs = ideal.reach.between(to, from)
-      starts = (ideal.start(to), ideal.start(from))
-      worth_having(with_own(from, known, ideal, frozen).map(leeway => {
-        (reached, moves, _) = explore(pairs, ideal.reach.moves[to], leeway.moves, starts)
+      pairs = plan.reach.between(to, from)
+      starts = (plan.start(to), plan.start(from))
+      worth_having(paid_by(from, known).map(leeway => {
+        (reached, moves, _) = explore(pairs, plan.reach.moves[to], leeway.moves, starts)
         Leeway {
-          repairs: leeway.repairs,
+          price: leeway.price,
           moves,
           ends: reached.map(row => both(row, leeway.ends).has(true)),
         }
       }))
     },
   )
-
-  List.filled_by(choices.size, at => {
-    target = net.breakers[at].target(goal)
-    with_own(at, choices[at], ideal, frozen)
-      .filter(leeway => leeway.can_finish(ideal.start(at), target))
-      .map(leeway => leeway.repairs)
-      .min()
-  })
 }
 
 // A breaker can always stay put. To do any more, a frozen one has to be back itself.
-fn with_own(at: Size, choices: [Leeway], ideal: Plan, frozen: Set<Size>) -> List<Leeway> {
+fn with_own(
+  at: Size,
+  choices: [Leeway<Size>],
+  ideal: Plan,
+  frozen: Set<Size>,
+) -> List<Leeway<Size>> {
   moves = cleared(ideal.reach.moves[at])
   staying = Leeway {
-    repairs: 0,
+    price: Size(0),
     moves,
     ends: List.filled_by(moves.size, end => end == ideal.start(at)),
   }
 
-  own = if frozen.has(at) { 1 } else { 0 }
-  choices.map(leeway => Leeway { ..leeway, repairs: leeway.repairs + own }) + [staying]
+  own: Size = if frozen.has(at) { 1 } else { 0 }
+  choices.map(leeway => Leeway { ..leeway, price: leeway.price.plus(own) }) + [staying]
+}
+
+fn combined<P: Price>(ones: [Leeway<P>], others: [Leeway<P>]) -> List<Leeway<P>> {
+  worth_having(ones.flat_map(one => others.map(other => one.within(other))))
 }
 
 // What's left when two different sides have both had their say.
-fn Leeway.within(self, other: Leeway) -> Leeway {
+fn Leeway.within<P: Price>(self, other: Leeway<P>) -> Leeway<P> {
   Leeway {
-    repairs: @repairs + other.repairs,
+    price: @price.plus(other.price),
     moves: List.filled_by(@moves.size, from => both(@moves[from], other.moves[from])),
     ends: both(@ends, other.ends),
   }
@@ -80,9 +97,9 @@ fn Leeway.can_finish(self, start: Stop, target: Stop) -> Bool {
   reached.has(target) and @ends[target]
 }
 
-// Drops each choice that opens nothing more than one that needs no more repairs.
-fn worth_having(take choices: List<Leeway>) -> List<Leeway> {
-  var kept = List<Leeway>()
+// Drops each choice that opens nothing more than one that costs no more.
+fn worth_having<P: Price>(take choices: List<Leeway<P>>) -> List<Leeway<P>> {
+  var kept = List<Leeway<P>>()
   for choice in take choices {
     if kept.any(better => better.covers(choice)) { continue }
     kept.retain(worse => not choice.covers(worse))
@@ -95,14 +112,14 @@ fn worth_having(take choices: List<Leeway>) -> List<Leeway> {
 // Lost breakers that each close a different table can be combined in any number of ways.
 const max_choices = 32
 
-// If there are too many choices, lets each number of repairs open all that any choice of that many
-// does. That can only lower a count, so the search may go on longer, but finds the same number.
-fn pooled(take choices: List<Leeway>) -> List<Leeway> {
+// If there are too many choices, lets each price open all that any choice at that price does. That
+// can only lower the floor, so the search may go on longer, but finds the same price.
+fn pooled<P: Price>(take choices: List<Leeway<P>>) -> List<Leeway<P>> {
   if choices.size <= max_choices { return choices }
 
-  var pools = Map<Size, Leeway>()
+  var pools = Map<P, Leeway<P>>()
   for choice in choices {
-    edit pool = pools.get_or_insert(choice.repairs, choice)
+    edit pool = pools.get_or_insert(choice.price, choice)
     pool.moves =
       List.filled_by(pool.moves.size, from => either(pool.moves[from], choice.moves[from]))
     pool.ends = either(pool.ends, choice.ends)
@@ -111,8 +128,8 @@ fn pooled(take choices: List<Leeway>) -> List<Leeway> {
   worth_having(pools.values())
 }
 
-fn Leeway.covers(self, other: Leeway) -> Bool {
-  if @repairs > other.repairs or not includes(@ends, other.ends) { return false }
+fn Leeway.covers<P: Price>(self, other: Leeway<P>) -> Bool {
+  if @price > other.price or not includes(@ends, other.ends) { return false }
   for from, row in @moves {
     if not includes(row, other.moves[from]) { return false }
   }

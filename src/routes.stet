@@ -62,7 +62,11 @@ pub fn Links.can_interleave(self, one: Size, route: [Stop], other: Size, others:
 }
 
 // What a search keeps low. The whole network's is the sum of its breakers'.
-pub trait Price: Ordered + Plain { plus(self, other: Self) -> Self }
+pub trait Price: Ordered + Key + Plain { plus(self, other: Self) -> Self }
+
+Size is Price {
+  fn plus(self, other: Size) -> Size { self + other }
+}
 
 // Less is better, and an earlier field outweighs the later ones.
 data Cost is Ordered { unfinished: Int, left_on_temporary: Int, writes: Int }
