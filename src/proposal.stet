@@ -7,10 +7,13 @@ import ./candidates { Table, is_offered }
 import ./grid { Grid }
 import ./network { Breaker, Candidate, Network, Setting }
 import ./network_file { NetworkFile }
+import ./parts
 import ./routes { Lookahead, Plan, Price, Route, Stop }
 
 // Less is better, and an earlier field outweighs the later ones.
 data Cost is Ordered { unfinished: Int, tables: Int, slower: Int }
+
+const free = Cost { unfinished: 0, tables: 0, slower: 0 }
 
 Cost is Price {
   fn plus(self, other: Cost) -> Cost {
@@ -55,7 +58,13 @@ pub fn choose(file: NetworkFile, stuck: Grid, lookahead: Lookahead) -> List<Tabl
     net.add_setting(position_of(offer, positions), setting)
   }
 
-  found = cheapest_routes(net, lookahead)
+  var found = List.filled(net.breakers.size, List<Stop>())
+  for part in parts.split(net) {
+    for index, route in cheapest_routes(part.net, lookahead) {
+      found[part.positions[index]] = route
+    }
+  }
+
   if total_cost(net, found).unfinished >= to_beat { return [] }
   offers.filter(offer => {
     at = position_of(offer, positions)
@@ -68,16 +77,21 @@ fn position_of(offer: Table, positions: Map<Text, Size>) -> Size {
 }
 
 fn total_cost(net: Network, found: [Route]) -> Cost {
-  var total = Cost { unfinished: 0, tables: 0, slower: 0 }
+  var total = free
   for at, route in found { total = total.plus(Cost.new(net.breakers[at], route)) }
   total
 }
 
 fn cheapest_routes(net: Network, lookahead: Lookahead) -> List<Route> {
   plan = Plan.new(Grid.on_old_settings(net), Set())
+  direct = search(net, plan, 1)
+  if total_cost(net, direct) == free { direct } else { search(net, plan, lookahead) }
+}
+
+fn search(net: Network, plan: Plan, max_writes: Int) -> List<Route> {
   plan.links.cheapest(
     net,
     (at, route) => Cost.new(net.breakers[at], route),
-    at => plan.options(net, at, :retune, lookahead),
+    at => plan.options(net, at, :retune, max_writes),
   )
 }
