@@ -11,8 +11,13 @@ data Leeway<P> { price: P, moves: Matrix, ends: List<Bool> }
 // For each breaker, gives a number of repairs that it can't be taken to its goal without, or none
 // if no number would do. `ideal` is a plan with nothing frozen.
 pub fn repairs_needed(net: Network, ideal: Plan, goal: Goal, frozen: Set<Size>) -> List<Size?> {
-  choices =
-    left_by_sides(net, ideal, goal, Size(0), (at, known) => with_own(at, known, ideal, frozen))
+  choices = sides.gather<List<Leeway<Size>>>(
+    net,
+    at => [unlimited(net, ideal, goal, at, Size(0))],
+    (ones, others) => pooled(combined(ones, others)),
+    (from, known, to) => passed_on(ideal, from, with_own(from, known, ideal, frozen), to),
+  )
+
   List.filled_by(choices.size, at => {
     target = net.breakers[at].target(goal)
     with_own(at, choices[at], ideal, frozen)
@@ -22,35 +27,77 @@ pub fn repairs_needed(net: Network, ideal: Plan, goal: Goal, frozen: Set<Size>) 
   })
 }
 
-// Gives each breaker the choices that all its sides leave it, with what those sides pay for each.
-// `paid_by(at, choices)` adds what a breaker pays for itself.
-fn left_by_sides<P: Price>(
+// What a breaker pays if it only passes through these stops, and ends on `end`.
+pub data Fare<P> { price: P, stops: List<Stop>, end: Stop }
+
+// Gives a total that no order can beat, in a network with one source. Each route has to be covered
+// by one of its breaker's fares, which costs no more than the route does.
+pub fn lowest_total<P: Price>(
   net: Network,
   plan: Plan,
   goal: Goal,
   nothing: P,
-  paid_by: fn(Size, [Leeway<P>]) -> List<Leeway<P>>,
-) -> List<List<Leeway<P>>> {
-  sides.gather<List<Leeway<P>>>(
+  fares_of: fn(Size) -> List<Fare<P>>,
+) -> P {
+  choices = sides.gather<List<Leeway<P>>>(
     net,
-    at => {
-      ends = plan.allowed_ends(net, at, plan.start(at), goal)
-      [Leeway { price: nothing, moves: plan.reach.moves[at], ends }]
-    },
-    (ones, others) => pooled(combined(ones, others)),
-    (from, known, to) => {
-      pairs = plan.reach.between(to, from)
-      starts = (plan.start(to), plan.start(from))
-      worth_having(paid_by(from, known).map(leeway => {
-        (reached, moves, _) = explore(pairs, plan.reach.moves[to], leeway.moves, starts)
-        Leeway {
-          price: leeway.price,
-          moves,
-          ends: reached.map(row => both(row, leeway.ends).has(true)),
-        }
-      }))
-    },
+    at => [unlimited(net, plan, goal, at, nothing)],
+    (ones, others) => capped(combined(ones, others)),
+    (from, known, to) => passed_on(plan, from, with_fares(plan, from, known, fares_of(from)), to),
   )
+
+  // Each breaker sees a total for the whole network, and some can rule out more than others.
+  var floor = nothing
+  for at, known in choices {
+    lowest = with_fares(plan, at, known, fares_of(at)).map(leeway => leeway.price).min()
+    floor = max(floor, lowest else panic("every breaker can stay where it is"))
+  }
+
+  floor
+}
+
+fn unlimited<P: Price>(net: Network, plan: Plan, goal: Goal, at: Size, price: P) -> Leeway<P> {
+  ends = plan.allowed_ends(net, at, plan.start(at), goal)
+  Leeway { price, moves: plan.reach.moves[at], ends }
+}
+
+// What each of a breaker's choices leaves to its neighbor `to`.
+fn passed_on<P: Price>(plan: Plan, from: Size, choices: [Leeway<P>], to: Size) -> List<Leeway<P>> {
+  pairs = plan.reach.between(to, from)
+  starts = (plan.start(to), plan.start(from))
+  worth_having(choices.map(leeway => {
+    (reached, moves, _) = explore(pairs, plan.reach.moves[to], leeway.moves, starts)
+    Leeway {
+      price: leeway.price,
+      moves,
+      ends: reached.map(row => both(row, leeway.ends).has(true)),
+    }
+  }))
+}
+
+// Takes each choice with each fare whose end it can get to.
+fn with_fares<P: Price>(
+  plan: Plan,
+  at: Size,
+  choices: [Leeway<P>],
+  fares: [Fare<P>],
+) -> List<Leeway<P>> {
+  var paid = List<Leeway<P>>()
+  for choice in choices {
+    for fare in fares {
+      leeway = Leeway {
+        price: choice.price.plus(fare.price),
+        moves: choice.moves.map(
+          row => List.filled_by(row.size, to => row[to] and fare.stops.has(to))
+        ),
+        ends: List.filled_by(choice.ends.size, end => choice.ends[end] and end == fare.end),
+      }
+
+      if leeway.can_finish(plan.start(at), fare.end) { paid.push(leeway) }
+    }
+  }
+
+  worth_having(paid)
 }
 
 // A breaker can always stay put. To do any more, a frozen one has to be back itself.
@@ -119,13 +166,27 @@ fn pooled<P: Price>(take choices: List<Leeway<P>>) -> List<Leeway<P>> {
 
   var pools = Map<P, Leeway<P>>()
   for choice in choices {
-    edit pool = pools.get_or_insert(choice.price, choice)
-    pool.moves =
-      List.filled_by(pool.moves.size, from => either(pool.moves[from], choice.moves[from]))
-    pool.ends = either(pool.ends, choice.ends)
+    pools.get_or_insert(choice.price, choice).open_all_of(choice)
   }
 
   worth_having(pools.values())
+}
+
+// Totals are seldom equal, so pooling by price would leave a busy feeder with too many choices.
+const max_totals = 12
+
+// Lets the last of the cheapest few choices stand for all the rest. That too only lowers the floor.
+fn capped<P: Price>(take choices: List<Leeway<P>>) -> List<Leeway<P>> {
+  if choices.size <= max_totals { return choices }
+
+  choices.sort_by(choice => choice.price)
+  for costlier in choices.split_off(max_totals) { choices[max_totals - 1].open_all_of(costlier) }
+  choices
+}
+
+fn Leeway.open_all_of(edit self, other: Leeway<P>) {
+  @moves = List.filled_by(@moves.size, from => either(@moves[from], other.moves[from]))
+  @ends = either(@ends, other.ends)
 }
 
 fn Leeway.covers<P: Price>(self, other: Leeway<P>) -> Bool {

@@ -808,6 +808,7 @@ test "propose lists what would remain, and no table that wouldn't help" with sce
         """,
     }
 
+    expect run_command("propose net.json --lookahead 30") == run_command("propose net.json")
     expect run_command("plan net.json") == CommandResult {
       exit_code: 1,
       stdout: """
@@ -864,6 +865,7 @@ test "propose searches four writes deep, unless --lookahead says otherwise" with
       (5, "--lookahead 5", "0 proposed, 0 remaining\n"),
       (4, "", "0 proposed, 0 remaining\n"),
       (4, "--lookahead 1", "0 proposed, 4 remaining\n"),
+      (5, "--lookahead {Int.max_value()}", "0 proposed, 0 remaining\n"),
     )
     write_file("deep.json", needing_writes(writes))
     expect run_command("propose deep.json {option}").stdout.ends_with(summary)

@@ -5,7 +5,8 @@
 // choice of them.
 import ./candidates { Table, is_offered }
 import ./grid { Grid }
-import ./network { Breaker, Candidate, Network, Setting }
+import ./leeway { Fare }
+import ./network { Breaker, Candidate, Network, Setting, old_setting }
 import ./network_file { NetworkFile }
 import ./parts
 import ./routes { Lookahead, Plan, Price, Route, Stop }
@@ -54,8 +55,7 @@ pub fn choose(file: NetworkFile, stuck: Grid, lookahead: Lookahead) -> List<Tabl
 
   offers = candidates.allowed(file)
   for offer in offers {
-    setting = Setting { name: offer.name, times: offer.times, candidate: offer.candidate }
-    net.add_setting(position_of(offer, positions), setting)
+    net.add_setting(position_of(offer, positions), to_setting(offer))
   }
 
   var found = List.filled(net.breakers.size, List<Stop>())
@@ -72,6 +72,10 @@ pub fn choose(file: NetworkFile, stuck: Grid, lookahead: Lookahead) -> List<Tabl
   })
 }
 
+fn to_setting(offer: Table) -> Setting {
+  Setting { name: offer.name, times: offer.times, candidate: offer.candidate }
+}
+
 fn position_of(offer: Table, positions: Map<Text, Size>) -> Size {
   positions.get(offer.id) else panic("the network has each of its file's breakers")
 }
@@ -84,8 +88,36 @@ fn total_cost(net: Network, found: [Route]) -> Cost {
 
 fn cheapest_routes(net: Network, lookahead: Lookahead) -> List<Route> {
   plan = Plan.new(Grid.on_old_settings(net), Set())
-  direct = search(net, plan, 1)
-  if total_cost(net, direct) == free { direct } else { search(net, plan, lookahead) }
+  var found = search(net, plan, 1)
+  if total_cost(net, found) == free { return found }
+
+  // Short routes are far quicker to search, and usually enough.
+  floor = lowest_cost(net, plan)
+  for max_writes in 2..=lookahead {
+    if total_cost(net, found) == floor { break }
+    found = search(net, plan, max_writes)
+  }
+
+  found
+}
+
+// No order costs less than this, whatever the lookahead.
+fn lowest_cost(net: Network, plan: Plan) -> Cost {
+  leeway.lowest_total(net, plan, :retune, free, at => fares(net.breakers[at]))
+}
+
+// Has a fare for each choice of the breaker's candidates, with its change finished and without.
+fn fares(breaker: Breaker) -> List<Fare<Cost>> {
+  var choices: List<List<Stop>> = [[]]
+  for stop, setting in breaker.settings {
+    with_it = choices.map(stops => stops + [stop])
+    if setting.candidate is none { choices = with_it } else { choices += with_it }
+  }
+
+  ends: List<Stop> = [breaker.new_setting, old_setting]
+  ends.flat_map(end => {
+    choices.map(stops => Fare { price: Cost.new(breaker, stops + [end]), stops, end })
+  })
 }
 
 fn search(net: Network, plan: Plan, max_writes: Int) -> List<Route> {

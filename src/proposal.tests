@@ -79,3 +79,54 @@ test "a proposal is as good as the best of every choice, by every order" {
   file = random_file(edit rng, rng.between(2, 5))
   compare_with_every_choice(file, rng.between(1, 4))
 }
+
+test "with no limit on the lookahead, a proposal still ends, and is the best there is" {
+  var rng = random.new(each(0..500))
+  compare_with_every_choice(random_file(edit rng, rng.between(2, 5)), Int.max_value())
+}
+
+fn with_every_candidate(file: NetworkFile) -> Network {
+  var net = file.to_network()
+  for offer in candidates.allowed(file) {
+    at = net.breakers.find_where(breaker => breaker.id == offer.id) else panic("it's listed")
+    net.add_setting(at, to_setting(offer))
+  }
+
+  net
+}
+
+// Gives each part's floor, and what a search to the full lookahead finds there.
+fn floors_and_costs(file: NetworkFile) -> List<(Cost, Cost)> {
+  parts.split(with_every_candidate(file)).map(part => {
+    plan = Plan.new(Grid.on_old_settings(part.net), Set())
+    (lowest_cost(part.net, plan), total_cost(part.net, search(part.net, plan, 4)))
+  })
+}
+
+test "the floor is never too high, and is exact if no table has been approved" {
+  var rng = random.new(each(0..500))
+  var file = random_file(edit rng, rng.between(2, 30))
+  for (floor, cost) in floors_and_costs(file) { expect floor <= cost }
+
+  for edit entry in file.breakers { entry.temporary_ms.clear() }
+  for (floor, cost) in floors_and_costs(file) { expect floor == cost }
+}
+
+test "nor is it too high where a feeder has many tables, and many breakers that cross it" {
+  var rng = random.new(each(0..40))
+  var hub = Entry { id: "hub", old_ms: [2, 1, 2, 1, 2, 1, 2, 1], new_ms: [1, 2, 1, 2, 1, 2, 1, 2] }
+  hub.may_propose = [:faster]
+  for name in 0..6 {
+    hub.temporary_ms["{name}"] = hub.old_ms.map(_ => Millis(rng.between(1, 2)))
+  }
+
+  fed = List.filled_by(40, at => Entry {
+    id: "b{at}",
+    fed_by: "hub",
+    old_ms: hub.old_ms.map(time => Millis(if rng.chance(0.3) { time - 1 } else { 0 })),
+    new_ms: hub.new_ms.map(time => Millis(if rng.chance(0.3) { time - 1 } else { 0 })),
+    may_propose: both.filter(_ => rng.chance(0.8)),
+  })
+
+  for (floor, cost) in floors_and_costs(file_of([hub] + fed)) { expect floor <= cost }
+}
