@@ -1,5 +1,5 @@
 import random
-import ./every_choice { Pick, allowed_picks, best_merit, merit }
+import ./every_choice { Merit, Pick, allowed_picks, best_merit, merit }
 import ./every_order { is_done }
 import ./network { Millis }
 import ./network_file { Entry }
@@ -129,4 +129,47 @@ test "nor is it too high where a feeder has many tables, and many breakers that 
   })
 
   for (floor, cost) in floors_and_costs(file_of([hub] + fed)) { expect floor <= cost }
+}
+
+// With two writes to an order, `top` goes by way of "for a", and in a second order by way of "for
+// b". One order is enough if `a` has its faster table. The last two breakers are stuck.
+fn needing_two_orders() -> List<Entry> {
+  top_tables: Map<Text, List<Millis>> =
+    Map.of_pairs([("for a", [3, 3, 9, 9, 2]), ("for b", [2, 3, 9, 9, 9])])
+  b_tables: Map<Text, List<Millis>> = Map.of_pairs([("for c", [1, 1, 2, 2, 5])])
+  var entries: List<Entry> = [
+    Entry { id: "top", old_ms: [3, 2, 9, 9, 2], new_ms: [2, 3, 9, 9, 2], temporary_ms: top_tables },
+    Entry { id: "a", fed_by: "top", old_ms: [2, 0, 0, 0, 0], new_ms: [0, 2, 0, 0, 0] },
+    Entry {
+      id: "b",
+      fed_by: "top",
+      old_ms: [1, 1, 2, 1, 1],
+      new_ms: [1, 1, 1, 2, 1],
+      temporary_ms: b_tables,
+    },
+    Entry { id: "c", fed_by: "b", old_ms: [0, 0, 1, 0, 0], new_ms: [0, 0, 0, 1, 0] },
+    Entry { id: "x", old_ms: [2, 1, 1, 1, 1], new_ms: [1, 2, 1, 1, 1] },
+    Entry { id: "y", fed_by: "x", old_ms: [1, 0, 0, 0, 0], new_ms: [0, 1, 0, 0, 0] },
+  ]
+
+  for edit entry in entries {
+    entry.may_propose = if entry.id == "a" { [:faster] } else { [] }
+  }
+
+  entries
+}
+
+test "nothing is proposed if a plan gets as far by taking one order after another" {
+  entries = needing_two_orders()
+  expect merit(file_of(entries), [], 2).unfinished == 4
+  expect best_merit(file_of(entries), 2) == Merit { unfinished: 2, tables: 1, slower: 0 }
+  expect proposed(entries, lookahead: 2) == ""
+}
+
+// This is the open question in NOTES.md.
+test "otherwise a choice is weighed by its best single order" {
+  var entries = needing_two_orders()
+  entries[5].may_propose = both
+  expect proposed(entries, lookahead: 2) == "a faster, y faster"
+  expect proposed(entries, lookahead: 3) == "y faster"
 }
