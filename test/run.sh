@@ -39,3 +39,20 @@ rm site/journal.json
 expect_exit 2 setup "$network" site
 expect_text 'the journal of site is missing'
 [ ! -e site/journal.json ]
+
+# Without north's table, propose finds one. It doesn't write over a file, or through a link.
+sed 's/\[1400, 700, 500\]/[1400, 700, 499]/' "$network" > draft.json
+expect_exit 0 propose draft.json --out approved.json
+expect_text 'propose: mill: faster [800, 400, 100]'
+expect_exit 0 plan approved.json
+
+cp draft.json before.json
+ln -s draft.json link.json
+ln -s nothing.json dangling.json
+for taken in draft.json link.json dangling.json site nowhere/copy.json; do
+  expect_exit 2 propose draft.json --out "$taken"
+  expect_text "$taken"
+done
+
+cmp draft.json before.json
+[ ! -e nothing.json ]
