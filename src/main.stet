@@ -112,13 +112,20 @@ fn propose(path: Path, out: Path?, lookahead: Lookahead) -> u8 {
   claim never uses files except [files.read, io.save_new]
   claim before io.save_new(to, _, _) { out == to }
 
+  // If the network is bad or the copy can't be written, it prints nothing.
+  claim if fails { Console.print never called }
+
   // Each table that's printed or put in the copy is one that its breaker allows.
   claim before report.proposal_line(offer) {
-    last network_file.decode returned file and candidates.is_offered(file, offer)
+    last io.read(path, _) returned original
+      and last network_file.decode(original) returned file
+      and candidates.is_offered(file, offer)
   }
 
-  claim before candidates.add_to_copy(copied, offers) {
-    last network_file.decode(copied) returned file
+  claim before candidates.add_to_copy(original, offers) {
+    last io.read(path, _) returned loaded
+      and loaded == original
+      and last network_file.decode(original) returned file
       and every offer in offers { candidates.is_offered(file, offer) }
   }
 
