@@ -2,7 +2,8 @@
 
 Installs new trip settings on simulated breakers, in an order that always lets the breaker nearest a
 fault open before the ones behind it. Breakers that can change together are written together, and
-each write is read back. Where old and new tables cross, it goes by way of an approved temporary one.
+each write is read back. Where old and new tables cross, it goes by way of an approved temporary one,
+and it can work out which ones to approve.
 
 ## Try it
 
@@ -50,9 +51,27 @@ with the same network or an edited one.
 |-|-|
 | 0 | No change remains. |
 | 1 | Some changes remain, and each has its cause. |
-| 2 | The command line, the network or the site can't be used. No breaker's table was changed. |
+| 2 | The command line, the network, the site or the `--out` file can't be used. No breaker's table was changed. |
 | 3 | The run stopped: a breaker has a table that it wasn't given, or the journal can't be saved. |
 | 101, 141 | The run's output couldn't be written, or it hit a bug. As after a kill, run it again. |
+
+## Finding temporary tables
+
+Where `plan` finds no safe order, `propose` finds the fewest tables that finish the most changes. If
+you take north's temporary table out of the example, `tmp/main propose NETWORK` prints:
+
+    crossing: north feeds mill: north first is 400 ms short at 1000 A, mill first is 200 ms short at 12000 A
+    propose: mill: faster [800, 400, 100]
+    1 proposed, 0 remaining
+
+Each breaker has two candidates. `slower` has the longer of its old and new times at each current,
+and `faster` has the shorter. Of two choices that do as well, it takes the one with fewer slower. If
+a name is taken, the table is called `slower-2`, `slower-3` and so on. Any changes that would still
+remain are listed, and it then exits with 1.
+
+It approves nothing by itself. `--out FILE` writes a copy of the network with those tables added, and
+using that copy approves them, even part-way through a retune. FILE has to be new, and appears whole
+or not at all. Give `apply` the same `--lookahead` as you gave `propose`.
 
 ## The network file
 
@@ -66,6 +85,7 @@ It's JSON, like [example/network.json](example/network.json).
 | `breakers[].fed_by` | The breaker directly behind it. Leave it out at a source. |
 | `breakers[].old_ms`, `new_ms` | Whole milliseconds to open, one for each fault current, in order. |
 | `breakers[].temporary_ms` | Approved temporary tables, by name, if there are any. |
+| `breakers[].may_propose` | Which of `"slower"` and `"faster"` may be proposed, as a list. Left out, it allows both. It never limits approved tables. |
 
 The search considers every order that writes each breaker up to four times, which `--lookahead N`
 changes. It tries short orders first, and stops once it can tell that no order would finish more.
@@ -77,6 +97,12 @@ then searched that far. With 1,000 breakers that have ten temporary tables each,
 takes seconds, and needing five takes minutes. On rare networks, the search can't tell that a change
 is impossible, or that it can't do with fewer of the unreachable breakers, and goes all the way to
 the lookahead. So raise that a step at a time.
+
+`propose` takes under a second for 20,000 breakers with no table approved, whatever the lookahead.
+With two approved tables each it takes up to 2 s, and with four, up to 6 s. Where tables have been
+approved, it sometimes can't tell that no choice is better, and searches that part of the network all
+the way to the lookahead. That happened in 2 of 12,000 networks of eight breakers, so it's likely
+somewhere in a large one, and a lookahead of 6 can then take a minute.
 
 ## How far to trust it
 
@@ -104,6 +130,13 @@ the lookahead. So raise that a step at a time.
 The claims about a whole run are in src/main.stet and src/rollout.stet, and src/evidence.stet
 defines their terms. They don't say that a run makes progress, or that its report is complete.
 
+**Proved**, for `propose`
+- Each table that it lists, or passes on to be put in the copy, is a candidate that its breaker
+  allows, with the right times, and a name that none of that breaker's temporary tables has.
+- It calls no breaker. The only file that it saves is the one named by `--out`, by a call that
+  refuses a name that's taken. If that fails, or the network is bad, it has printed no line.
+- The shortfall between two tables is the largest, at the first listed current that has it.
+
 **Checked as it runs**
 - The planner isn't proved. Each write that it proposes goes through the proved check, and an unsafe
   one would end the program before it was sent.
@@ -119,6 +152,10 @@ defines their terms. They don't say that a run makes progress, or that its repor
   tables and writes. That's tried on small random networks, from any safe state, toward either goal.
 - That the breakers named as holding up a change are enough for it, and that it can do without none
   of them, against trying every order in the same way.
+- That a proposal is as good as the best of every choice of candidates, by every order, on small
+  random networks, and that a retune with the copy finishes all that isn't listed as remaining.
+- That the copy adds just the proposed tables, that a site accepts it, and that it's whole or missing
+  after a kill, a power cut or a disk error. Also which pairs are listed as crossing, and the wording.
 - That the report lists every change, stray table and lost breaker, and words them rightly.
 - That every breaker's file is among those that `setup` checks, and that a setup can be run again
   after a kill, a power cut or a disk error.
