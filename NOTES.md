@@ -1,11 +1,10 @@
 # Notes
 
 ## Open questions
-- **Should `propose` count on a plan that searches more than once?** A plan can take one order after
-  another, and so finish more than any one order within the lookahead. We weigh each choice by its
-  best single order, as the ticket words it, and set that against all that `plan` finishes. With a
-  short lookahead, a table can then be proposed that a run could do without, or none proposed though
-  one would help. A longer lookahead puts both right.
+- **Does setting a table at the panel always move a breaker's revision on?** It does in all of the
+  ticket's cases, and an earlier run's unconfirmed write can then never arrive. If it hasn't moved,
+  that write could still land on top of the crew's table, and so could one that was sent to cancel
+  it. The journal can't allow for all three tables, so to keep rule 2 we don't adopt that one.
 
 ## What must always hold
 1. At every listed fault current, each breaker is slower than every breaker that it feeds, by at
@@ -21,12 +20,18 @@
    same lookahead, finishes every change that `propose` doesn't list as remaining.
 8. A proposed table is always one that its breaker allows.
 9. `propose` approves nothing by itself, and never changes an existing file.
+10. A table is only adopted if it's one of that breaker's own, and the breaker has read it back in
+    this run.
+11. Without `--adopt`, a table that a breaker wasn't given stops all writes.
 
 ## Other rules
 - No other choice of allowed candidates, by any order within the lookahead, finishes more changes
   than the one that `propose` gives, or as many with fewer tables, or as many with as few and fewer
   of them slower. Of equal choices it gives the same one every time. If none finishes more than
   `plan` does, it proposes nothing.
+- `propose` weighs each choice by its best single order, though a plan can take one order after
+  another. So with a short lookahead, a table can be proposed that a run could do without, or none
+  proposed though one would help.
 - A candidate with the same times as one of its breaker's tables is never proposed. A temporary
   table's name counts as taken even if it only repeats another table's times.
 - `may_propose` may repeat a word, but can't be null.
@@ -57,11 +62,20 @@
 - An unreachable breaker is taken to be as the journal has it. If that's its goal, it's reported but
   doesn't count as remaining.
 - A breaker is reported as changed if the run leaves it on another table than it found it on, or if
-  the run is the first to confirm an earlier run's write.
+  the run is the first to confirm an earlier run's write. An adopted table counts as the one that the
+  run found, and adopting it confirms no write.
 - A run first settles an earlier run's unconfirmed write, by writing the last confirmed table again.
 - A table that a breaker wasn't given, even one of its approved ones, stops all writes, including a
   rollback's and the rest of a wave that's under way. That wave's unsent writes count as
-  unconfirmed. Writes resume once that breaker reads back a table that the journal expects.
+  unconfirmed. Writes resume once that breaker reads back a table that the journal expects, or its
+  table is adopted.
+- `--adopt` adopts all of the stray tables that a run starts with, or none. It adopts none if they'd
+  break a margin, taken together, with any table that another breaker may be holding. That includes
+  an unconfirmed write's, even if its breaker answers.
+- Adopting a table drops that breaker's unconfirmed write, which can no longer arrive.
+- An adoption is saved before it's printed, and stays even if the run stops later. If that save
+  fails, the run reports the tables as stray, and stops. After that, or a kill, the journal may have
+  an adoption that was never printed.
 - A run that stops with exit code 3 reports its changes, stray tables and lost breakers, but not the
   changes that remain. If a run is killed, or can't save the journal, the next only knows of a stray
   table by reading that breaker again.
