@@ -206,6 +206,30 @@ pub fn Grid.observe(edit self, at: Size, reading: Reading) {
   }
 }
 
+// The state of a breaker that's taken to be on its stray table, if it has one. `revision` is the
+// one that it has just read that table back with, or none if it didn't answer.
+fn State.adopted(self, breaker: Breaker, revision: Revision?) -> State? {
+  times = @stray else return self
+  shown = try revision
+
+  // The write could still arrive, and so could the confirmed table, if that was sent to cancel it.
+  if @unconfirmed is some(write) and shown <= write.revision { return none }
+  State { confirmed: try breaker.find_setting(times) }
+}
+
+// Takes every breaker that has a stray table to be on it. Returns none if any one can't be adopted,
+// or a margin could then be broken. They're checked together, as one may only be safe with another.
+pub fn Grid.adopted(self, revisions: [Revision?]) -> Grid? {
+  require revisions.size == @states.size
+
+  var states = List<State>()
+  for at, state in @states {
+    states.push(try state.adopted(@net.breakers[at], revisions[at]))
+  }
+
+  Grid.new(@net, states) catch _ { return none }
+}
+
 // `upper` is on the way from the source to `lower`, however far back.
 spec fn is_behind(net: Network, upper: Int, lower: Int) -> Bool {
   decreases max(lower, 0)
