@@ -57,6 +57,20 @@ pub fn Rollout.survey(site: Path, take now: Grid) -> Rollout {
   rollout
 }
 
+// Takes each breaker that the survey found on a stray table to be on it, and saves that for later
+// runs. Changes nothing if any one can't be adopted, or if it fails to save the journal.
+pub fn Rollout.adopt(edit self) {
+  if not @now.has_stray() { return }
+  revisions = @contacts.map(contact => match contact {
+    :ready(revision) => some(revision)
+    :lost(_) => none
+  })
+
+  adopted = @now.adopted(revisions) else return
+  journal.save(@site, adopted)
+  @now = adopted
+}
+
 pub fn Rollout.frozen(self) -> Set<Size> {
   var frozen = Set<Size>()
   for at, contact in @contacts {

@@ -1,10 +1,12 @@
 import random
 import sim
 import system { FakeDisk }
+import ./grid { State }
 import ./network { Millis, Network }
 import ./network_file { Entry }
 import ./samples {
-  docks, example, keeps_margins, mill, network_of, north, random_network, south, times_of,
+  docks, example, is_safe_in_any_mix, keeps_margins, mill, network_of, north, random_network, south,
+  times_of,
 }
 
 // Breakers that check the rules themselves, on the tables that they really hold, at every write.
@@ -61,8 +63,9 @@ fn set_up(net: Network) {
 }
 
 // Each run starts from the journal, as a command does.
-fn run_toward(goal: Goal) -> Rollout {
+fn run_toward(goal: Goal, adopts: Bool = false) -> Rollout {
   var rollout = Rollout.survey(".", journal.load(".", Breakers.net))
+  if adopts { rollout.adopt() }
   rollout.run(goal, 4, (_, step, is_confirmed) => {
     if is_confirmed {
       expect Breakers.held[step.breaker] == Breakers.net.times(step.breaker, step.setting)
@@ -251,4 +254,122 @@ test "a run cancels an earlier run's write by sending the confirmed table to its
   Breakers.delayed.clear()
   _ = run_toward(each(Goal.all))
   expect Breakers.delayed == List.filled(3, ("docks", Revision(0), [1]))
+}
+
+// A crew gives a breaker one of its own tables, at the panel.
+fn Field.set_by_hand(edit self, at: Size, setting: Size) {
+  @held[at] = @net.times(at, setting)
+  @revisions[at] += 1
+}
+
+test "an adoption is saved before any write, and the next run carries on from it" {
+  set_up(example())
+  Breakers.set_by_hand(docks, 1)
+  var rollout = Rollout.survey(".", journal.load(".", Breakers.net))
+  rollout.adopt()
+  expect rollout.now.states[docks].is_settled_on(1) and Breakers.writes == 0
+
+  _ = run_toward(:retune)
+  expect is_at(:retune) and Breakers.writes == 6
+}
+
+test "a table that turns up after an adoption stops the run, and the adoption stays" {
+  set_up(example())
+  Breakers.set_by_hand(north, 2)
+  Breakers.garbles = true
+  expect run_toward(:retune, adopts: true).now.states[docks].stray == [1201, 600, 350]
+  expect journal.load(".", Breakers.net).states[north].is_settled_on(2)
+  expect Breakers.held[south] == Breakers.net.times(south, 0)
+}
+
+test "one of its own tables isn't adopted if a breaker only shows it later in the run" {
+  set_up(example())
+  Breakers.set_by_hand(docks, 1)
+  var rollout = Rollout.survey(".", journal.load(".", Breakers.net))
+  rollout.adopt()
+  Breakers.set_by_hand(north, 1)
+  Breakers.set_by_hand(mill, 1)
+  rollout.run(:retune, 4, (wave_number, _, _) => expect wave_number == 1)
+  expect rollout.now.states[north].stray == [1000, 700, 500]
+}
+
+test "a table isn't adopted while a write, or the one that cancels it, could land on top of it" {
+  set_up(example())
+  Breakers.slow.add("north")
+  for _ in 0..2 { _ = run_toward(:retune) }
+  writes = Breakers.writes
+
+  // These panels leave the revision alone.
+  for at in [north, mill] { Breakers.held[at] = Breakers.net.times(at, 1) }
+  expect run_toward(each(Goal.all), adopts: true).now.has_stray() and Breakers.writes == writes
+
+  // Once it has moved on, they can't.
+  Breakers.set_by_hand(north, 1)
+  _ = run_toward(:retune, adopts: true)
+  deliver_delayed()
+  expect is_at(:retune)
+}
+
+test "whatever is lost, late or killed while adopting, the next run that adopts finishes" {
+  set_up(example())
+  for at in [north, mill] { Breakers.set_by_hand(at, 1) }
+  (first, second) = (each(Goal.all), each(Goal.all))
+  simulate(() => sim.with_crashes(() => {
+    _ = run_toward(first, adopts: true) catch _ { return }
+  }))
+
+  _ = run_toward(second, adopts: true)
+  expect is_at(second)
+}
+
+// What --adopt should leave of the states that a survey found, by the ticket's words and the rule
+// on margins. Every table here is its breaker's own, and setting one moves the revision on.
+fn expected_after_adopting(net: Network, found: [State]) -> List<State> {
+  var states = copy found
+  for at, breaker in net.breakers {
+    if found[at].stray is none { continue }
+    if Breakers.silent.has(breaker.id) { return found }
+    setting = breaker.settings.find_where(listed => listed.times == Breakers.held[at])
+    states[at] = State { confirmed: setting else panic("the crew only sets listed tables") }
+  }
+
+  if is_safe_in_any_mix(net, states) { states } else { found }
+}
+
+test "over many runs, a crew's tables are adopted just when that's safe, and the margins hold" {
+  var rng = random.new(each(0..200))
+  net = random_network(edit rng, 6)
+  set_up(net)
+  for _ in 0..6 {
+    untouched = copy Breakers.held
+    for at, breaker in net.breakers {
+      if rng.chance(0.2) and not Breakers.silent.has(breaker.id) {
+        Breakers.set_by_hand(at, rng.below(breaker.settings.size))
+      }
+    }
+
+    var rollout = Rollout.survey(".", journal.load(".", net))
+    expected = expected_after_adopting(net, rollout.now.states)
+    rollout.adopt()
+    expect rollout.now.states == expected
+
+    (is_stopped, writes) = (rollout.now.has_stray(), Breakers.writes)
+    rollout.run(Goal.all[rng.below(2)], 4, (_, _, _) => {
+      id = "b{rng.below(6)}"
+      _ = if rng.chance(0.3) { Breakers.silent.add(id) } else { Breakers.slow.add(id) }
+    })
+
+    if is_stopped {
+      // The crew goes back to undo it.
+      expect Breakers.writes == writes
+      Breakers.held = untouched
+      _ = run_toward(:rollback)
+    } else if rng.chance(0.5) {
+      deliver_delayed()
+    }
+
+    expect keeps_margins(net, Breakers.held)
+    Breakers.silent.retain(_ => rng.chance(0.5))
+    Breakers.slow.retain(_ => rng.chance(0.5))
+  }
 }
