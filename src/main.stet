@@ -22,8 +22,8 @@ type Command is cli.Cli =
   | plan(network: cli.File, Search)  // print the order of the writes, and write nothing
   | propose(network: cli.File, Proposing)  // find temporary tables that would finish more changes
   | setup(network: cli.File, site: cli.File)  // make simulated breakers, on their old tables
-  | apply(network: cli.File, site: cli.File, Search)  // install the new tables
-  | rollback(network: cli.File, site: cli.File, Search)  // put the old tables back
+  | apply(network: cli.File, site: cli.File, Moving)  // install the new tables
+  | rollback(network: cli.File, site: cli.File, Moving)  // put the old tables back
   // simulate a fault: unreachable, dies-after-write, delays-writes or healthy
   | fault(site: cli.File, breaker: Text, fault: Fault)
 
@@ -36,6 +36,11 @@ data Search is cli.Cli {
 data Proposing is cli.Cli {
   lookahead: Lookahead = default_lookahead,  // search orders that write one breaker up to N times
   out: cli.File?,  // also write a copy of the network that has those tables, to a new file
+}
+
+data Moving is cli.Cli {
+  lookahead: Lookahead = default_lookahead,  // search orders that write one breaker up to N times
+  adopt: Bool,  // carry on from a breaker's own table that was set by hand, if that's safe
 }
 
 // No write is ever sent until the journal has been saved from a grid that allows for it.
@@ -177,9 +182,9 @@ fn set_up(net: Network, site: Path) {
   journal.save(site, Grid.on_old_settings(net))  // This is last, as it marks the site as whole.
 }
 
-fn move_toward(goal: Goal, net: Network, site: Path, lookahead: Lookahead) -> u8 {
+fn move_toward(goal: Goal, net: Network, site: Path, options: Moving) -> u8 {
   _lock = lock_site(site)
-  with Breakers = Simulator.new(site) { carry_out(goal, net, site, lookahead) }
+  with Breakers = Simulator.new(site) { carry_out(goal, net, site, options) }
 }
 
 spec fn is_finished(end: Grid, goal: Goal) -> Bool {
@@ -189,7 +194,7 @@ spec fn is_finished(end: Grid, goal: Goal) -> Bool {
   }
 }
 
-fn carry_out(goal: Goal, net: Network, site: Path, lookahead: Lookahead) -> u8 {
+fn carry_out(goal: Goal, net: Network, site: Path, options: Moving) -> u8 {
   // No save forgets an earlier run's unconfirmed write. `Rollout.run` says the same of its own.
   claim before journal.save(to, saved) {
     last journal.load(from, _) returned loaded and from == to and evidence.follows(loaded, saved)
@@ -197,13 +202,18 @@ fn carry_out(goal: Goal, net: Network, site: Path, lookahead: Lookahead) -> u8 {
 
   claim Rollout.run.calls.size <= 1
   claim never uses Breakers.write except [Rollout.run]
-  claim never uses journal.save except [Rollout.run]
+  claim never uses journal.save except [Rollout.run, Rollout.adopt]
 
-  // Nothing is written if the journal or the survey has a stray table that hasn't been put right.
+  // Tables are only adopted if that was asked for, and before there's a write of this run's to
+  // forget.
+  claim before Rollout.adopt(_) { options.adopt and Rollout.run never called }
+
+  // Without --adopt, nothing is written if the journal or the survey has a stray table that hasn't
+  // been put right.
   claim before rollout.send(_, _, _, _) {
     last journal.load returned loaded
-      and evidence.strays_are_put_right(loaded)
-      and evidence.survey_found_no_stray(loaded)
+      and (options.adopt
+        or (evidence.strays_are_put_right(loaded) and evidence.survey_found_no_stray(loaded)))
   }
 
   // A change is only reported once its breaker has read that table back, in this run.
@@ -222,15 +232,28 @@ fn carry_out(goal: Goal, net: Network, site: Path, lookahead: Lookahead) -> u8 {
 
   start = journal.load(site, net)
   var job = Rollout.survey(site, start)
-  found = job.now
-  job.run(goal, lookahead, (wave_number, step, is_confirmed) => {
-    Console.print(report.write_line(net, wave_number, step, is_confirmed))
-  }) catch e {
-    print_lines(report.changes(start, found, job.now) + report.troubles(job))
-    return io.report(stopped, "retune: stopped, as the journal can't be saved: {e}")
+  if options.adopt {
+    surveyed = job.now
+    job.adopt() catch e {
+      return print_unsaved(report.changes(start, surveyed, job.now), job, e)
+    }
+
+    print_lines(report.adoptions(surveyed, job.now))
   }
 
-  print_outcome(report.changes(start, found, job.now), job, goal, lookahead)
+  found = job.now
+  job.run(goal, options.lookahead, (wave_number, step, is_confirmed) => {
+    Console.print(report.write_line(net, wave_number, step, is_confirmed))
+  }) catch e {
+    return print_unsaved(report.changes(start, found, job.now), job, e)
+  }
+
+  print_outcome(report.changes(start, found, job.now), job, goal, options.lookahead)
+}
+
+fn print_unsaved(changes: [Text], job: Rollout, problem: io.Error) -> u8 {
+  print_lines(changes + report.troubles(job))
+  io.report(stopped, "retune: stopped, as the journal can't be saved: {problem}")
 }
 
 fn print_outcome(changes: [Text], job: Rollout, goal: Goal, lookahead: Lookahead) -> u8 {
@@ -261,10 +284,10 @@ fn run(command: Command) -> u8 {
       set_up(read_network(file.path()), site.path())
       0
     }
-    :apply(file, site, search) =>
-      move_toward(:retune, read_network(file.path()), site.path(), search.lookahead)
-    :rollback(file, site, search) =>
-      move_toward(:rollback, read_network(file.path()), site.path(), search.lookahead)
+    :apply(file, site, options) =>
+      move_toward(:retune, read_network(file.path()), site.path(), options)
+    :rollback(file, site, options) =>
+      move_toward(:rollback, read_network(file.path()), site.path(), options)
     :fault(site, id, fault) => {
       simulator.set_fault(site.path(), id, fault)
       0

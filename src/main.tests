@@ -681,6 +681,261 @@ test "a breaker can fail at any moment of a run" with scenarios {
   })
 }
 
+const pair_json = """
+  \{"margin_ms": 200, "fault_currents_amps": [1000, 4000], "breakers": [
+    \{"id": "south", "old_ms": [1800, 1100], "new_ms": [1500, 900]},
+    \{"id": "docks", "fed_by": "south", "old_ms": [1500, 800], "new_ms": [1200, 600]}]}
+  """
+
+const fork_json = """
+  \{"margin_ms": 200, "fault_currents_amps": [1000, 12000], "breakers": [
+    \{"id": "mill", "fed_by": "north", "old_ms": [1200, 100], "new_ms": [800, 300]},
+    \{"id": "north", "old_ms": [1400, 300], "new_ms": [1000, 500],
+      "temporary_ms": \{"slow": [1400, 500]}},
+    \{"id": "school", "fed_by": "north", "old_ms": [600, 80], "new_ms": [500, 60]}]}
+  """
+
+fn with_site_of(source: Str, scene: fn()) {
+  with_network(source, () => {
+    expect run_command("setup net.json site") == CommandResult {}
+    scene()
+  })
+}
+
+// A crew mends a breaker's link, and sets a table at its panel.
+fn set_by_hand(id: Str, times: [Millis]) {
+  path = "site/breakers/{id}.json"
+  saved = read_file(path) else panic("a breaker's file is missing")
+  revision = json.parse(saved).at("revision").decode<Int>()
+  write_file(path, "\{\"revision\":{revision + 1},\"times_ms\":{times}}")
+}
+
+fn stopped_by_strays(stdout: Str) -> CommandResult {
+  CommandResult {
+    exit_code: 3,
+    stdout,
+    stderr: "retune: stopped, as a breaker has a table that it wasn't given\n",
+  }
+}
+
+test "apply adopts a table that was set by hand, whether or not it was reported" with scenarios {
+  with_site_of(pair_json, () => {
+    set_by_hand("docks", [1200, 600])
+    if each(true, false) {
+      expect run_command("apply net.json site")
+        == stopped_by_strays("stray table: docks read back [1200, 600], and should be on old\n")
+    }
+
+    expect run_command("apply net.json site --adopt") == CommandResult {
+      stdout: """
+        adopted: docks: old -> new
+        wave 1: south -> new
+        changed: south: old -> new
+        1 changed, 0 remaining
+
+        """,
+    }
+  })
+}
+
+test "a rollback's change starts from the adopted table" with scenarios {
+  with_site_of(pair_json, () => {
+    set_by_hand("docks", [1200, 600])
+    expect run_command("rollback net.json site --adopt") == CommandResult {
+      stdout: """
+        adopted: docks: old -> new
+        wave 1: docks -> old
+        changed: docks: new -> old
+        1 changed, 0 remaining
+
+        """,
+    }
+  })
+}
+
+test "adoptions are listed from the source, and later runs remember them" with scenarios {
+  with_site_of(fork_json, () => {
+    set_by_hand("mill", [800, 300])
+    set_by_hand("north", [1000, 500])
+    give_fault("school", "unreachable")
+    rest = """
+      unreachable: school, taken to be on old
+      remaining: school, on old: held up by school
+      0 changed, 1 remaining
+
+      """
+    expect run_command("apply net.json site --adopt") == CommandResult {
+      exit_code: 1,
+      stdout: "adopted: north: old -> new\nadopted: mill: old -> new\n" + rest,
+    }
+
+    expect run_command("apply net.json site") == CommandResult { exit_code: 1, stdout: rest }
+  })
+}
+
+test "an approved temporary table can be adopted" with scenarios {
+  with_site_of(fork_json, () => {
+    set_by_hand("north", [1400, 500])
+    expect run_command("apply net.json site --adopt") == CommandResult {
+      stdout: """
+        adopted: north: old -> temporary slow
+        wave 1: mill -> new
+        wave 1: school -> new
+        wave 2: north -> new
+        changed: north: temporary slow -> new
+        changed: mill: old -> new
+        changed: school: old -> new
+        3 changed, 0 remaining
+
+        """,
+    }
+  })
+}
+
+// With the option, the run prints and leaves just what it does without.
+fn expect_no_adoption(stdout: Str) {
+  command = each("apply", "rollback")
+  expect run_command("{command} net.json site --adopt") == stopped_by_strays(stdout)
+  after = all_files()
+  expect run_command("{command} net.json site") == stopped_by_strays(stdout)
+  expect all_files() == after
+}
+
+test "if one stray table is none of its breaker's own, no table is adopted" with scenarios {
+  with_site_of(fork_json, () => {
+    set_by_hand("north", [1400, 500])
+    set_by_hand("school", [550, 70])
+    expect_no_adoption("""
+      stray table: north read back [1400, 500], and should be on old
+      stray table: school read back [550, 70], and should be on old
+
+      """)
+  })
+}
+
+test "a table that only an earlier run has read isn't adopted" with scenarios {
+  with_site_of(pair_json, () => {
+    set_by_hand("docks", [1200, 600])
+    expect run_command("apply net.json site").exit_code == 3
+    give_fault("docks", "unreachable")
+    expect_no_adoption("stray table: docks read back [1200, 600], and should be on old\n")
+  })
+}
+
+test "a table that breaks a margin isn't adopted" with scenarios {
+  with_site_of(fork_json, () => {
+    set_by_hand("north", [1000, 500])
+    expect_no_adoption("stray table: north read back [1000, 500], and should be on old\n")
+  })
+}
+
+test "nor is one that would break a margin if a neighbor's write hasn't arrived" with scenarios {
+  with_site_of(pair_json, () => {
+    give_fault("docks", "dies-after-write")
+    expect run_command("apply net.json site").exit_code == 1
+    set_by_hand("south", [1500, 900])
+    expect_no_adoption("""
+      stray table: south read back [1500, 900], and should be on old
+      unreachable: docks, taken to be on old or new
+
+      """)
+
+    // The write that's now confirmed is a change, and the adoption isn't.
+    give_fault("docks", "healthy")
+    expect run_command("apply net.json site --adopt") == CommandResult {
+      stdout: "adopted: south: old -> new\nchanged: docks: old -> new\n1 changed, 0 remaining\n",
+    }
+  })
+}
+
+test "a breaker in doubt is adopted from its last confirmed table" with scenarios {
+  with_site_of(fork_json, () => {
+    give_fault("north", each("dies-after-write", "delays-writes"))
+    expect run_command("apply net.json site").stdout.contains("north, on old or temporary slow")
+    set_by_hand("north", [1000, 500])
+    set_by_hand("mill", [800, 300])
+    expect run_command("apply net.json site --adopt") == CommandResult {
+      stdout: "adopted: north: old -> new\nadopted: mill: old -> new\n0 changed, 0 remaining\n",
+    }
+  })
+}
+
+test "the table that's adopted is the one that's there now, once it's approved" with scenarios {
+  with_site_of(fork_json, () => {
+    set_by_hand("north", [1400, 500])
+    expect run_command("rollback net.json site").exit_code == 3
+    set_by_hand("north", [1500, 500])
+    expect run_command("rollback net.json site --adopt").exit_code == 3
+
+    write_file("net.json", fork_json.replace(`"slow":`, `"crew": [1500, 500], "slow":`))
+    expect run_command("rollback net.json site --adopt") == CommandResult {
+      stdout: """
+        adopted: north: old -> temporary crew
+        wave 1: north -> old
+        changed: north: temporary crew -> old
+        1 changed, 0 remaining
+
+        """,
+    }
+  })
+}
+
+test "with nothing to adopt, the option makes no difference" with scenarios {
+  with_site(() => {
+    expect run_command("setup net.json other") == CommandResult {}
+    if each(true, false) {  // A stray table that has been put right isn't adopted.
+      set_by_hand("school", [500, 250, 60])
+      expect run_command("apply net.json site").exit_code == 3
+      set_by_hand("school", [600, 300, 80])
+    }
+
+    for (command, fault) in [("apply", "dies-after-write"), ("rollback", "healthy")] {
+      for site in ["site", "other"] {
+        expect run_command("fault {site} mill {fault}").exit_code == 0
+      }
+
+      expect run_command("{command} net.json site --adopt")
+        == run_command("{command} net.json other")
+    }
+  })
+}
+
+test "only apply and rollback take --adopt" with scenarios {
+  with_example(() => {
+    result = run_command("{each("plan net.json", "propose net.json", "setup net.json x")} --adopt")
+    expect result.exit_code == 2 and result.stdout == "" and result.stderr.contains("--adopt")
+  })
+}
+
+test "nothing is adopted if the journal can't be saved" with scenarios {
+  with_site_of(pair_json, () => {
+    set_by_hand("docks", [1200, 600])
+    scenarios.main_host().edit_disk(disk => disk.free_bytes = 0)
+    result = run_command("apply net.json site --adopt")
+    expect result.exit_code == 3 and result == run_command("apply net.json site")
+    expect result.stdout == "stray table: docks read back [1200, 600], and should be on old\n"
+  })
+}
+
+test "after a kill, a power cut or a bad disk, the tables that were read are all adopted or none"
+    with scenarios {
+  with_site_of(fork_json, () => {
+    set_by_hand("north", [1400, 500])
+    set_by_hand("school", [500, 60])
+    first = simulate(() => run_command("apply net.json site --adopt"))
+    next = run_command("apply net.json site")
+    left = ["north", "school"].filter(id => next.stdout.contains("stray table: {id} "))
+    expect next.exit_code == if left.is_empty() { 0 } else { 3 }
+    expect not left.any(id => first.stdout.contains("adopted: {id}: "))
+    expect not left.has("north") or held_by("mill") == [1200, 100]
+
+    // A bad disk can keep a breaker from answering, and the run then knows of no stray table there.
+    if left is [id] {
+      expect first.stdout.contains("unreachable: {id}, ") or first.stderr.contains("/{id}.json")
+    }
+  })
+}
+
 const crossed_json = """
   \{"margin_ms": 200, "fault_currents_amps": [1000, 4000, 12000], "breakers": [
     \{"id": "intake", "old_ms": [2400, 1500, 1000], "new_ms": [2600, 1500, 900]},

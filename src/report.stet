@@ -18,9 +18,24 @@ pub fn write_line(net: Network, wave_number: Int, step: Step, is_confirmed: Bool
   if is_confirmed { line } else { "{line} (not confirmed)" }
 }
 
+// Has a line for each breaker whose confirmed table isn't the one that it had when it was surveyed.
+pub fn adoptions(surveyed: Grid, adopted: Grid) -> List<Text> {
+  var lines = List<Text>()
+  for at, breaker in adopted.net.breakers {
+    (from, to) = (surveyed.states[at].confirmed, adopted.states[at].confirmed)
+    if from != to { lines.push(adoption_line(breaker, from, to)) }
+  }
+
+  lines
+}
+
+fn adoption_line(breaker: Breaker, from: Size, to: Size) -> Text {
+  "adopted: {breaker.id}: {breaker.settings[from].name} -> {breaker.settings[to].name}"
+}
+
 // Has a line for each breaker that has confirmed a setting other than the one that the run `found`
-// it on, or else the one in the journal that it `loaded`. Those differ if an earlier run's write
-// arrived without being confirmed.
+// it on, or else the one of a write that's unconfirmed in the journal that it `loaded`. A breaker
+// counts as found on a table that was adopted.
 pub fn changes(loaded: Grid, found: Grid, end: Grid) -> List<Text> {
   claim before change_line(breaker, _, to) {
     any at in 0..end.states.size {
@@ -33,9 +48,9 @@ pub fn changes(loaded: Grid, found: Grid, end: Grid) -> List<Text> {
 
   var lines = List<Text>()
   for at, breaker in end.net.breakers {
-    (recorded, found_on) = (loaded.states[at].confirmed, found.states[at].confirmed)
+    (recorded, found_on) = (loaded.states[at], found.states[at].confirmed)
     to = end.states[at].confirmed
-    from = if found_on != to { found_on } else { recorded }
+    from = if found_on == to and to == recorded.latest() { recorded.confirmed } else { found_on }
     if from != to { lines.push(change_line(breaker, from, to)) }
   }
 
