@@ -1,8 +1,8 @@
 // The terms for the claims about a run. They set what it records beside what it has really sent to
 // the breakers, and what they have read back.
 import ./breakers { Breakers, has_moved_past, has_shown }
-import ./grid { Grid, Reading, Revision, may_show }
-import ./network { Millis, Network }
+import ./grid { Grid, Reading, Revision, is_own, may_show }
+import ./network { Breaker, Millis, Network }
 import ./waves { Step }
 
 // This grid keeps the margins whether or not the write arrives, and is waiting for it.
@@ -79,5 +79,27 @@ pub spec fn survey_found_no_stray(known: Grid) -> Bool {
 pub spec fn no_write_found_a_stray() -> Bool {
   every breakers.write_and_read_back(_, _, _, expected) returned answer {
     if answer is some(reading) { expected.has(reading.times) }
+  }
+}
+
+pub spec fn has_shown_own_table(breaker: Breaker) -> Bool {
+  any Breakers.read(id) returned :reading(reading) {
+    id == breaker.id and is_own(breaker, reading.times)
+  }
+}
+
+// Each breaker that had a stray table has read back one of its own, whether or not it was given it.
+pub spec fn strays_are_read_again(known: Grid) -> Bool {
+  every at, breaker in known.net.breakers {
+    known.states[at].stray is none or has_shown_own_table(breaker)
+  }
+}
+
+// Each table that was read at the start of the run is one of its breaker's own.
+pub spec fn survey_found_own_tables(net: Network) -> Bool {
+  every breakers.read(id) returned answer {
+    if answer is some(reading) {
+      any breaker in net.breakers { breaker.id == id and is_own(breaker, reading.times) }
+    }
   }
 }

@@ -33,6 +33,11 @@ pub spec fn may_show(breaker: Breaker, state: State, times: [Millis]) -> Bool {
     or (state.unconfirmed is some(write) and times == breaker.settings[write.setting].times)
 }
 
+// These are the times of the breaker's old table, its new one or an approved temporary one.
+pub spec fn is_own(breaker: Breaker, times: [Millis]) -> Bool {
+  any setting in breaker.settings { setting.times == times }
+}
+
 spec fn is_approved(net: Network, at: Int, state: State) -> Bool {
   count = net.breakers[at].settings.size
   state.confirmed < count and state.latest() < count
@@ -206,9 +211,32 @@ pub fn Grid.observe(edit self, at: Size, reading: Reading) {
   }
 }
 
+// The stray table is one of the breaker's own, it has just been read back, and no write can follow
+// it.
+spec fn is_adoptable(breaker: Breaker, state: State, revision: Revision?) -> Bool {
+  revision is some(shown)
+    and (state.unconfirmed is none or (state.unconfirmed is some(write) and shown > write.revision))
+    and state.stray is some(times)
+    and is_own(breaker, times)
+}
+
+// `after` is `before`, but settled on its stray table if it had one.
+pub spec fn is_adopted(breaker: Breaker, before: State, after: State, revision: Revision?) -> Bool {
+  match before.stray {
+    none => after == before
+    some(times) => is_adoptable(breaker, before, revision)
+      and after.confirmed < breaker.settings.size
+      and breaker.settings[after.confirmed].times == times
+      and after.is_settled_on(after.confirmed)
+  }
+}
+
 // The state of a breaker that's taken to be on its stray table, if it has one. `revision` is the
 // one that it has just read that table back with, or none if it didn't answer.
 fn State.adopted(self, breaker: Breaker, revision: Revision?) -> State? {
+  claim (result is not none) == (@stray is none or is_adoptable(breaker, self, revision))
+  claim if result is some(after) { is_adopted(breaker, self, after, revision) }
+
   times = @stray else return self
   shown = try revision
 
@@ -221,9 +249,18 @@ fn State.adopted(self, breaker: Breaker, revision: Revision?) -> State? {
 // or a margin could then be broken. They're checked together, as one may only be safe with another.
 pub fn Grid.adopted(self, revisions: [Revision?]) -> Grid? {
   require revisions.size == @states.size
+  claim if result is some(after) {
+    after.net == @net and every at, breaker in @net.breakers {
+      is_adopted(breaker, @states[at], after.states[at], revisions[at])
+    }
+  }
 
   var states = List<State>()
   for at, state in @states {
+    invariant states.size == at and every done in 0..at {
+      is_adopted(@net.breakers[done], @states[done], states[done], revisions[done])
+    }
+
     states.push(try state.adopted(@net.breakers[at], revisions[at]))
   }
 

@@ -216,6 +216,24 @@ fn carry_out(goal: Goal, net: Network, site: Path, options: Moving) -> u8 {
         or (evidence.strays_are_put_right(loaded) and evidence.survey_found_no_stray(loaded)))
   }
 
+  // Even with it, each of those breakers has read back one of its own tables.
+  claim before rollout.send(_, _, _, _) {
+    last journal.load returned loaded
+      and evidence.strays_are_read_again(loaded)
+      and evidence.survey_found_own_tables(loaded.net)
+  }
+
+  // A table is only reported as adopted once its breaker has read it back in this run, and the
+  // journal has been saved with every stray table adopted.
+  claim before report.adoption_line(breaker, _, to) {
+    breakers.has_shown(breaker.id, breaker.settings[to].times)
+      and last journal.save(_, saved) returned _
+      and not saved.has_stray()
+      and any at, listed in saved.net.breakers {
+        listed == breaker and saved.states[at].is_settled_on(to)
+      }
+  }
+
   // A change is only reported once its breaker has read that table back, in this run.
   claim before report.write_line(named, _, step, is_confirmed) {
     if is_confirmed { evidence.has_read_back_step(named, step) }

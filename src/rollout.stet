@@ -2,10 +2,10 @@
 import tasks
 import ./breakers { Alarm, Breakers, has_read_back }
 import ./evidence {
-  allows_for, expects, follows, has_read_back_step, is_expected, no_write_found_a_stray,
-  remembers_every_write, strays_are_put_right, survey_found_no_stray,
+  allows_for, expects, follows, has_read_back_step, has_shown_own_table, is_expected,
+  no_write_found_a_stray, remembers_every_write, strays_are_put_right, survey_found_no_stray,
 }
-import ./grid { Grid, Reading, Revision, Write }
+import ./grid { Grid, Reading, Revision, Write, is_own }
 import ./journal
 import ./network { Goal }
 import ./routes { Lookahead }
@@ -29,6 +29,24 @@ pub fn Rollout.survey(site: Path, take now: Grid) -> Rollout {
   claim result.site == site and follows(old now, result.now)
   claim result.now.has_stray() or strays_are_put_right(old now)
   claim result.now.has_stray() or survey_found_no_stray(old now)
+  claim result.contacts.size == result.now.states.size
+  claim every at in 0..result.contacts.size { result.has_read_stray(at) }
+
+  // A stray table is on record, whether it was just read or the journal's hasn't been put right.
+  claim every breakers.read(id) returned answer {
+    if answer is some(reading) {
+      any at, breaker in result.now.net.breakers {
+        breaker.id == id
+          and (is_own(breaker, reading.times) or result.now.states[at].stray == reading.times)
+      }
+    }
+  }
+
+  claim every at, breaker in result.now.net.breakers {
+    (old now).states[at].stray is none
+      or result.now.states[at].stray is not none
+      or has_shown_own_table(breaker)
+  }
 
   readings = tasks.map(now.net.breakers, max_tasks: max_calls, breaker => breakers.read(breaker.id))
   prove every at, answer in readings {
@@ -51,15 +69,41 @@ pub fn Rollout.survey(site: Path, take now: Grid) -> Rollout {
           and (readings[done] is not none or (old now).states[done].stray is none))
     }
 
+    invariant rollout.contacts.size == readings.size
+    invariant every done in 0..at { rollout.has_read_stray(done) }
+    invariant every done in 0..at {
+      if readings[done] is some(shown) {
+        is_own(rollout.now.net.breakers[done], shown.times)
+          or rollout.now.states[done].stray == shown.times
+      }
+    }
+
     rollout.hear(at, reading)
   }
 
   rollout
 }
 
+// If the breaker has a stray table and is in contact, it has read that table back at that revision.
+spec fn Rollout.has_read_stray(self, at: Int) -> Bool {
+  if @contacts[at] is :ready(revision) and @now.states[at].stray is some(times) {
+    any Breakers.read(id) returned :reading(reading) {
+      id == @now.net.breakers[at].id and reading.revision == revision and reading.times == times
+    }
+  }
+}
+
 // Takes each breaker that the survey found on a stray table to be on it, and saves that for later
 // runs. Changes nothing if any one can't be adopted, or if it fails to save the journal.
 pub fn Rollout.adopt(edit self) {
+  claim if fails or @now.has_stray() { @now == old @now }
+  claim @contacts == old @contacts and @now.net == (old @now).net
+  claim @now.has_stray() or every at, breaker in @now.net.breakers {
+    if (old @now).states[at].stray is some(times) {
+      @contacts[at] is :ready(_) and is_own(breaker, times)
+    }
+  }
+
   if not @now.has_stray() { return }
   revisions = @contacts.map(contact => match contact {
     :ready(revision) => some(revision)
