@@ -1,6 +1,7 @@
 #!/usr/bin/env python3
 # Runs the built program on large networks, and checks the simulated breakers' files against the
-# margins. It also kills a retune partway. The first argument, if any, is the number of breakers.
+# margins. It also kills a retune partway, and adopts a table at every breaker. The first argument,
+# if any, is the number of breakers.
 import json
 import os
 import random
@@ -101,3 +102,25 @@ check_site(tree)
 run(0, "fault", "site", "b0", "healthy")
 run(0, "apply", "tree.json", "site")
 check_site(tree, "new_ms")
+
+
+# A crew puts every breaker on its fast table by hand, which keeps the margins, except that the last
+# is given one that isn't its own. Nothing is adopted until that's put right.
+def set_by_hand(breaker, times):
+    path = f"site/breakers/{breaker['id']}.json"
+    with open(path) as file:
+        device = json.load(file)
+    save(path, {"revision": device["revision"] + 1, "times_ms": times})
+
+
+for breaker in tree["breakers"]:
+    set_by_hand(breaker, breaker["temporary_ms"]["fast"])
+last = tree["breakers"][-1]
+set_by_hand(last, [1] * len(CURRENTS))
+assert run(3, "rollback", "tree.json", "site", "--adopt").count("stray table: ") == SIZE
+
+set_by_hand(last, last["temporary_ms"]["fast"])
+lines = run(0, "rollback", "tree.json", "site", "--adopt").splitlines()
+assert set(lines[:SIZE]) == {f"adopted: b{at}: new -> temporary fast" for at in range(SIZE)}
+assert lines[-1] == f"{SIZE} changed, 0 remaining"
+check_site(tree, "old_ms")
