@@ -55,6 +55,31 @@ with the same network or an edited one.
 | 3 | The run stopped: a breaker has a table that it wasn't given, or the journal can't be saved. |
 | 101, 141 | The run's output couldn't be written, or it hit a bug. As after a kill, run it again. |
 
+## Adopting a table that was set by hand
+
+A breaker that reads back a table that it wasn't given stops the run. If a crew has set one of that
+breaker's own tables at the panel, whether old, new or approved temporary, give `apply` or `rollback`
+the option `--adopt`. The run takes the breaker to be on that table, and carries on:
+
+    adopted: docks: old -> new
+    wave 1: south -> new
+    changed: south: old -> new
+    1 changed, 0 remaining
+
+Later runs remember it, and don't need the option. Adopting isn't a change, so the breaker only gets
+a changed line if the run then moves it.
+
+It covers the stray tables that a run starts with, and adopts all of them or none. It adopts none,
+and stops just as it would without the option, if any of these is so:
+- A table is none of its breaker's own. Approving it in the network file gets past that.
+- A breaker with a stray table no longer answers.
+- The tables could break a margin, with each other or with any that another breaker may be holding.
+- A breaker with a stray table has an unconfirmed write, and its revision hasn't moved past it.
+
+To play the crew, edit the breaker's file in the site's breakers/ folder. Change `times_ms`, add one
+to `revision`, and remove any `delayed_ms`, since the simulator takes that to be aimed at whichever
+revision the file has.
+
 ## Finding temporary tables
 
 Where `plan` finds no safe order, `propose` finds the fewest tables that finish the most changes. If
@@ -120,9 +145,14 @@ somewhere in a large one, and a lookahead of 6 can then take a minute.
 - `setup` doesn't reset a site that has a journal. At any other, it saves no file until it has read
   each .json file in the breakers' folder, and found that none is damaged, or shows a write that was
   taken or is being held back.
-- No wave starts once a breaker has read back a table that it wasn't given, or while the journal has
-  such a table that hasn't been put right. Within a wave, such a reading raises an alarm, and no
-  write is sent without finding the alarm clear.
+- Without `--adopt`, nothing is adopted, and no wave starts once a breaker has read back a table that
+  it wasn't given, or while the journal has such a table that hasn't been put right.
+- With it, no wave starts unless each breaker that had a stray table at the start has read back one
+  of its own tables in this run. A table is only reported as adopted if its breaker has read it back
+  in this run, and the journal has been saved with the breaker on it and no stray table left. The
+  margins and unconfirmed writes are kept as above.
+- Either way, no wave starts once a write has read back a stray table. Within a wave, such a reading
+  raises an alarm, and no write is sent without finding the alarm clear.
 - A write is only reported as confirmed, and a breaker as changed, if the breaker has read that
   table back during the run. Exit code 0 means that the journal has every breaker confirmed on its
   goal.
@@ -156,7 +186,10 @@ defines their terms. They don't say that a run makes progress, or that its repor
   random networks, and that a retune with the copy finishes all that isn't listed as remaining.
 - That the copy adds just the proposed tables, that a site accepts it, and that it's whole or missing
   after a kill, a power cut or a disk error. Also which pairs are listed as crossing, and the wording.
-- That the report lists every change, stray table and lost breaker, and words them rightly.
+- That `--adopt` does adopt whenever it safely can, and otherwise makes no difference to the run.
+  Also that an adoption isn't counted as a change, and is whole after a kill or a power cut.
+- That the report lists every adoption, change, stray table and lost breaker, and words them
+  rightly.
 - That every breaker's file is among those that `setup` checks, and that a setup can be run again
   after a kill, a power cut or a disk error.
 - The command line, including which goal each command heads for, and the retries and time limits.
