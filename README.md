@@ -131,41 +131,43 @@ somewhere in a large one, and a lookahead of 6 can then take a minute.
 
 ## How far to trust it
 
-**Proved**, for a retune and for a rollback
-- In every state that the program can record, each breaker is slower by the margin than all those
-  below it, at every listed current, whichever of the unconfirmed writes have arrived. The check on
-  a write refuses it only if it could break a margin, or its breaker already has one unconfirmed.
-- Every write that's sent is allowed for by the state that was last saved, and is one of that
-  breaker's listed tables. Each save goes, durably, to the journal that the run loaded, at the site
-  that it locked.
-- Every save keeps each unconfirmed write that was loaded or sent before it, until that breaker has
-  read back a later revision.
-- A saved journal is either refused, or read back with the same tables, unconfirmed writes and stray
-  tables, however the network file has been edited.
-- `setup` doesn't reset a site that has a journal. At any other, it saves no file until it has read
-  each .json file in the breakers' folder, and found that none is damaged, or shows a write that was
-  taken or is being held back.
-- Without `--adopt`, nothing is adopted, and no wave starts once a breaker has read back a table that
-  it wasn't given, or while the journal has such a table that hasn't been put right.
-- With it, no wave starts unless each breaker that had a stray table at the start has read back one
-  of its own tables in this run. A table is only reported as adopted if its breaker has read it back
-  in this run, and the journal has been saved with the breaker on it and no stray table left. The
-  margins and unconfirmed writes are kept as above.
-- Either way, no wave starts once a write has read back a stray table. Within a wave, such a reading
-  raises an alarm, and no write is sent without finding the alarm clear.
-- A write is only reported as confirmed, and a breaker as changed, if the breaker has read that
-  table back during the run. Exit code 0 means that the journal has every breaker confirmed on its
-  goal.
+The proofs say what a run never does, and not that it makes progress. The claims about a whole run
+are in src/main.stet and src/rollout.stet, and src/evidence.stet defines their terms.
 
-The claims about a whole run are in src/main.stet and src/rollout.stet, and src/evidence.stet
-defines their terms. They don't say that a run makes progress, or that its report is complete.
+**Proved**, for a retune and for a rollback
+- On the tables that the journal expects, each breaker is slower by the margin than all those below
+  it, at every listed current, whichever unconfirmed writes have arrived. That includes adopted
+  tables, but not stray ones, which are those that a breaker wasn't given. A stray table may be
+  breaking a margin.
+- The safety check only refuses a write if it could break a margin, or if its breaker already has an
+  unconfirmed one.
+- A breaker is only sent one of its listed tables, and only once the journal has been saved to allow
+  for it. Each save goes, durably, to the journal that the run loaded, at the site that it locked.
+- The journal keeps each unconfirmed write until that breaker has read back a later revision.
+- However the network file has been edited, a saved journal is either refused, or read back with the
+  same tables, unconfirmed writes and stray tables.
+- `setup` doesn't reset a site that has a journal. At any other, it saves nothing until it has read
+  each .json file in breakers/, and found that none is damaged, has taken a write or is holding one
+  back.
+- Without `--adopt`, no wave starts if the run begins by reading a stray table, or if the journal has
+  one that hasn't been put right.
+- With it, no wave starts unless each breaker that began with a stray table has read back one of its
+  own tables in this run.
+- Either way, no further wave starts once a breaker has read back a stray table after a write.
+- A table is only reported as adopted if its breaker has read it back in this run, and the journal
+  has been saved with the breaker on it and no stray table left.
+- A write is only reported as confirmed, and a breaker as changed, if the breaker has read that table
+  back at some time in the run.
+- Exit code 0 means that the journal has every breaker confirmed on its goal. An unreachable breaker
+  may have last been read in an earlier run.
 
 **Proved**, for `propose`
 - Each table that it lists, or passes on to be put in the copy, is a candidate that its breaker
   allows, with the right times, and a name that none of that breaker's temporary tables has.
-- It calls no breaker. The only file that it saves is the one named by `--out`, by a call that
-  refuses a name that's taken. If that fails, or the network is bad, it has printed no line.
-- The shortfall between two tables is the largest, at the first listed current that has it.
+- It calls no breaker. The only file that it saves is the one named by `--out`, and never over an
+  existing one. If it ends with an error, it has printed no results.
+- Given two tables, it finds the most by which they miss the margin, and the first listed current at
+  which they do so.
 
 **Checked as it runs**
 - The planner isn't proved. Each write that it proposes goes through the proved check, and an unsafe
@@ -173,11 +175,14 @@ defines their terms. They don't say that a run makes progress, or that its repor
 - The journal's proof needs each breaker to have its own id. Reading the network checks that.
 
 **Only tested**
-- That the record matches the real breakers. The proofs stop short of reading the network file, how
-  simulated breakers take writes, holding the lock for the whole run, and a wave's writes all sharing
-  one alarm. They tie a confirmed table to a reading in the run, but not to the latest one. The tests
-  lose and delay calls, kill runs, cut the power and start two runs at once, and look at the tables
-  that the breakers really hold.
+- That the journal matches the real breakers. That covers reading the network file, how simulated
+  breakers take writes, holding the lock for the whole run, and going by a breaker's latest reading.
+  The tests lose and delay calls, kill runs, cut the power and start two runs at once, and look at
+  the tables that the breakers really hold.
+- That a stray table stops the rest of its own wave. It's proved that each write first checks for a
+  signal to stop, but not that the signal reaches it.
+- That a stray table is saved in the journal, and stops later runs until it's put right or adopted.
+  It's proved that the step that adopts needs `--adopt`, but not that no other step drops the table.
 - That a plan is as good as the best of every order, in changes finished, breakers left on temporary
   tables and writes. That's tried on small random networks, from any safe state, toward either goal.
 - That the breakers named as holding up a change are enough for it, and that it can do without none
@@ -185,14 +190,20 @@ defines their terms. They don't say that a run makes progress, or that its repor
 - That a proposal is as good as the best of every choice of candidates, by every order, on small
   random networks, and that a retune with the copy finishes all that isn't listed as remaining.
 - That the copy adds just the proposed tables, that a site accepts it, and that it's whole or missing
-  after a kill, a power cut or a disk error. Also which pairs are listed as crossing, and the wording.
-- That `--adopt` does adopt whenever it safely can, and otherwise makes no difference to the run.
-  Also that an adoption isn't counted as a change, and is whole after a kill or a power cut.
+  after a kill, a power cut or a disk error. Also that a bad network or a failed copy is an error.
+- Which pairs `propose` lists as crossing, which tables it compares for each, and the wording.
+- That `--adopt` does adopt unless one of the four reasons above applies, and otherwise makes no
+  difference to the run. Also that an adoption isn't counted as a change, and is whole after a kill
+  or a power cut.
 - That the report lists every adoption, change, stray table and lost breaker, and words them
   rightly.
 - That every breaker's file is among those that `setup` checks, and that a setup can be run again
   after a kill, a power cut or a disk error.
 - The command line, including which goal each command heads for, and the retries and time limits.
 
-**Assumed.** A breaker takes a write only at the revision that it's aimed at. Nobody else changes a
-breaker during a run, or while it's unreachable. Nobody else changes the journal.
+**Assumed**
+- A breaker's revision counts the writes that it has taken, and never goes back. It only takes a write
+  that's aimed at its present revision.
+- Nobody else changes a breaker during a run, or while it's unreachable. If a crew sets a table and
+  the link stays down, a run can break a margin and still exit with 0, even with `--adopt`.
+- Nobody else changes the journal.
