@@ -1,4 +1,5 @@
 // These tests run the real main on a simulated machine.
+import file_details
 import json
 import random
 import sim
@@ -1190,5 +1191,35 @@ test "of two runs that write the same file at once, one is refused" with scenari
   with_network(crossed_json, () => {
     write_file("other.json", example_json)
     scenarios.check_concurrent("propose net.json --out x.json", "propose other.json --out x.json")
+  })
+}
+
+fn point_link(to: Path) {
+  scenarios.main_host().run_function(() => {
+    file_details.make_symlink(to, "next")
+    io.rename("next", "current")
+  })
+}
+
+// The files below a folder, by their paths from it.
+fn files_in(folder: Str) -> Map<Text, List<u8>> {
+  var files = Map<Text, List<u8>>()
+  for path, contents in all_files() {
+    if path.strip_prefix("{folder}/") is some(name) { files[name] = contents }
+  }
+
+  files
+}
+
+test "a run finishes at its own site if the link to it is pointed at another" with scenarios {
+  with_site(() => {
+    expect run_command("setup net.json other") == CommandResult {}
+    untouched = files_in("other")
+    point_link("site")
+    retune = start_command("apply net.json current")
+    _ = tasks.sleep(40ms)
+    point_link("other")
+    expect retune.wait_for_exit(1m) == 0
+    expect files_in("other") == untouched and is_at(:retune)
   })
 }
