@@ -23,6 +23,7 @@
 10. A table is only adopted if it's one of that breaker's own, and the breaker has read it back in
     this run.
 11. Without `--adopt`, a table that a breaker wasn't given stops all writes.
+12. A command never changes any site but the one where it began.
 
 ## Other rules
 - No other choice of allowed candidates, by any order within the lookahead, finishes more changes
@@ -82,6 +83,9 @@
 - At a site with no journal, `setup` takes each .json file in breakers/ for a breaker, and one that
   it can't read for a damaged one. If none has been used, it remakes the network's breakers, which
   clears their faults, and leaves the other files alone.
+- A command opens its site before it reads the network, and finishes in that folder even if it's
+  renamed or its path comes to lead elsewhere. The path may have links in it, but no link inside a
+  site is followed.
 - Only one run can use a site at a time, and a second is refused at once.
 - The network file can be edited between runs. It has to keep the same breakers and fault currents,
   list every table that a breaker may be holding, and have a margin that those tables keep.

@@ -15,9 +15,9 @@ data Sent { times_ms: List<Millis>, revision: Revision }
 
 pub data Unusable { message: Text }
 
-fn journal_path(site: Path) -> Path { "{site}/journal.json" }
+const file_name = "journal.json"
 
-pub fn exists(site: Path) -> Bool { io.exists(journal_path(site)) }
+pub fn exists(site: io.Folder) -> Bool { site.exists(file_name) }
 
 // The entry has the times of each table that the breaker may hold, and the write that's in doubt.
 spec fn Entry.describes(self, breaker: Breaker, state: State) -> Bool {
@@ -37,25 +37,25 @@ spec fn Journal.describes(self, now: Grid) -> Bool {
   }
 }
 
-pub fn save(site: Path, now: Grid) {
+pub fn save(site: io.Folder, now: Grid) {
   claim if succeeds {
-    any io.save(path, contents, is_durable) returned _ {
-      path == journal_path(site) and contents == encode(now).bytes and is_durable
+    any io.Folder.save(folder, path, contents, _, is_durable) returned _ {
+      folder == site and path == file_name and contents == encode(now).bytes and is_durable
     }
   }
 
-  io.save(journal_path(site), encode(now))
+  site.save(file_name, encode(now))
 }
 
-pub fn load(site: Path, net: Network) -> Grid {
+pub fn load(site: io.Folder, net: Network) -> Grid {
   claim if succeeds { result.net == net }
   claim if succeeds {
-    any io.read(path, _) returned saved {
-      path == journal_path(site) and result == decode(saved, net)
+    any io.Folder.read(folder, path, _) returned saved {
+      folder == site and path == file_name and result == decode(saved, net)
     }
   }
 
-  decode(io.read(journal_path(site)), net)
+  decode(site.read(file_name), net)
 }
 
 fn encode(now: Grid) -> Text { json.encode(Journal.new(now)) + "\n" }

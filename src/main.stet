@@ -53,6 +53,30 @@ claim before journal.load(site, _) {
   last lock_site(site) returned _ and last Simulator.new(site) returned _
 }
 
+// A command opens its site once, and only changes it through that open folder.
+claim before open_site(_) {
+  open_site never called and io.Folder.open_or_create never called
+}
+
+claim before io.Folder.open_or_create(_) {
+  not open_site returned _ and io.Folder.open_or_create never called
+}
+
+claim never uses io.Folder.open_to_edit except [open_site, io.Folder.open_or_create]
+
+claim never uses files except [
+  files.read,
+  io.save_new,
+  io.sync_parent,
+  io.Folder.open_to_edit,
+  io.Folder.open_or_create,
+  io.Folder.lock,
+  io.Folder.make_folders,
+  io.Folder.save,
+  io.Folder.sync,
+  simulator.update,
+]
+
 // Nothing goes round the claims on the functions that write and save.
 claim never uses Breakers.write except [carry_out]
 claim never uses Breakers.write except [rollout.send]
@@ -62,9 +86,11 @@ claim never uses io.save_new except [propose]
 
 claim never uses files except [
   files.read,
-  io.make_folders,
-  io.lock,
+  io.Folder.open_to_edit,
+  io.Folder.open_or_create,
+  io.Folder.lock,
   io.save_new,
+  io.sync_parent,
   journal.save,
   simulator.create,
   simulator.set_fault,
@@ -153,15 +179,22 @@ fn propose(path: Path, out: Path?, lookahead: Lookahead) -> u8 {
   if remaining.is_empty() { 0 } else { changes_remain }
 }
 
+// A command does this before anything else. The open folder stays the same one if it's renamed, or
+// if its path comes to lead elsewhere.
+fn open_site(site: cli.File) -> io.Folder { io.Folder.open_to_edit(site.path()) }
+
 // Two runs at once could each make a change that's only safe without the other's.
-fn lock_site(site: Path) -> io.Lock {
-  io.lock("{site}/", wait: 0s) catch e {
-    if e.reason is :busy { fail Refused { message: "{site} is in use by another run" } }
+fn lock_site(site: io.Folder) -> io.Lock {
+  site.lock(wait: 0s) catch e {
+    if e.reason is :busy {
+      fail Refused { message: "{site.name} is in use by another run" }
+    }
+
     fail e
   }
 }
 
-fn set_up(net: Network, site: Path) {
+fn set_up(net: Network, site: io.Folder) {
   // A site that has a journal is never reset.
   claim before simulator.create(made, _) {
     made == site and last journal.exists(site) returned false
@@ -169,12 +202,11 @@ fn set_up(net: Network, site: Path) {
 
   claim before journal.save(saved, _) { saved == site and simulator.create returned _ }
 
-  io.make_folders(site)
   _lock = lock_site(site)
-  if journal.exists(site) { fail Refused { message: "{site} is already set up" } }
+  if journal.exists(site) { fail Refused { message: "{site.name} is already set up" } }
   simulator.create(site, net) catch simulator.Used(used) {
     fail Refused {
-      message: "the journal of {site} is missing, and {used.file} {used.sign}. "
+      message: "the journal of {site.name} is missing, and {used.file} {used.sign}. "
         + "Set up a new site in a fresh folder.",
     }
   }
@@ -182,7 +214,8 @@ fn set_up(net: Network, site: Path) {
   journal.save(site, Grid.on_old_settings(net))  // This is last, as it marks the site as whole.
 }
 
-fn move_toward(goal: Goal, net: Network, site: Path, options: Moving) -> u8 {
+fn move_toward(goal: Goal, network_path: Path, site: io.Folder, options: Moving) -> u8 {
+  net = read_network(network_path)
   _lock = lock_site(site)
   with Breakers = Simulator.new(site) { carry_out(goal, net, site, options) }
 }
@@ -194,7 +227,7 @@ spec fn is_finished(end: Grid, goal: Goal) -> Bool {
   }
 }
 
-fn carry_out(goal: Goal, net: Network, site: Path, options: Moving) -> u8 {
+fn carry_out(goal: Goal, net: Network, site: io.Folder, options: Moving) -> u8 {
   // No save forgets an earlier run's unconfirmed write. `Rollout.run` says the same of its own.
   claim before journal.save(to, saved) {
     last journal.load(from, _) returned loaded and from == to and evidence.follows(loaded, saved)
@@ -206,7 +239,7 @@ fn carry_out(goal: Goal, net: Network, site: Path, options: Moving) -> u8 {
 
   // Tables are only adopted if that was asked for, and before there's a write of this run's to
   // forget.
-  claim before Rollout.adopt(_) { options.adopt and Rollout.run never called }
+  claim before Rollout.adopt(_, _) { options.adopt and Rollout.run never called }
 
   // Without --adopt, nothing is written if the journal or the survey has a stray table that hasn't
   // been put right.
@@ -249,10 +282,10 @@ fn carry_out(goal: Goal, net: Network, site: Path, options: Moving) -> u8 {
   }
 
   start = journal.load(site, net)
-  var job = Rollout.survey(site, start)
+  var job = Rollout.survey(start)
   if options.adopt {
     surveyed = job.now
-    job.adopt() catch e {
+    job.adopt(site) catch e {
       return print_unsaved(report.changes(start, surveyed, job.now), job, e)
     }
 
@@ -260,7 +293,7 @@ fn carry_out(goal: Goal, net: Network, site: Path, options: Moving) -> u8 {
   }
 
   found = job.now
-  job.run(goal, options.lookahead, (wave_number, step, is_confirmed) => {
+  job.run(site, goal, options.lookahead, (wave_number, step, is_confirmed) => {
     Console.print(report.write_line(net, wave_number, step, is_confirmed))
   }) catch e {
     return print_unsaved(report.changes(start, found, job.now), job, e)
@@ -298,16 +331,20 @@ fn run(command: Command) -> u8 {
     ) catch network_file.Invalid(e) {
       fail bad_network(file.path(), e)
     }
-    :setup(file, site) => {
-      set_up(read_network(file.path()), site.path())
+    :setup(file, path) => {
+      // A missing folder is only made for a network that's valid.
+      found = some(open_site(path)) catch io.Error { reason: :missing, .. } { none }
+      net = read_network(file.path())
+
+      // A setup that was cut short may have left the folder's name unsynced.
+      if found is not none { io.sync_parent(path.path()) }
+      set_up(net, found else io.Folder.open_or_create(path.path()))
       0
     }
-    :apply(file, site, options) =>
-      move_toward(:retune, read_network(file.path()), site.path(), options)
-    :rollback(file, site, options) =>
-      move_toward(:rollback, read_network(file.path()), site.path(), options)
+    :apply(file, site, options) => move_toward(:retune, file.path(), open_site(site), options)
+    :rollback(file, site, options) => move_toward(:rollback, file.path(), open_site(site), options)
     :fault(site, id, fault) => {
-      simulator.set_fault(site.path(), id, fault)
+      simulator.set_fault(open_site(site), id, fault)
       0
     }
   }

@@ -1288,3 +1288,19 @@ test "wherever its site is replaced, a command ends as it would have, and leaves
     expect result == expected and files_in(began) == files_in("undisturbed")
   })
 }
+
+test "a table that's set by hand while a slow disk saves its breaker isn't lost" with scenarios {
+  with_site_of(pair_json, () => {
+    scenarios.set_disk_fault(:slow(1s))
+    _ = tasks.all(
+      () => give_fault("docks", "unreachable"),
+      () => {
+        _ = tasks.sleep(500ms)
+        set_by_hand("docks", [1200, 600])
+      },
+    )
+
+    expect read_file("site/breakers/docks.json")
+      == `{"revision":1,"times_ms":[1200,600],"fault":"unreachable"}` + "\n"
+  })
+}

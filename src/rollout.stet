@@ -1,4 +1,5 @@
 // Carries out a retune or a rollback, one wave at a time, and plans again when a breaker fails.
+import io
 import tasks
 import ./breakers { Alarm, Breakers, has_read_back }
 import ./evidence {
@@ -22,11 +23,11 @@ pub table Trouble | text: Str {
 // A breaker that's in trouble isn't written again until the next run.
 pub type Contact = ready(Revision) | lost(Trouble)
 
-pub type Rollout { site: Path, pub readonly now: Grid, pub readonly contacts: List<Contact> }
+pub type Rollout { pub readonly now: Grid, pub readonly contacts: List<Contact> }
 
 // Reads every breaker. One that doesn't answer is taken to be as the journal has it.
-pub fn Rollout.survey(site: Path, take now: Grid) -> Rollout {
-  claim result.site == site and follows(old now, result.now)
+pub fn Rollout.survey(take now: Grid) -> Rollout {
+  claim follows(old now, result.now)
   claim result.now.has_stray() or strays_are_put_right(old now)
   claim result.now.has_stray() or survey_found_no_stray(old now)
   claim result.contacts.size == result.now.states.size
@@ -57,7 +58,7 @@ pub fn Rollout.survey(site: Path, take now: Grid) -> Rollout {
     any at, breaker in now.net.breakers { breaker.id == id and readings[at] == answer }
   }
 
-  var rollout = Rollout { site, now, contacts: List.filled(readings.size, :lost(:unreachable)) }
+  var rollout = Rollout { now, contacts: List.filled(readings.size, :lost(:unreachable)) }
   for at, reading in readings {
     invariant every later in at..readings.size {
       rollout.now.states[later] == (old now).states[later]
@@ -95,7 +96,7 @@ spec fn Rollout.has_read_stray(self, at: Int) -> Bool {
 
 // Takes each breaker that the survey found on a stray table to be on it, and saves that for later
 // runs. Changes nothing if any one can't be adopted, or if it fails to save the journal.
-pub fn Rollout.adopt(edit self) {
+pub fn Rollout.adopt(edit self, site: io.Folder) {
   claim if fails or @now.has_stray() { @now == old @now }
   claim @contacts == old @contacts and @now.net == (old @now).net
   claim @now.has_stray() or every at, breaker in @now.net.breakers {
@@ -111,7 +112,7 @@ pub fn Rollout.adopt(edit self) {
   })
 
   adopted = @now.adopted(revisions) else return
-  journal.save(@site, adopted)
+  journal.save(site, adopted)
   @now = adopted
 }
 
@@ -126,12 +127,18 @@ pub fn Rollout.frozen(self) -> Set<Size> {
 
 // Makes every change that it safely can. After each write, `on_step` is given the number of its
 // wave, and whether it was confirmed. Fails if the journal can't be saved.
-pub fn Rollout.run(edit self, goal: Goal, lookahead: Lookahead, on_step: fn(Int, Step, Bool)) {
+pub fn Rollout.run(
+  edit self,
+  site: io.Folder,
+  goal: Goal,
+  lookahead: Lookahead,
+  on_step: fn(Int, Step, Bool),
+) {
   claim follows(old @now, @now)
   claim if succeeds { last journal.save(_, saved) returned _ and saved == @now }
 
   // No save forgets an unconfirmed write, whether the run began with it or has sent it.
-  claim before journal.save(site, saved) { site == old @site and follows(old @now, saved) }
+  claim before journal.save(to, saved) { to == site and follows(old @now, saved) }
   claim before journal.save(_, saved) { remembers_every_write(saved) }
 
   // No wave is started after a stray table, whether the run began with it or has read it back.
@@ -139,22 +146,22 @@ pub fn Rollout.run(edit self, goal: Goal, lookahead: Lookahead, on_step: fn(Int,
     not (old @now).has_stray() and not now.has_stray() and no_write_found_a_stray()
   }
 
-  @cancel_unconfirmed_writes()
+  @cancel_unconfirmed_writes(site)
 
   var wave_number = 0, needs_plan = true
   while needs_plan and not @now.has_stray() {
-    invariant @site == old @site and follows(old @now, @now)
+    invariant follows(old @now, @now)
     invariant remembers_every_write(@now)
     invariant @now.has_stray() or (not (old @now).has_stray() and no_write_found_a_stray())
 
     needs_plan = false
     for wave in waves.schedule(@now.net, routes.plan(@now, goal, @frozen(), lookahead)) {
-      invariant @site == old @site and follows(old @now, @now)
+      invariant follows(old @now, @now)
       invariant remembers_every_write(@now)
       invariant not @now.has_stray() and not (old @now).has_stray() and no_write_found_a_stray()
 
       wave_number += 1
-      @write_wave(wave)
+      @write_wave(site, wave)
       var failed = List<Size>()
       for step in wave {
         is_confirmed = @now.states[step.breaker].is_settled_on(step.setting)
@@ -169,13 +176,13 @@ pub fn Rollout.run(edit self, goal: Goal, lookahead: Lookahead, on_step: fn(Int,
     }
   }
 
-  journal.save(@site, @now)
+  journal.save(site, @now)
 }
 
 // An earlier run's write may still be on its way. Sending the confirmed table to the same revision
 // settles that: whichever of the two arrives first is taken, and the other never can be.
-fn Rollout.cancel_unconfirmed_writes(edit self) {
-  claim @site == old @site and follows(old @now, @now)
+fn Rollout.cancel_unconfirmed_writes(edit self, site: io.Folder) {
+  claim follows(old @now, @now)
 
   var in_doubt = List<Size>()
   for at, state in @now.states {
@@ -185,13 +192,13 @@ fn Rollout.cancel_unconfirmed_writes(edit self) {
   }
 
   if in_doubt.is_empty() or @now.has_stray() { return }
-  @settle(in_doubt, :cancel)
+  @settle(site, in_doubt, :cancel)
   @give_up_on(in_doubt.filter(at => @now.states[at].unconfirmed is not none))
 }
 
 // These breakers didn't take their writes. After a stray table, those may never have been sent.
 fn Rollout.give_up_on(edit self, failed: [Size]) {
-  claim @site == old @site and @now == old @now
+  claim @now == old @now
 
   if failed.is_empty() or @now.has_stray() { return }
   for at in failed {
@@ -199,8 +206,8 @@ fn Rollout.give_up_on(edit self, failed: [Size]) {
   }
 }
 
-fn Rollout.write_wave(edit self, wave: Wave) {
-  claim @site == old @site and follows(old @now, @now)
+fn Rollout.write_wave(edit self, site: io.Folder, wave: Wave) {
+  claim follows(old @now, @now)
   claim if succeeds {
     every step in wave {
       if @now.states[step.breaker].is_settled_on(step.setting) {
@@ -210,7 +217,7 @@ fn Rollout.write_wave(edit self, wave: Wave) {
   }
 
   for index, step in wave {
-    invariant @site == old @site and follows(old @now, @now)
+    invariant follows(old @now, @now)
     invariant @now.has_stray() == (old @now).has_stray()
     invariant every done in 0..index {
       wave[done].breaker < @now.states.size
@@ -225,21 +232,21 @@ fn Rollout.write_wave(edit self, wave: Wave) {
     }
   }
 
-  @settle(wave.map(step => step.breaker), :install)
+  @settle(site, wave.map(step => step.breaker), :install)
 }
 
 // Sends these breakers' unconfirmed writes, and takes in what they read back.
-fn Rollout.settle(edit self, targets: [Size], intent: Intent) {
+fn Rollout.settle(edit self, site: io.Folder, targets: [Size], intent: Intent) {
   proved require are_distinct(targets)
   claim if succeeds { @now.has_stray() or no_write_found_a_stray() }
-  claim @site == old @site and follows(old @now, @now)
+  claim follows(old @now, @now)
   claim every Breakers.write(id, revision, times) returned _ {
     allows_for(old @now, id, revision, times)
   }
 
-  answers = send(@site, @now, targets, intent)
+  answers = send(site, @now, targets, intent)
   for index, answer in answers {
-    invariant @site == old @site and follows(old @now, @now)
+    invariant follows(old @now, @now)
     invariant every later in index..targets.size {
       if targets[later] < @now.states.size {
         @now.states[targets[later]] == (old @now).states[targets[later]]
@@ -275,7 +282,7 @@ spec fn are_distinct(targets: [Size]) -> Bool {
 type Intent = install | cancel
 
 // Saves the journal, and then tries to settle these breakers' unconfirmed writes, all at once.
-fn send(site: Path, now: Grid, targets: [Size], intent: Intent) -> List<Reading?> {
+fn send(site: io.Folder, now: Grid, targets: [Size], intent: Intent) -> List<Reading?> {
   require every at in targets { at < now.states.size }
   claim before Breakers.write(id, revision, times) {
     last journal.save(_, saved) returned _ and allows_for(saved, id, revision, times)

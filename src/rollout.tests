@@ -55,18 +55,20 @@ Field is Breakers {
 
 with Breakers = Field {}, Fs, Disk, FileInfo, FileControl = FakeDisk.new()
 
+fn site() -> io.Folder { io.Folder.open_to_edit(".") }
+
 fn set_up(net: Network) {
   Breakers.net = net
   Breakers.held = times_of(net, List.filled(net.breakers.size, Size(0)))
   Breakers.revisions = List.filled(net.breakers.size, Revision(0))
-  journal.save(".", Grid.on_old_settings(net))
+  journal.save(site(), Grid.on_old_settings(net))
 }
 
 // Each run starts from the journal, as a command does.
 fn run_toward(goal: Goal, adopts: Bool = false) -> Rollout {
-  var rollout = Rollout.survey(".", journal.load(".", Breakers.net))
-  if adopts { rollout.adopt() }
-  rollout.run(goal, 4, (_, step, is_confirmed) => {
+  var rollout = Rollout.survey(journal.load(site(), Breakers.net))
+  if adopts { rollout.adopt(site()) }
+  rollout.run(site(), goal, 4, (_, step, is_confirmed) => {
     if is_confirmed {
       expect Breakers.held[step.breaker] == Breakers.net.times(step.breaker, step.setting)
     }
@@ -176,10 +178,10 @@ test "a write isn't sent again once any breaker has read back a wrong table" {
   if each(true, false) { _ = run_toward(:retune) }  // Then the writes below are cancellations.
   Breakers.delayed.clear()
 
-  var rollout = Rollout.survey(".", journal.load(".", Breakers.net))
+  var rollout = Rollout.survey(journal.load(site(), Breakers.net))
   Breakers.write_time = 100ms
   Breakers.held[0] = [9]
-  rollout.run(:retune, 4, (_, _, is_confirmed) => expect not is_confirmed)
+  rollout.run(site(), :retune, 4, (_, _, is_confirmed) => expect not is_confirmed)
   expect rollout.now.states[0].stray == [9] and Breakers.delayed.size == 2
   expect rollout.frozen().is_empty()
 }
@@ -189,8 +191,8 @@ test "the margins hold over many runs, as breakers fail and old writes arrive at
   net = random_network(edit rng, 7)
   set_up(net)
   for _ in 0..5 {
-    var rollout = Rollout.survey(".", journal.load(".", net))
-    rollout.run(Goal.all[rng.below(2)], 4, (_, _, _) => {
+    var rollout = Rollout.survey(journal.load(site(), net))
+    rollout.run(site(), Goal.all[rng.below(2)], 4, (_, _, _) => {
       id = "b{rng.below(7)}"
       match rng.below(6) {
         0 => _ = Breakers.silent.add(id)
@@ -265,8 +267,8 @@ fn Field.set_by_hand(edit self, at: Size, setting: Size) {
 test "an adoption is saved before any write, and the next run carries on from it" {
   set_up(example())
   Breakers.set_by_hand(docks, 1)
-  var rollout = Rollout.survey(".", journal.load(".", Breakers.net))
-  rollout.adopt()
+  var rollout = Rollout.survey(journal.load(site(), Breakers.net))
+  rollout.adopt(site())
   expect rollout.now.states[docks].is_settled_on(1) and Breakers.writes == 0
 
   _ = run_toward(:retune)
@@ -278,18 +280,18 @@ test "a table that turns up after an adoption stops the run, and the adoption st
   Breakers.set_by_hand(north, 2)
   Breakers.garbles = true
   expect run_toward(:retune, adopts: true).now.states[docks].stray == [1201, 600, 350]
-  expect journal.load(".", Breakers.net).states[north].is_settled_on(2)
+  expect journal.load(site(), Breakers.net).states[north].is_settled_on(2)
   expect Breakers.held[south] == Breakers.net.times(south, 0)
 }
 
 test "one of its own tables isn't adopted if a breaker only shows it later in the run" {
   set_up(example())
   Breakers.set_by_hand(docks, 1)
-  var rollout = Rollout.survey(".", journal.load(".", Breakers.net))
-  rollout.adopt()
+  var rollout = Rollout.survey(journal.load(site(), Breakers.net))
+  rollout.adopt(site())
   Breakers.set_by_hand(north, 1)
   Breakers.set_by_hand(mill, 1)
-  rollout.run(:retune, 4, (wave_number, _, _) => expect wave_number == 1)
+  rollout.run(site(), :retune, 4, (wave_number, _, _) => expect wave_number == 1)
   expect rollout.now.states[north].stray == [1000, 700, 500]
 }
 
@@ -348,13 +350,13 @@ test "over many runs, a crew's tables are adopted just when that's safe, and the
       }
     }
 
-    var rollout = Rollout.survey(".", journal.load(".", net))
+    var rollout = Rollout.survey(journal.load(site(), net))
     expected = expected_after_adopting(net, rollout.now.states)
-    rollout.adopt()
+    rollout.adopt(site())
     expect rollout.now.states == expected
 
     (is_stopped, writes) = (rollout.now.has_stray(), Breakers.writes)
-    rollout.run(Goal.all[rng.below(2)], 4, (_, _, _) => {
+    rollout.run(site(), Goal.all[rng.below(2)], 4, (_, _, _) => {
       id = "b{rng.below(6)}"
       _ = if rng.chance(0.3) { Breakers.silent.add(id) } else { Breakers.slow.add(id) }
     })

@@ -1,5 +1,6 @@
 // Simulated breakers. Each is a file in the site's folder, so it keeps its table between commands.
 import codec
+import file_changes
 import io
 import json { Json }
 import sha256
@@ -48,42 +49,76 @@ fn Device.receive(edit self, revision: Revision, times: [Millis]) {
 
 pub data Unusable { message: Text }
 
-fn breakers_path(site: Path) -> Path { "{site}/breakers" }
-fn file_path(site: Path, name: Str) -> Path { "{site}/breakers/{name}" }
+const breakers_folder = "breakers"
+
+fn file_path(name: Str) -> Text { "{breakers_folder}/{name}" }
 
 const max_file_name_bytes = 255
 
 // An id that's too long for a file's name goes by its hash. No encoded id has a plus sign.
-fn device_path(site: Path, id: Str) -> Path {
+fn device_path(id: Str) -> Text {
   var name = "{id.percent_encode()}.json"
   if name.size > max_file_name_bytes { name = "+{codec.hex(sha256.sha256(id))}.json" }
-  file_path(site, name)
+  file_path(name)
 }
 
-fn decode(id: Str, saved: [u8]?) -> Device {
-  contents = saved else fail Unusable { message: "there's no simulated breaker {id}" }
-  json.decode_saved<Device>(contents) catch e {
+fn decode(id: Str, saved: [u8]) -> Device {
+  json.decode_saved<Device>(saved) catch e {
     fail Unusable { message: "the simulated breaker {id} is damaged: {e}" }
   }
 }
 
-fn load(site: Path, id: Str) -> Device {
-  path = device_path(site, id)
-  saved = io.read(path) catch e { fail Unusable { message: "{e}" } }
+fn load(site: io.Folder, id: Str) -> Device {
+  saved = site.read(device_path(id)) catch e { fail Unusable { message: "{e}" } }
 
   // A run that was killed may have left this unsynced, and a table that's been read back must last.
-  io.sync_parent(path) catch e { fail Unusable { message: "{e}" } }
+  site.sync(breakers_folder) catch e { fail Unusable { message: "{e}" } }
   decode(id, saved)
 }
 
-fn change(site: Path, id: Str, apply: readonly fn(edit Device)) {
-  io.update(device_path(site, id), saved => {
+fn change(site: io.Folder, id: Str, apply: fn(edit Device)) {
+  update(site, device_path(id), saved => {
     var device = decode(id, saved)
     apply(edit device)
     concat([json.encode(device), "\n"])
   }) catch io.Error(e) {
-    fail Unusable { message: "{e}" }
+    fail Unusable {
+      message: if e.reason is :missing { "there's no simulated breaker {id}" } else { "{e}" },
+    }
   }
+}
+
+// Does what `io.update` does, for a file in an open folder. Updates take turns by the file's lock.
+fn update<E>(site: io.Folder, path: Str, revise: fn([u8]) -> List<u8> fails E | io.Error) {
+  loop {
+    file = site.open_to_write(path, create: false)
+    file.lock()
+
+    // The update that had the lock may have put a new file at this name.
+    if site.stat(path) != file.stat() { continue }
+
+    saved = file.read_all()
+    revised = revise(saved)
+    if revised == saved { return site.sync_all([path, breakers_folder]) }
+    if replace_if_unchanged(site, path, saved, revised) { return }
+  }
+}
+
+// A crew takes no lock, so the file is read again at the last moment.
+fn replace_if_unchanged(site: io.Folder, path: Str, saved: [u8], revised: [u8]) -> Bool {
+  file_changes.with_uncommitted_file_in(site, path, file_changes.SaveOptions {}, draft => {
+    draft.file.write_at(0, revised) catch reason { fail site.error(path, reason) }
+    match Disk.sync_yielding(draft.file, whole: true) {
+      :done => {}
+      :failed(reason) => fail site.error(path, reason)
+      :timed_out | :canceled | :malformed => fail site.error(path, :canceled)
+    }
+
+    if site.read(path) != saved { return false }
+    draft.commit_unsynced()
+    site.sync(breakers_folder)
+    true
+  })
 }
 
 // The file is a sound breaker's, which has never taken a write and isn't holding one back.
@@ -93,12 +128,14 @@ spec fn is_unused(saved: [u8]) -> Bool {
 }
 
 // The site's breakers have been listed, and each one has been read and found unused.
-spec fn is_found_unused(site: Path) -> Bool {
-  last io.list_names(folder) returned names
-    and folder == breakers_path(site)
+spec fn is_found_unused(site: io.Folder) -> Bool {
+  last io.Folder.list_names(site, listed) returned names
+    and listed == breakers_folder
     and every name in names {
       if name.ends_with(".json") {
-        any io.read(path, _) returned saved { path == file_path(site, name) and is_unused(saved) }
+        any io.Folder.read(folder, path, _) returned saved {
+          folder == site and path == file_path(name) and is_unused(saved)
+        }
       }
     }
 }
@@ -107,15 +144,15 @@ spec fn is_found_unused(site: Path) -> Bool {
 pub data Used { file: Text, sign: Text }
 
 // Looks at every breaker that's there, whichever network it came from.
-fn check_unused(site: Path) {
+fn check_unused(site: io.Folder) {
   claim if succeeds { is_found_unused(site) }
 
-  for name in io.list_names(breakers_path(site)) {
+  for name in site.list_names(breakers_folder) {
     // A save that was killed leaves a file with another ending.
     if not name.ends_with(".json") { continue }
 
-    file = "breakers/{name}"
-    saved = io.read(file_path(site, name)) catch _ { fail Used { file, sign: "can't be read" } }
+    file = file_path(name)
+    saved = site.read(file) catch _ { fail Used { file, sign: "can't be read" } }
     device = json.decode_saved<Device>(saved) catch _ { fail Used { file, sign: "is damaged" } }
     if device.revision > 0 { fail Used { file, sign: "has taken a write" } }
     if device.delayed_ms is not none { fail Used { file, sign: "is holding a write back" } }
@@ -123,21 +160,21 @@ fn check_unused(site: Path) {
 }
 
 // Makes a breaker on its old table for each one in the network, unless the site has been used.
-pub fn create(site: Path, net: Network) {
+pub fn create(site: io.Folder, net: Network) {
   // A site at which any breaker has been used is never changed, and never counts as new.
-  claim before io.save(_, _, _) { is_found_unused(site) }
+  claim before io.Folder.save(_, _, _, _, _) { is_found_unused(site) }
   claim if succeeds { is_found_unused(site) }
-  claim never uses files except [files.read, io.make_folders, io.save]
+  claim never uses files except [files.read, io.Folder.make_folders, io.Folder.save]
 
-  io.make_folders(breakers_path(site))
+  site.make_folders(breakers_folder)
   check_unused(site)
   _ = tasks.map(net.breakers, max_tasks: 16, breaker => {
     device = Device { times_ms: breaker.settings[old_setting].times }
-    io.save(device_path(site, breaker.id), json.encode(device) + "\n")
+    site.save(device_path(breaker.id), json.encode(device) + "\n")
   })
 }
 
-pub fn set_fault(site: Path, id: Str, fault: Fault) {
+pub fn set_fault(site: io.Folder, id: Str, fault: Fault) {
   change(site, id, (edit device) => {
     if device.fault == fault { return }
     device.fault = fault
@@ -150,9 +187,9 @@ fn log_failure(failure: Unusable) {
   if not tasks.is_canceled() { Log.line("retune: {system.unquoted_line(failure.message)}") }
 }
 
-pub type Simulator { site: Path }
+pub type Simulator { site: read io.Folder }
 
-pub fn Simulator.new(site: Path) -> Simulator { Simulator { site } }
+pub fn Simulator.new(site: io.Folder) -> Simulator { Simulator { site } }
 
 pub Simulator is Breakers {
   fn read(self, id: Str) -> Breakers.read {

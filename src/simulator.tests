@@ -14,8 +14,9 @@ fn write_to_school(times: [Millis]) -> Reading? {
 }
 
 test "a breaker takes a write only at the revision that it's aimed at" {
-  create("site", example())
-  with Breakers = Simulator { site: "site" } {
+  site = io.Folder.open_or_create("site")
+  create(site, example())
+  with Breakers = Simulator { site } {
     expect breakers.read("school") == untouched
     expect write_to_school([1, 2, 3]) == written
     expect write_to_school([4, 5, 6]) == written
@@ -28,32 +29,35 @@ test "each fault shows as it should, and leaves what it should once it's cleared
     (Fault.dies_after_write, none, written),
     (Fault.delays_writes, some(untouched), written),
   )
-  create("site", example())
-  with Breakers = Simulator { site: "site" } {
-    set_fault("site", "school", fault)
+  site = io.Folder.open_or_create("site")
+  create(site, example())
+  with Breakers = Simulator { site } {
+    set_fault(site, "school", fault)
     expect write_to_school([1, 2, 3]) == during
-    set_fault("site", "school", :healthy)
+    set_fault(site, "school", :healthy)
     expect breakers.read("school") == after
   }
 }
 
 test "a delayed write arrives once, at the first change of fault" (faults: List<Fault>) {
-  create("site", example())
-  set_fault("site", "school", :delays_writes)
-  with Breakers = Simulator { site: "site" } { _ = write_to_school(written.times) }
+  site = io.Folder.open_or_create("site")
+  create(site, example())
+  set_fault(site, "school", :delays_writes)
+  with Breakers = Simulator { site } { _ = write_to_school(written.times) }
 
   for at, fault in faults {
-    set_fault("site", "school", fault)
+    set_fault(site, "school", fault)
     has_changed = faults[..at + 1].any(given => given is not :delays_writes)
-    device = load("site", "school")
+    device = load(site, "school")
     expect Reading { revision: device.revision, times: device.times_ms }
       == if has_changed { written } else { untouched }
   }
 }
 
 test "of two writes at once to one revision, the breaker takes one" {
-  create("site", example())
-  with Breakers = Simulator { site: "site" } {
+  site = io.Folder.open_or_create("site")
+  create(site, example())
+  with Breakers = Simulator { site } {
     readings = simulate(only: [], () => { tasks.map_index(2, at => write_to_school([at, at, at])) })
 
     expect readings[0] == readings[1] and readings[0]?.revision == 1
@@ -64,8 +68,9 @@ test "each id has a breaker of its own, whatever its length and characters" {
   stem =
     each("x", ".", "/", "%", "+", "я", "変").repeat(each(1, 2, 28, 42, 83, 249, 250, 251, 2000))
   ids = ["", "1", "2"].map(ending => stem + ending)
-  create("site", network_of(ids.map(id => Entry { id, old_ms: [9], new_ms: [9] })))
-  with Breakers = Simulator { site: "site" } {
+  site = io.Folder.open_or_create("site")
+  create(site, network_of(ids.map(id => Entry { id, old_ms: [9], new_ms: [9] })))
+  with Breakers = Simulator { site } {
     for at, id in ids { expect Breakers.write(id, 0, [at]) == :sent }
     for at, id in ids {
       expect breakers.read(id) == Reading { revision: 1, times: [at] }
@@ -74,8 +79,9 @@ test "each id has a breaker of its own, whatever its length and characters" {
 }
 
 test "a breaker that wasn't set up can't be given a fault" {
-  create("site", example())
-  expect set_fault("site", "../x", :unreachable) fails Unusable {
+  site = io.Folder.open_or_create("site")
+  create(site, example())
+  expect set_fault(site, "../x", :unreachable) fails Unusable {
     message: "there's no simulated breaker ../x",
   }
 }
