@@ -19,6 +19,9 @@ shared type Field {
   garbles: Bool = false,
   silent: Set<Text> = Set(),
 
+  // A crew is setting tables during a run, so the run can't be held to the margins.
+  is_tampered_with: Bool = false,
+
   // Writes to these breakers are kept in `delayed`, for the test to deliver.
   slow: Set<Text> = Set(),
   delayed: List<(Text, Revision, List<Millis>)> = [],
@@ -35,7 +38,7 @@ fn Field.deliver(edit self, id: Str, revision: Revision, times: [Millis]) {
   @held[at] = times
   @revisions[at] += 1
   @writes += 1
-  expect keeps_margins(@net, @held)
+  expect @is_tampered_with or keeps_margins(@net, @held)
   if @garbles and id == "docks" { @held[at][0] += 1 }
 }
 
@@ -373,5 +376,33 @@ test "over many runs, a crew's tables are adopted just when that's safe, and the
     expect keeps_margins(net, Breakers.held)
     Breakers.silent.retain(_ => rng.chance(0.5))
     Breakers.slow.retain(_ => rng.chance(0.5))
+  }
+}
+
+test "whatever a crew does before the last wave ends, the run knows of it or has lost the breaker" {
+  var rng = random.new(each(0..200))
+  net = random_network(edit rng, 6)
+  set_up(net)
+  Breakers.is_tampered_with = true
+  var rollout = Rollout.survey(journal.load(site(), net))
+  rollout.run(site(), :retune, 4, (_, _, _) => {
+    at = rng.below(6)
+    match rng.below(6) {
+      0 => _ = Breakers.silent.add(net.breakers[at].id)
+      1 => _ = Breakers.slow.add(net.breakers[at].id)
+      2 | 3 => Breakers.set_by_hand(at, rng.below(net.breakers[at].settings.size))
+      else => {}
+    }
+  })
+
+  expect journal.load(site(), net).states == rollout.now.states
+  for at, state in rollout.now.states {
+    if rollout.frozen().has(at) { continue }
+    expect not Breakers.silent.has(net.breakers[at].id)
+
+    // A stray table still counts if the crew has put it right since.
+    is_expected =
+      [state.confirmed, state.latest()].any(setting => net.times(at, setting) == Breakers.held[at])
+    expect is_expected or state.stray == Breakers.held[at]
   }
 }
