@@ -65,6 +65,9 @@
 - A breaker is reported as changed if the run leaves it on another table than it found it on, or if
   the run is the first to confirm an earlier run's write. An adopted table counts as the one that the
   run found, and adopting it confirms no write.
+- The reading after a run's last write leaves out breakers that are unreachable or not taking
+  writes. A run that writes nothing reads each breaker just once. One that has stopped on a stray
+  table stays stopped, even if that reading finds it put right.
 - A run first settles an earlier run's unconfirmed write, by writing the last confirmed table again.
 - A table that a breaker wasn't given, even one of its approved ones, stops all writes, including a
   rollback's and the rest of a wave that's under way. That wave's unsent writes count as

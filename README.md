@@ -32,6 +32,10 @@ The last command prints:
 The breakers after "held up by" are enough for that change, and no order within the lookahead can do
 without any of them. If one has an unconfirmed write, an order has to work whether or not it arrived.
 
+After its last write, a run reads again every breaker that it hasn't lost. A table that the breaker
+wasn't given then stops the run, even with `--adopt`, and no answer means that it's unreachable. **A
+table that's set after a breaker's last reading goes unseen** until a later run reads it.
+
 Run it again to carry on, even after a kill or a power cut, or go back:
 
     tmp/main fault tmp/site docks healthy

@@ -122,6 +122,12 @@ pub fn Grid.has_stray(self) -> Bool {
   @states.any(state => state.stray is not none)
 }
 
+// Says whether these are the times of a setting that the breaker may be holding.
+pub fn Grid.expects(self, at: Size, times: [Millis]) -> Bool {
+  state = @states[at]
+  times == @net.times(at, state.confirmed) or times == @net.times(at, state.latest())
+}
+
 // The breaker would keep the margin with its feeder, and with all that it feeds, in this state.
 spec fn suits_neighbors(grid: Grid, at: Int, state: State) -> Bool {
   every lower, breaker in grid.net.breakers {
@@ -202,7 +208,7 @@ pub fn Grid.observe(edit self, at: Size, reading: Reading) {
 
   state = @states[at]
   shows_latest = reading.times == @net.times(at, state.latest())
-  @states[at] = if not shows_latest and reading.times != @net.times(at, state.confirmed) {
+  @states[at] = if not @expects(at, reading.times) {
     State { ..state, stray: reading.times }
   } else if state.unconfirmed is some(write) and reading.revision <= write.revision {
     State { ..state, stray: none }

@@ -23,7 +23,11 @@ pub table Trouble | text: Str {
 // A breaker that's in trouble isn't written again until the next run.
 pub type Contact = ready(Revision) | lost(Trouble)
 
-pub type Rollout { pub readonly now: Grid, pub readonly contacts: List<Contact> }
+pub type Rollout {
+  pub readonly now: Grid,
+  pub readonly contacts: List<Contact>,
+  has_written: Bool = false,
+}
 
 // Reads every breaker. One that doesn't answer is taken to be as the journal has it.
 pub fn Rollout.survey(take now: Grid) -> Rollout {
@@ -125,8 +129,9 @@ pub fn Rollout.frozen(self) -> Set<Size> {
   frozen
 }
 
-// Makes every change that it safely can. After each write, `on_step` is given the number of its
-// wave, and whether it was confirmed. Fails if the journal can't be saved.
+// Makes every change that it safely can, and then reads the breakers again. After each write,
+// `on_step` is given the number of its wave, and whether it was confirmed. Fails if the journal
+// can't be saved.
 pub fn Rollout.run(
   edit self,
   site: io.Folder,
@@ -176,7 +181,32 @@ pub fn Rollout.run(
     }
   }
 
+  if @has_written { @read_again() }
   journal.save(site, @now)
+}
+
+// A crew may have set a table at any breaker since it was last read.
+fn Rollout.read_again(edit self) {
+  claim follows(old @now, @now)
+
+  answers = tasks.map_index(@now.states.size, max_tasks: max_calls, at => {
+    if @contacts[at] is :ready(_) { breakers.read(@now.net.breakers[at].id) } else { none }
+  })
+
+  prove every at, answer in answers {
+    if answer is some(reading) { has_read_back(@now.net.breakers[at].id, reading) }
+  }
+
+  for at, answer in answers {
+    invariant follows(old @now, @now)
+    invariant every later in at..@now.states.size { @now.states[later] == (old @now).states[later] }
+
+    // A run that a stray table has stopped stays stopped, even if that's been put right since.
+    is_put_right = @now.states[at].stray is not none
+      and answer is some(reading)
+      and @now.expects(at, reading.times)
+    if @contacts[at] is :ready(_) and not is_put_right { @hear(at, answer) }
+  }
 }
 
 // An earlier run's write may still be on its way. Sending the confirmed table to the same revision
@@ -244,6 +274,7 @@ fn Rollout.settle(edit self, site: io.Folder, targets: [Size], intent: Intent) {
     allows_for(old @now, id, revision, times)
   }
 
+  @has_written = true
   answers = send(site, @now, targets, intent)
   for index, answer in answers {
     invariant follows(old @now, @now)

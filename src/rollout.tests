@@ -406,3 +406,11 @@ test "whatever a crew does before the last wave ends, the run knows of it or has
     expect is_expected or state.stray == Breakers.held[at]
   }
 }
+
+test "a run stays stopped if its stray table is put right before the last reading" {
+  set_up(wide_network(1))
+  Breakers.garbles = true
+  var rollout = Rollout.survey(journal.load(site(), Breakers.net))
+  rollout.run(site(), :retune, 4, (_, _, _) => Breakers.set_by_hand(0, 0))
+  expect rollout.now.states[0].stray == [3]
+}

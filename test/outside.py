@@ -69,3 +69,11 @@ def set_up_another_b():
 
 assert apply("b", set_up_another_b)[0] == 0
 assert is_retuned("moved") and files_in("b") == fresh
+
+
+def set_b99_back():
+    pathlib.Path("b/breakers/b99.json").write_text('{"revision":2,"times_ms":[600]}')
+
+
+code, lines = apply("b", set_b99_back, "--adopt")
+assert code == 3 and lines[-1] == "stray table: b99 read back [600], and should be on new", lines
