@@ -1349,3 +1349,57 @@ test "a breaker that stops answering after its write is reported as unreachable"
     )
   })
 }
+
+// Writes a site's files. Each breaker has its id, its entry in the journal and its own file.
+fn with_saved_site(source: Str, currents: Str, saved: [(Str, Str, Str)], scene: fn()) {
+  with_network(source, () => {
+    entries = saved.map(((id, entry, _)) => "\"{id}\":{entry}").join(",")
+    write_file(
+      "site/journal.json",
+      "\{\"fault_currents_amps\":{currents},\"breakers\":\{{entries}}}",
+    )
+    for (id, _, device) in saved { write_file("site/breakers/{id}.json", device) }
+    scene()
+  })
+}
+
+test "a stray table that breaks a margin is reported as that" with scenarios {
+  with_site_of(pair_json, () => {
+    set_by_hand("south", [1500, 900])
+    for command in ["apply net.json site", "rollback net.json site --adopt"] {
+      expect run_command(command) == stopped_by_strays("""
+        stray table: south read back [1500, 900], and should be on old
+        margin at risk: south feeds docks: 200 ms short at 1000 A
+
+        """)
+    }
+  })
+}
+
+test "a refused adoption gives each breaker's reason" with scenarios {
+  saved: List<(Str, Str, Str)> = [
+    (
+      "mill",
+      `{"confirmed_ms":[1200,100],"stray_ms":[800,300]}`,
+      `{"revision":1,"times_ms":[800,300],"fault":"unreachable"}`,
+    ),
+    (
+      "north",
+      `{"confirmed_ms":[1400,300],"unconfirmed":{"times_ms":[1400,500],"revision":0}}`,
+      `{"revision":0,"times_ms":[1000,500]}`,
+    ),
+    ("school", `{"confirmed_ms":[600,80]}`, `{"revision":1,"times_ms":[900,450]}`),
+  ]
+  with_saved_site(fork_json, "[1000,12000]", saved, () => {
+    expect run_command("apply net.json site --adopt") == stopped_by_strays("""
+      stray table: north read back [1000, 500], and should be on old or temporary slow
+      stray table: mill read back [800, 300], and should be on old
+      stray table: school read back [900, 450], and should be on old
+      margin at risk: north feeds school: 150 ms short at 12000 A
+      not adopted: north: a write could still arrive
+      not adopted: mill: no answer
+      not adopted: school: not one of its own tables
+
+      """)
+  })
+}
