@@ -8,7 +8,8 @@ import server/scenarios {
   CommandResult, read_file, read_file_bytes, remove_file, run_command, start_command, write_file,
 }
 
-import ./network { Millis }
+import ./grid { State }
+import ./network { Breaker, Millis }
 import ./network_file { Entry, NetworkFile }
 import ./samples { example, example_json, keeps_margins, random_file, times_of }
 
@@ -1350,14 +1351,15 @@ test "a breaker that stops answering after its write is reported as unreachable"
   })
 }
 
+fn journal_text(currents: Str, entries: [Text]) -> Text {
+  "\{\"fault_currents_amps\":{currents},\"breakers\":\{{entries.join(",")}}}"
+}
+
 // Writes a site's files. Each breaker has its id, its entry in the journal and its own file.
 fn with_saved_site(source: Str, currents: Str, saved: [(Str, Str, Str)], scene: fn()) {
   with_network(source, () => {
-    entries = saved.map(((id, entry, _)) => "\"{id}\":{entry}").join(",")
-    write_file(
-      "site/journal.json",
-      "\{\"fault_currents_amps\":{currents},\"breakers\":\{{entries}}}",
-    )
+    entries = saved.map(((id, entry, _)) => "\"{id}\":{entry}")
+    write_file("site/journal.json", journal_text(currents, entries))
     for (id, _, device) in saved { write_file("site/breakers/{id}.json", device) }
     scene()
   })
@@ -1401,5 +1403,115 @@ test "a refused adoption gives each breaker's reason" with scenarios {
       not adopted: school: not one of its own tables
 
       """)
+  })
+}
+
+// What the ticket says of one breaker at a site that a crew has visited.
+data Visited { tables: List<List<Millis>>, reason: Text? }
+
+// Leaves a breaker as a run and then a crew might have. Returns its entry in the journal too.
+fn visit(edit rng: random.Rng, breaker: Breaker, state: State, is_stray: Bool) -> (Visited, Text) {
+  given = [state.confirmed, state.latest()].map(at => copy breaker.settings[at].times)
+  var entry = "\"confirmed_ms\":{given[0]}", times = copy given[0]
+  if state.unconfirmed is not none {
+    entry.add(",\"unconfirmed\":\{\"times_ms\":{given[1]},\"revision\":0}")
+  }
+
+  while is_stray and given.has(times) {
+    times = match rng.below(8) {
+      0 => List.filled([0, 1, 3][rng.below(3)], Millis(1))
+      1 => List.filled_by(2, _ => [0, Int.max_value()][rng.below(2)])
+      2 | 3 => List.filled_by(2, _ => rng.below(9))
+      else => breaker.settings[rng.below(breaker.settings.size)].times
+    }
+  }
+
+  (is_silent, revision) = (rng.chance(0.3), if is_stray { rng.below(2) } else { 0 })
+  if is_stray and is_silent { entry.add(",\"stray_ms\":{times}") }
+
+  // It takes no write, so one that's in doubt stays in doubt.
+  fault = if is_silent { "unreachable" } else { "delays_writes" }
+  write_file(
+    "site/breakers/{breaker.id}.json",
+    "\{\"revision\":{revision},\"times_ms\":{times},\"fault\":\"{fault}\"}",
+  )
+
+  reason: Text? = if not is_stray {
+    none
+  } else if not breaker.settings.any(setting => setting.times == times) {
+    "not one of its own tables"
+  } else if is_silent {
+    "no answer"
+  } else if state.unconfirmed is not none and revision == 0 {
+    "a write could still arrive"
+  } else {
+    none
+  }
+
+  (
+    Visited { tables: if is_stray { [times] } else { given }, reason },
+    "\"{breaker.id}\":\{{entry}}",
+  )
+}
+
+// Tries every pair of tables at every current.
+fn expected_risks(net: Network, visited: [Visited]) -> List<Text> {
+  var lines = List<Text>()
+  for lower, breaker in net.breakers {
+    upper = breaker.feeder else continue
+    var worst = i128(0), line: Text? = none
+    for current, amps in net.currents {
+      for above in visited[upper].tables {
+        for below in visited[lower].tables {
+          if above.size != net.currents.size or below.size != net.currents.size { continue }
+          short = i128(below[current]) + net.margin - above[current]
+          if short <= worst { continue }
+          worst = short
+          pair = "{net.breakers[upper].id} feeds {breaker.id}"
+          line = "margin at risk: {pair}: {short} ms short at {amps} A"
+        }
+      }
+    }
+
+    if line is some(text) { lines.push(text) }
+  }
+
+  lines
+}
+
+test "whatever a crew has set, a stop ends with each margin at risk, and each reason not to adopt"
+    with scenarios {
+  var rng = random.new(each(0..300))
+  file = samples.file_of(samples.random_entries(edit rng, 5, 2))
+  net = file.to_network()
+  states = samples.random_grid(edit rng, net).states
+  with_network(json.encode(file), () => {
+    var visited = List<Visited>(), entries = List<Text>()
+    surely_stray = rng.below(5)
+    for at, breaker in net.breakers {
+      (left, entry) = visit(edit rng, breaker, states[at], at == surely_stray or rng.chance(0.3))
+      visited.push(left)
+      entries.push(entry)
+    }
+
+    write_file("site/journal.json", journal_text("{net.currents}", entries))
+    risks = expected_risks(net, visited)
+    var reasons = List<Text>()
+    for at, breaker in net.breakers {
+      if visited[at].reason is some(reason) { reasons.push("not adopted: {breaker.id}: {reason}") }
+    }
+
+    for (option, ending) in [("", risks), ("--adopt", risks + reasons)] {
+      result = run_command("apply net.json site {option}")
+      is_stopped = option == "" or not ending.is_empty()
+      expect (result.exit_code == 3) == is_stopped
+      if not is_stopped { continue }
+
+      lines = result.stdout.lines().map(line => copy line)
+      last_trouble = lines.find_last_where(
+        line => line.starts_with("stray table: ") or line.contains(", taken to be on ")
+      )
+      expect last_trouble is some(at) and lines[at + 1..] == ending
+    }
   })
 }

@@ -37,7 +37,7 @@ pub fn random_network(edit rng: random.Rng, size: Size, max_temporary: Size = 2)
   network_of(random_entries(edit rng, size, max_temporary))
 }
 
-fn random_entries(edit rng: random.Rng, size: Size, max_temporary: Size) -> List<Entry> {
+pub fn random_entries(edit rng: random.Rng, size: Size, max_temporary: Size) -> List<Entry> {
   var entries = List.filled_by(size, at => Entry {
     id: "b{at}",
     fed_by: if at == 0 or rng.chance(0.1) { none } else { "b{rng.below(at)}" },
