@@ -83,6 +83,9 @@
 - A run that stops with exit code 3 reports its changes, stray tables and lost breakers, but not the
   changes that remain. If a run is killed, or can't save the journal, the next only knows of a stray
   table by reading that breaker again.
+- The "margin at risk" lines are also printed if the journal can't be saved. The "not adopted" lines
+  are only for an adoption that was refused, and not for a stray table that turns up later in a run
+  that had nothing to refuse.
 - At a site with no journal, `setup` takes each .json file in breakers/ for a breaker, and one that
   it can't read for a damaged one. If none has been used, it remakes the network's breakers, which
   clears their faults, and leaves the other files alone.

@@ -61,9 +61,18 @@ with the same network or an edited one.
 
 ## Adopting a table that was set by hand
 
-A breaker that reads back a table that it wasn't given stops the run. If a crew has set one of that
-breaker's own tables at the panel, whether old, new or approved temporary, give `apply` or `rollback`
-the option `--adopt`. The run takes the breaker to be on that table, and carries on:
+A breaker that reads back a table that it wasn't given stops the run. The report then has a line for
+each feeder and fed breaker that may miss the margin:
+
+    stray table: south read back [1500, 900], and should be on old
+    margin at risk: south feeds docks: 200 ms short at 1000 A
+
+That's the greatest shortfall, taking a breaker with a stray table to be on it, and any other to be on
+either table that it may hold. A table with the wrong number of times is skipped, so it gets no line.
+
+If a crew has set one of a breaker's own tables at the panel, whether old, new or approved temporary,
+give `apply` or `rollback` the option `--adopt`. The run takes the breaker to be on that table, and
+carries on:
 
     adopted: docks: old -> new
     wave 1: south -> new
@@ -74,11 +83,13 @@ Later runs remember it, and don't need the option. Adopting isn't a change, so t
 a changed line if the run then moves it.
 
 It covers the stray tables that a run starts with, and adopts all of them or none. It adopts none,
-and stops just as it would without the option, if any of these is so:
-- A table is none of its breaker's own. Approving it in the network file gets past that.
-- A breaker with a stray table no longer answers.
-- The tables could break a margin, with each other or with any that another breaker may be holding.
-- A breaker with a stray table has an unconfirmed write, and its revision hasn't moved past it.
+and stops, if a margin is at risk, or if it prints `not adopted: ID: REASON` with one of these:
+
+| Reason | Meaning |
+|-|-|
+| `not one of its own tables` | The network file doesn't list it. Approving it there gets past that. |
+| `no answer` | The breaker no longer answers. |
+| `a write could still arrive` | It has an unconfirmed write, and its revision hasn't moved past it. |
 
 To play the crew, edit the breaker's file in the site's breakers/ folder. Change `times_ms`, add one
 to `revision`, and remove any `delayed_ms`, since the simulator takes that to be aimed at whichever

@@ -2,8 +2,9 @@
 import ./grid { Grid }
 import ./network { Millis, Network, old_setting }
 
-// How far two tables are from keeping the margin, at one of the fault currents.
-pub data Shortfall { ms: Int, current: Size }
+// How far two tables are from keeping the margin, at one of the fault currents. A stray table can
+// have any times, so that may be more than an Int holds.
+pub data Shortfall { ms: i128, current: Size }
 
 // Each shortfall is the largest that there would be if that breaker changed first.
 pub data Crossing { upper: Size, lower: Size, upper_first: Shortfall, lower_first: Shortfall }
@@ -30,7 +31,7 @@ pub fn unfinished(now: Grid) -> List<Crossing> {
 }
 
 // Gives the first current that has it, or none if the two tables keep the margin.
-fn largest_shortfall(net: Network, upper: [Millis], lower: [Millis]) -> Shortfall? {
+pub fn largest_shortfall(net: Network, upper: [Millis], lower: [Millis]) -> Shortfall? {
   require upper.size == net.currents.size and lower.size == net.currents.size
   claim (result is none) == every at in 0..upper.size { upper[at] >= lower[at] + net.margin }
   claim if result is some(Shortfall { ms, current }) {
@@ -42,8 +43,7 @@ fn largest_shortfall(net: Network, upper: [Millis], lower: [Millis]) -> Shortfal
 
   var largest = Shortfall { ms: 0, current: 0 }
   for current in 0..upper.size {
-    // This can't overflow in a valid network, where the feeder has a table that's at least the sum.
-    ms = lower[current] + net.margin - upper[current]
+    ms = i128(lower[current]) + net.margin - upper[current]
     if ms > largest.ms { largest = Shortfall { ms, current } }
   }
 

@@ -237,17 +237,32 @@ pub spec fn is_adopted(breaker: Breaker, before: State, after: State, revision: 
   }
 }
 
-// The state of a breaker that's taken to be on its stray table, if it has one. `revision` is the
-// one that it has just read that table back with, or none if it didn't answer.
+pub table Refusal | text: Str {
+  not_own         | "not one of its own tables"
+  no_answer       | "no answer"
+  write_may_come  | "a write could still arrive"
+}
+
+// The first reason why the breaker's stray table can't be adopted, whatever its neighbors hold.
+// `revision` is the one that it has just read that table back with, or none if it didn't answer.
+pub fn State.refusal(self, breaker: Breaker, revision: Revision?) -> Refusal? {
+  claim (result is none) == (@stray is none or is_adoptable(breaker, self, revision))
+
+  times = try @stray
+  if breaker.find_setting(times) is none { return :not_own }
+  shown = revision else return :no_answer
+
+  // The write could still arrive, and so could the confirmed table, if that was sent to cancel it.
+  if @unconfirmed is some(write) and shown <= write.revision { :write_may_come } else { none }
+}
+
+// The state of a breaker that's taken to be on its stray table, if it has one.
 fn State.adopted(self, breaker: Breaker, revision: Revision?) -> State? {
   claim (result is not none) == (@stray is none or is_adoptable(breaker, self, revision))
   claim if result is some(after) { is_adopted(breaker, self, after, revision) }
 
   times = @stray else return self
-  shown = try revision
-
-  // The write could still arrive, and so could the confirmed table, if that was sent to cancel it.
-  if @unconfirmed is some(write) and shown <= write.revision { return none }
+  if @refusal(breaker, revision) is not none { return none }
   State { confirmed: try breaker.find_setting(times) }
 }
 

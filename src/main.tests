@@ -365,8 +365,11 @@ test "a stray table is reported even if the journal can't be saved" with scenari
     scenarios.main_host().edit_disk(disk => disk.free_bytes = 0)
     result = run_command("apply net.json site")
     expect result.exit_code == 3
-    expect result.stdout
-      == "stray table: clinic read back [9000, 9000, 9000], and should be on old\n"
+    expect result.stdout == """
+      stray table: clinic read back [9000, 9000, 9000], and should be on old
+      margin at risk: south feeds clinic: 8400 ms short at 12000 A
+
+      """
   })
 }
 
@@ -794,10 +797,10 @@ test "an approved temporary table can be adopted" with scenarios {
   })
 }
 
-// With the option, the run prints and leaves just what it does without.
-fn expect_no_adoption(stdout: Str) {
+// With the option, the run leaves just what it does without, and only adds its reasons.
+fn expect_no_adoption(stdout: Str, reasons: Str = "") {
   command = each("apply", "rollback")
-  expect run_command("{command} net.json site --adopt") == stopped_by_strays(stdout)
+  expect run_command("{command} net.json site --adopt") == stopped_by_strays(stdout + reasons)
   after = all_files()
   expect run_command("{command} net.json site") == stopped_by_strays(stdout)
   expect all_files() == after
@@ -807,11 +810,14 @@ test "if one stray table is none of its breaker's own, no table is adopted" with
   with_site_of(fork_json, () => {
     set_by_hand("north", [1400, 500])
     set_by_hand("school", [550, 70])
-    expect_no_adoption("""
-      stray table: north read back [1400, 500], and should be on old
-      stray table: school read back [550, 70], and should be on old
+    expect_no_adoption(
+      """
+        stray table: north read back [1400, 500], and should be on old
+        stray table: school read back [550, 70], and should be on old
 
-      """)
+        """,
+      "not adopted: school: not one of its own tables\n",
+    )
   })
 }
 
@@ -820,14 +826,21 @@ test "a table that only an earlier run has read isn't adopted" with scenarios {
     set_by_hand("docks", [1200, 600])
     expect run_command("apply net.json site").exit_code == 3
     give_fault("docks", "unreachable")
-    expect_no_adoption("stray table: docks read back [1200, 600], and should be on old\n")
+    expect_no_adoption(
+      "stray table: docks read back [1200, 600], and should be on old\n",
+      "not adopted: docks: no answer\n",
+    )
   })
 }
 
 test "a table that breaks a margin isn't adopted" with scenarios {
   with_site_of(fork_json, () => {
     set_by_hand("north", [1000, 500])
-    expect_no_adoption("stray table: north read back [1000, 500], and should be on old\n")
+    expect_no_adoption("""
+      stray table: north read back [1000, 500], and should be on old
+      margin at risk: north feeds mill: 400 ms short at 1000 A
+
+      """)
   })
 }
 
@@ -839,6 +852,7 @@ test "nor is one that would break a margin if a neighbor's write hasn't arrived"
     expect_no_adoption("""
       stray table: south read back [1500, 900], and should be on old
       unreachable: docks, taken to be on old or new
+      margin at risk: south feeds docks: 200 ms short at 1000 A
 
       """)
 
@@ -1332,6 +1346,7 @@ test "a table that's set by hand after its breaker's write stops the run" with s
       changed: south: old -> new
       changed: docks: old -> new
       stray table: docks read back [1500, 800], and should be on new
+      margin at risk: south feeds docks: 200 ms short at 1000 A
 
       """)
 

@@ -4,6 +4,7 @@ import ./crossings { Crossing, Shortfall }
 import ./grid { Grid }
 import ./holdups { Holdup }
 import ./network { Breaker, Network }
+import ./risks
 import ./rollout { Rollout }
 import ./waves { Step }
 
@@ -61,6 +62,7 @@ fn change_line(breaker: Breaker, from: Size, to: Size) -> Text {
   "changed: {breaker.id}: {breaker.settings[from].name} -> {breaker.settings[to].name}"
 }
 
+// Names the stray tables and lost breakers, and then says what follows from the stray tables.
 pub fn troubles(rollout: Rollout) -> List<Text> {
   var lines = List<Text>()
   for at, breaker in rollout.now.net.breakers {
@@ -70,6 +72,25 @@ pub fn troubles(rollout: Rollout) -> List<Text> {
     } else if rollout.contacts[at] is :lost(trouble) {
       lines.push("{trouble.text}: {breaker.id}, taken to be on {setting}")
     }
+  }
+
+  if rollout.now.has_stray() { lines.append(margins_at_risk(rollout.now)) }
+  if rollout.is_adoption_refused { lines.append(refusals(rollout)) }
+  lines
+}
+
+fn margins_at_risk(now: Grid) -> List<Text> {
+  risks.find(now).map(risk => {
+    (upper, lower) = (now.net.breakers[risk.upper].id, now.net.breakers[risk.lower].id)
+    "margin at risk: {upper} feeds {lower}: {shortfall_text(now.net, risk.shortfall)}"
+  })
+}
+
+fn refusals(rollout: Rollout) -> List<Text> {
+  var lines = List<Text>()
+  for at, breaker in rollout.now.net.breakers {
+    refusal = rollout.now.states[at].refusal(breaker, rollout.contacts[at].revision()) else continue
+    lines.push("not adopted: {breaker.id}: {refusal.text}")
   }
 
   lines
@@ -96,12 +117,12 @@ pub fn proposal_line(offer: Table) -> Text { "propose: {offer.id}: {offer.name} 
 
 pub fn crossing_line(net: Network, crossing: Crossing) -> Text {
   (upper, lower) = (net.breakers[crossing.upper].id, net.breakers[crossing.lower].id)
-  "crossing: {upper} feeds {lower}: {shortfall_text(net, upper, crossing.upper_first)}, "
-    + shortfall_text(net, lower, crossing.lower_first)
+  "crossing: {upper} feeds {lower}: {upper} first is {shortfall_text(net, crossing.upper_first)}, "
+    + "{lower} first is {shortfall_text(net, crossing.lower_first)}"
 }
 
-fn shortfall_text(net: Network, first: Str, shortfall: Shortfall) -> Text {
-  "{first} first is {shortfall.ms} ms short at {net.currents[shortfall.current]} A"
+fn shortfall_text(net: Network, shortfall: Shortfall) -> Text {
+  "{shortfall.ms} ms short at {net.currents[shortfall.current]} A"
 }
 
 fn setting_text(now: Grid, at: Size) -> Text {

@@ -23,9 +23,17 @@ pub table Trouble | text: Str {
 // A breaker that's in trouble isn't written again until the next run.
 pub type Contact = ready(Revision) | lost(Trouble)
 
+pub fn Contact.revision(self) -> Revision? {
+  match self {
+    :ready(revision) => revision
+    :lost(_) => none
+  }
+}
+
 pub type Rollout {
   pub readonly now: Grid,
   pub readonly contacts: List<Contact>,
+  pub readonly is_adoption_refused: Bool = false,
   has_written: Bool = false,
 }
 
@@ -110,12 +118,11 @@ pub fn Rollout.adopt(edit self, site: io.Folder) {
   }
 
   if not @now.has_stray() { return }
-  revisions = @contacts.map(contact => match contact {
-    :ready(revision) => some(revision)
-    :lost(_) => none
-  })
+  adopted = @now.adopted(@contacts.map(contact => contact.revision())) else {
+    @is_adoption_refused = true
+    return
+  }
 
-  adopted = @now.adopted(revisions) else return
   journal.save(site, adopted)
   @now = adopted
 }

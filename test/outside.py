@@ -76,4 +76,7 @@ def set_b99_back():
 
 
 code, lines = apply("b", set_b99_back, "--adopt")
-assert code == 3 and lines[-1] == "stray table: b99 read back [600], and should be on new", lines
+assert code == 3 and lines[-2:] == [
+    "stray table: b99 read back [600], and should be on new",
+    "margin at risk: b98 feeds b99: 200 ms short at 1000 A",
+], lines

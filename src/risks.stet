@@ -1,0 +1,32 @@
+// Finds the margins that stray tables may be breaking.
+import ./crossings { Shortfall, largest_shortfall }
+import ./grid { Grid }
+import ./network { Millis }
+
+// The shortfall is the greatest that the two may have, at the first current that has it.
+pub data Risk { upper: Size, lower: Size, shortfall: Shortfall }
+
+// Lists each feeder and fed breaker that may miss the margin, in the order of the lower breakers.
+pub fn find(now: Grid) -> List<Risk> {
+  var found = List<Risk>()
+  for lower, breaker in now.net.breakers {
+    upper = breaker.feeder else continue
+    shortfalls = possible_tables(now, upper).flat_map(above => {
+      possible_tables(now, lower).filter_map(below => largest_shortfall(now.net, above, below))
+    })
+
+    shortfall = shortfalls.min_by(short => (-short.ms, short.current)) else continue
+    found.push(Risk { upper, lower, shortfall })
+  }
+
+  found
+}
+
+// A stray table with the wrong number of times can't be compared with any other.
+fn possible_tables(now: Grid, at: Size) -> List<List<Millis>> {
+  state = now.states[at]
+  match state.stray {
+    some(times) => if times.size == now.net.currents.size { [copy times] } else { [] }
+    none => [copy now.net.times(at, state.confirmed), copy now.net.times(at, state.latest())]
+  }
+}
