@@ -709,10 +709,10 @@ fn with_site_of(source: Str, scene: fn()) {
 
 // A crew mends a breaker's link, and sets a table at its panel.
 fn set_by_hand(id: Str, times: [Millis]) {
-  path = "site/breakers/{id}.json"
-  saved = read_file(path) else panic("a breaker's file is missing")
-  revision = json.parse(saved).at("revision").decode<Int>()
-  write_file(path, "\{\"revision\":{revision + 1},\"times_ms\":{times}}")
+  write_file(
+    "site/breakers/{id}.json",
+    "\{\"revision\":{revision_of(id) + 1},\"times_ms\":{times}}",
+  )
 }
 
 fn stopped_by_strays(stdout: Str) -> CommandResult {
@@ -1528,5 +1528,76 @@ test "whatever a crew has set, a stop ends with each margin at risk, and each re
       )
       expect last_trouble is some(at) and lines[at + 1..] == ending
     }
+  })
+}
+
+// South has an unconfirmed write, and is as `south` says. Docks is confirmed on new.
+fn with_south_in_doubt(from: [Millis], to: [Millis], revision: Int, south: Str, scene: fn()) {
+  entry = "\{\"confirmed_ms\":{from},\"unconfirmed\":\{\"times_ms\":{to},\"revision\":{revision}}}"
+  docks = ("docks", `{"confirmed_ms":[1200,600]}`, `{"revision":1,"times_ms":[1200,600]}`)
+  with_saved_site(pair_json, "[1000,4000]", [("south", entry, south), docks], scene)
+}
+
+const south_old: List<Millis> = [1800, 1100]
+const south_new: List<Millis> = [1500, 900]
+const replacement_on_old = `{"revision":0,"times_ms":[1800,1100]}`
+
+fn revision_of(id: Str) -> Int {
+  saved = read_file("site/breakers/{id}.json") else panic("a breaker's file is missing")
+  json.parse(saved).at("revision").decode<Int>()
+}
+
+test "a run carries on from a replacement that's on its unconfirmed table" with scenarios {
+  (command, stdout) = each(
+    (
+      "rollback",
+      """
+        wave 1: docks -> old
+        changed: south: new -> old
+        changed: docks: new -> old
+        2 changed, 0 remaining
+
+        """,
+    ),
+    ("apply", "wave 1: south -> new\nchanged: south: old -> new\n1 changed, 0 remaining\n"),
+  )
+  with_south_in_doubt(south_new, south_old, 1, replacement_on_old, () => {
+    expect run_command("{command} net.json site") == CommandResult { stdout }
+  })
+}
+
+test "and from one that's on its confirmed table" with scenarios {
+  with_south_in_doubt(south_old, south_new, each(6, 99), replacement_on_old, () => {
+    expect run_command("apply net.json site") == CommandResult {
+      stdout: "wave 1: south -> new\nchanged: south: old -> new\n1 changed, 0 remaining\n",
+    }
+  })
+}
+
+test "a replacement is sent its table up to 100 times a run" with scenarios {
+  with_south_in_doubt(south_new, south_old, each(100, 150), replacement_on_old, () => {
+    expect run_command("rollback net.json site") == CommandResult {
+      exit_code: 1,
+      stdout: """
+        not taking writes: south, taken to be on new or old
+        remaining: south, on new or old: held up by south
+        remaining: docks, on new: held up by south
+        0 changed, 2 remaining
+
+        """,
+    }
+
+    expect revision_of("south") == 100 and held_by("south") == south_old
+    expect run_command("rollback net.json site").stdout.ends_with("2 changed, 0 remaining\n")
+  })
+}
+
+test "a replacement that fails is reported as any other breaker is" with scenarios {
+  (fault, trouble) =
+    each(("dies-after-write", "unreachable"), ("delays-writes", "not taking writes"))
+  with_south_in_doubt(south_new, south_old, 5, replacement_on_old, () => {
+    give_fault("south", fault)
+    expect run_command("rollback net.json site").stdout
+      .starts_with("{trouble}: south, taken to be on new or old\n")
   })
 }
