@@ -25,6 +25,10 @@ shared type Field {
   // Writes to these breakers are kept in `delayed`, for the test to deliver.
   slow: Set<Text> = Set(),
   delayed: List<(Text, Revision, List<Millis>)> = [],
+
+  // A delayed write arrives by itself, just as its breaker comes to the revision that it's aimed
+  // at.
+  delivers_when_due: Bool = false,
 }
 
 fn Field.position(self, id: Str) -> Size {
@@ -40,6 +44,10 @@ fn Field.deliver(edit self, id: Str, revision: Revision, times: [Millis]) {
   @writes += 1
   expect @is_tampered_with or keeps_margins(@net, @held)
   if @garbles and id == "docks" { @held[at][0] += 1 }
+  if @delivers_when_due {
+    due = @delayed.first_where(((to, aim, _)) => to == id and aim == @revisions[at]) else return
+    @deliver(id, due.1, due.2)
+  }
 }
 
 Field is Breakers {
@@ -413,4 +421,44 @@ test "a run stays stopped if its stray table is put right before the last readin
   var rollout = Rollout.survey(journal.load(site(), Breakers.net))
   rollout.run(site(), :retune, 4, (_, _, _) => Breakers.set_by_hand(0, 0))
   expect rollout.now.states[0].stray == [3]
+}
+
+// A crew puts in a new breaker. A write that the original could still have taken may reach it.
+fn Field.replace(edit self, at: Size, times: [Millis]) {
+  @delayed.retain(((id, aim, _)) => id != @net.breakers[at].id or aim >= @revisions[at])
+  @held[at] = times
+  @revisions[at] = 0
+}
+
+test "over many runs, replaced breakers hold up nothing, and old writes to them break no margin" {
+  var rng = random.new(each(0..200))
+  net = random_network(edit rng, 5)
+  set_up(net)
+  Breakers.revisions = List.filled_by(5, _ => rng.below(6))
+  for _ in 0..6 {
+    Breakers.delivers_when_due = rng.chance(0.5)
+    var rollout = Rollout.survey(journal.load(site(), net))
+    rollout.run(site(), Goal.all[rng.below(2)], 4, (_, _, _) => {
+      at = rng.below(5)
+      match rng.below(3) {
+        0 => _ = Breakers.slow.add(net.breakers[at].id)
+        1 => Breakers.replace(at, Breakers.held[at])
+        else => {}
+      }
+    })
+
+    for at, state in rollout.now.states {
+      expect not rollout.frozen().has(at) or Breakers.slow.has(net.breakers[at].id)
+      if rng.chance(0.5) {
+        Breakers.replace(at, net.times(at, [state.confirmed, state.latest()][rng.below(2)]))
+      }
+    }
+
+    Breakers.slow.retain(_ => rng.chance(0.5))
+  }
+
+  Breakers.slow.clear()
+  _ = run_toward(:rollback)
+  deliver_delayed()
+  expect is_at(:rollback)
 }
