@@ -10,7 +10,7 @@
 1. At every listed fault current, each breaker is slower than every breaker that it feeds, by at
    least the margin. That holds during a retune, during a rollback, and wherever either one stops.
 2. Until a write is confirmed, the margins hold whether or not it arrived, and even if it arrives
-   late. A crash doesn't make the program forget such a write.
+   late, or at a replacement. A crash doesn't make the program forget such a write.
 3. A breaker is only ever given its old table, its new table or one of its approved temporary ones.
 4. A change is only reported as done once the breaker has read it back.
 5. An unreachable breaker only holds up the changes that need it. The breakers named as holding up a
@@ -69,6 +69,10 @@
   writes. A run that writes nothing reads each breaker just once. One that has stopped on a stray
   table stays stopped, even if that reading finds it put right.
 - A run first settles an earlier run's unconfirmed write, by writing the last confirmed table again.
+  A replaced breaker gets the table that it read back, and counts as found on that.
+- A breaker that's replaced during a run is caught up in the same way, once a write to it shows that
+  it's behind. The 100 resends include retries, and three in a row that aren't taken end them. One
+  that's at just its write's revision can't be told from the original, and is treated as that.
 - A table that a breaker wasn't given, even one of its approved ones, stops all writes, including a
   rollback's and the rest of a wave that's under way. That wave's unsent writes count as
   unconfirmed. Writes resume once that breaker reads back a table that the journal expects, or its

@@ -59,6 +59,14 @@ with the same network or an edited one.
 | 3 | The run stopped: a breaker has a table that it wasn't given, or the journal can't be saved. |
 | 101, 141 | The run's output couldn't be written, or it hit a bug. As after a kill, run it again. |
 
+## Replacing a breaker
+
+A breaker whose revision is behind that of its unconfirmed write is taken to be a replacement. If it's
+on either table that the journal expects, the run carries on from there, as if the original had come
+back on it. The old write could still reach it, so the run first sends it that same table until its
+revision is past the write's, and the margins allow for both tables until then. It's sent up to 100
+times a run. If that isn't enough, it's reported as `not taking writes`, and the next run goes on.
+
 ## Adopting a table that was set by hand
 
 A breaker that reads back a table that it wasn't given stops the run. The report then has a line for

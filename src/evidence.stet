@@ -5,13 +5,14 @@ import ./grid { Grid, Reading, Revision, is_own, may_show }
 import ./network { Breaker, Millis, Network }
 import ./waves { Step }
 
-// This grid keeps the margins whether or not the write arrives, and is waiting for it.
+// This grid keeps the margins whether or not the write arrives, and is waiting for it. It waits
+// for a write to an earlier revision too, since that can't arrive once the later one can't.
 pub spec fn allows_for(saved: Grid, id: Str, revision: Revision, times: [Millis]) -> Bool {
   any at, state in saved.states {
     settings = saved.net.breakers[at].settings
     saved.net.breakers[at].id == id
       and state.unconfirmed is some(write)
-      and write.revision == revision
+      and revision <= write.revision
       and (times == settings[write.setting].times or times == settings[state.confirmed].times)
   }
 }
@@ -77,7 +78,7 @@ pub spec fn survey_found_no_stray(known: Grid) -> Bool {
 
 // So is each table that was read back after a write.
 pub spec fn no_write_found_a_stray() -> Bool {
-  every breakers.write_and_read_back(_, _, _, expected) returned answer {
+  every breakers.write_and_read_back(_, _, _, expected, _, _) returned answer {
     if answer is some(reading) { expected.has(reading.times) }
   }
 }

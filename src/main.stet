@@ -79,7 +79,7 @@ claim never uses files except [
 
 // Nothing goes round the claims on the functions that write and save.
 claim never uses Breakers.write except [carry_out]
-claim never uses Breakers.write except [rollout.send]
+claim never uses Breakers.write except [Rollout.send]
 claim never uses Breakers.write except [breakers.write_and_read_back]
 claim never uses journal.save except [set_up, carry_out]
 claim never uses io.save_new except [propose]
@@ -243,14 +243,14 @@ fn carry_out(goal: Goal, net: Network, site: io.Folder, options: Moving) -> u8 {
 
   // Without --adopt, nothing is written if the journal or the survey has a stray table that hasn't
   // been put right.
-  claim before rollout.send(_, _, _, _) {
+  claim before Rollout.send(_, _, _, _) {
     last journal.load returned loaded
       and (options.adopt
         or (evidence.strays_are_put_right(loaded) and evidence.survey_found_no_stray(loaded)))
   }
 
   // Even with it, each of those breakers has read back one of its own tables.
-  claim before rollout.send(_, _, _, _) {
+  claim before Rollout.send(_, _, _, _) {
     last journal.load returned loaded
       and evidence.strays_are_read_again(loaded)
       and evidence.survey_found_own_tables(loaded.net)
@@ -284,15 +284,15 @@ fn carry_out(goal: Goal, net: Network, site: io.Folder, options: Moving) -> u8 {
   start = journal.load(site, net)
   var job = Rollout.survey(start)
   if options.adopt {
-    surveyed = job.now
+    surveyed = job
     job.adopt(site) catch e {
       return print_unsaved(report.changes(start, surveyed, job.now), job, e)
     }
 
-    print_lines(report.adoptions(surveyed, job.now))
+    print_lines(report.adoptions(surveyed.now, job.now))
   }
 
-  found = job.now
+  found = job
   job.run(site, goal, options.lookahead, (wave_number, step, is_confirmed) => {
     Console.print(report.write_line(net, wave_number, step, is_confirmed))
   }) catch e {

@@ -37,19 +37,26 @@ fn adoption_line(breaker: Breaker, from: Size, to: Size) -> Text {
 // Has a line for each breaker that has confirmed a setting other than the one that the run `found`
 // it on, or else the one of a write that's unconfirmed in the journal that it `loaded`. A breaker
 // counts as found on a table that was adopted.
-pub fn changes(loaded: Grid, found: Grid, end: Grid) -> List<Text> {
+pub fn changes(loaded: Grid, found: Rollout, end: Grid) -> List<Text> {
   claim before change_line(breaker, _, to) {
     any at in 0..end.states.size {
       breaker == end.net.breakers[at]
         and to == end.states[at].confirmed
-        and at < min(loaded.states.size, found.states.size)
-        and (to != found.states[at].confirmed or to != loaded.states[at].confirmed)
+        and at < min(loaded.states.size, found.now.states.size)
+        and (to != found.now.states[at].confirmed
+          or to != loaded.states[at].confirmed
+          or (found.now.states[at].unconfirmed is some(write)
+            and end.states[at].unconfirmed != write))
     }
   }
 
   var lines = List<Text>()
   for at, breaker in end.net.breakers {
-    (recorded, found_on) = (loaded.states[at], found.states[at].confirmed)
+    is_still_in_doubt =
+      found.now.states[at].unconfirmed is some(write) and end.states[at].unconfirmed == write
+    if is_still_in_doubt { continue }
+
+    (recorded, found_on) = (loaded.states[at], found.found_on(at))
     to = end.states[at].confirmed
     from = if found_on == to and to == recorded.latest() { recorded.confirmed } else { found_on }
     if from != to { lines.push(change_line(breaker, from, to)) }

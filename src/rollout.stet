@@ -15,17 +15,21 @@ import ./waves { Step, Wave }
 // The most breakers that are called at once.
 const max_calls = 64
 
+// The most times in a run that a replaced breaker is sent the table that it already has.
+const max_resends = 100
+
 pub table Trouble | text: Str {
   unreachable     | "unreachable"
   ignores_writes  | "not taking writes"
 }
 
-// A breaker that's in trouble isn't written again until the next run.
-pub type Contact = ready(Revision) | lost(Trouble)
+// A breaker's latest reading, or its trouble. One in trouble isn't written again until the next
+// run.
+pub type Contact = ready(Reading) | lost(Trouble)
 
 pub fn Contact.revision(self) -> Revision? {
   match self {
-    :ready(revision) => revision
+    :ready(reading) => reading.revision
     :lost(_) => none
   }
 }
@@ -35,6 +39,7 @@ pub type Rollout {
   pub readonly contacts: List<Contact>,
   pub readonly is_adoption_refused: Bool = false,
   has_written: Bool = false,
+  resends_left: List<Size>,
 }
 
 // Reads every breaker. One that doesn't answer is taken to be as the journal has it.
@@ -70,7 +75,12 @@ pub fn Rollout.survey(take now: Grid) -> Rollout {
     any at, breaker in now.net.breakers { breaker.id == id and readings[at] == answer }
   }
 
-  var rollout = Rollout { now, contacts: List.filled(readings.size, :lost(:unreachable)) }
+  var rollout = Rollout {
+    now,
+    contacts: List.filled(readings.size, :lost(:unreachable)),
+    resends_left: List.filled(readings.size, max_resends),
+  }
+
   for at, reading in readings {
     invariant every later in at..readings.size {
       rollout.now.states[later] == (old now).states[later]
@@ -97,12 +107,10 @@ pub fn Rollout.survey(take now: Grid) -> Rollout {
   rollout
 }
 
-// If the breaker has a stray table and is in contact, it has read that table back at that revision.
+// If the breaker has a stray table and is in contact, it has just read that table back.
 spec fn Rollout.has_read_stray(self, at: Int) -> Bool {
-  if @contacts[at] is :ready(revision) and @now.states[at].stray is some(times) {
-    any Breakers.read(id) returned :reading(reading) {
-      id == @now.net.breakers[at].id and reading.revision == revision and reading.times == times
-    }
+  if @contacts[at] is :ready(reading) and @now.states[at].stray is some(times) {
+    has_read_back(@now.net.breakers[at].id, reading) and reading.times == times
   }
 }
 
@@ -125,6 +133,17 @@ pub fn Rollout.adopt(edit self, site: io.Folder) {
 
   journal.save(site, adopted)
   @now = adopted
+}
+
+// The setting that a run carries on from. It's the last confirmed one, unless the breaker has been
+// replaced by one that's on the table of its unconfirmed write.
+pub fn Rollout.found_on(self, at: Size) -> Size {
+  state = @now.states[at]
+  write = state.unconfirmed else return state.confirmed
+  is_on_write = @contacts[at] is :ready(reading)
+    and reading.revision < write.revision
+    and reading.times == @now.net.times(at, write.setting)
+  if is_on_write { write.setting } else { state.confirmed }
 }
 
 pub fn Rollout.frozen(self) -> Set<Size> {
@@ -154,8 +173,8 @@ pub fn Rollout.run(
   claim before journal.save(_, saved) { remembers_every_write(saved) }
 
   // No wave is started after a stray table, whether the run began with it or has read it back.
-  claim before send(_, now, _, _) {
-    not (old @now).has_stray() and not now.has_stray() and no_write_found_a_stray()
+  claim before Rollout.send(sender, _, _, _) {
+    not (old @now).has_stray() and not sender.now.has_stray() and no_write_found_a_stray()
   }
 
   @cancel_unconfirmed_writes(site)
@@ -216,8 +235,8 @@ fn Rollout.read_again(edit self) {
   }
 }
 
-// An earlier run's write may still be on its way. Sending the confirmed table to the same revision
-// settles that: whichever of the two arrives first is taken, and the other never can be.
+// An earlier run's write may still be on its way. Sending the table that its breaker was found on
+// to the same revision settles that: whichever arrives first is taken, and the other never can be.
 fn Rollout.cancel_unconfirmed_writes(edit self, site: io.Folder) {
   claim follows(old @now, @now)
 
@@ -262,7 +281,7 @@ fn Rollout.write_wave(edit self, site: io.Folder, wave: Wave) {
         and every other in 0..done { wave[other].breaker != wave[done].breaker }
     }
 
-    :ready(revision) = @contacts[step.breaker] else panic("a plan leaves frozen breakers alone")
+    revision = @contacts[step.breaker].revision() else panic("a plan leaves frozen breakers alone")
     is_safe = @now.begin(step.breaker, Write { setting: step.setting, revision })
     if not is_safe {
       panic("the planner proposed a write that could break a margin")
@@ -281,8 +300,7 @@ fn Rollout.settle(edit self, site: io.Folder, targets: [Size], intent: Intent) {
     allows_for(old @now, id, revision, times)
   }
 
-  @has_written = true
-  answers = send(site, @now, targets, intent)
+  answers = @send(site, targets, intent)
   for index, answer in answers {
     invariant follows(old @now, @now)
     invariant every later in index..targets.size {
@@ -305,7 +323,7 @@ fn Rollout.hear(edit self, at: Size, answer: Reading?) {
   match answer {
     some(reading) => {
       @now.observe(at, reading)
-      @contacts[at] = :ready(reading.revision)
+      @contacts[at] = :ready(reading)
     }
     none => @contacts[at] = :lost(:unreachable)
   }
@@ -320,43 +338,52 @@ spec fn are_distinct(targets: [Size]) -> Bool {
 type Intent = install | cancel
 
 // Saves the journal, and then tries to settle these breakers' unconfirmed writes, all at once.
-fn send(site: io.Folder, now: Grid, targets: [Size], intent: Intent) -> List<Reading?> {
-  require every at in targets { at < now.states.size }
+fn Rollout.send(edit self, site: io.Folder, targets: [Size], intent: Intent) -> List<Reading?> {
+  require every at in targets { at < @now.states.size }
+  claim @now == old @now and @contacts == old @contacts
   claim before Breakers.write(id, revision, times) {
     last journal.save(_, saved) returned _ and allows_for(saved, id, revision, times)
   }
 
   claim every Breakers.write(id, revision, times) returned _ {
-    allows_for(now, id, revision, times)
+    allows_for(old @now, id, revision, times)
   }
 
   claim if succeeds {
     result.size == targets.size and every index, answer in result {
-      if answer is some(reading) { has_read_back(now.net.breakers[targets[index]].id, reading) }
+      if answer is some(reading) { has_read_back(@now.net.breakers[targets[index]].id, reading) }
     }
   }
 
-  claim before breakers.write_and_read_back(id, _, _, expected) {
-    every times in expected { expects(now, id, times) }
+  claim before breakers.write_and_read_back(id, _, _, expected, _, _) {
+    every times in expected { expects(old @now, id, times) }
   }
 
-  claim if succeeds and every index, answer in result { is_expected(now, targets[index], answer) } {
+  claim if succeeds
+      and every index, answer in result { is_expected(@now, targets[index], answer) } {
     no_write_found_a_stray()
   }
 
-  journal.save(site, now)
-  with Alarm = breakers.Flag.new() {
+  journal.save(site, @now)
+  @has_written = true
+  outcomes = with Alarm = breakers.Flag.new() {
     tasks.map(targets, max_tasks: max_calls, at => {
-      state = now.states[at]
+      state = @now.states[at]
       write = state.unconfirmed else panic("a write is begun before it's sent")
-      (confirmed, latest) = (now.net.times(at, state.confirmed), now.net.times(at, write.setting))
+      shown = @contacts[at].revision() else panic("a lost breaker isn't written")
       times = match intent {
-        :install => latest
-        :cancel => confirmed
+        :install => @now.net.times(at, write.setting)
+        :cancel => @now.net.times(at, @found_on(at))
       }
 
-      id = now.net.breakers[at].id
-      breakers.write_and_read_back(id, write.revision, times, [copy confirmed, copy latest])
+      expected = [copy @now.net.times(at, state.confirmed), copy @now.net.times(at, write.setting)]
+      id = @now.net.breakers[at].id
+      var left = @resends_left[at]
+      answer = breakers.write_and_read_back(id, write.revision, times, expected, shown, edit left)
+      (answer, left)
     })
   }
+
+  for index, (_, left) in outcomes { @resends_left[targets[index]] = left }
+  outcomes.map(((answer, _)) => copy answer)
 }

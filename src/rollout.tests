@@ -462,3 +462,35 @@ test "over many runs, replaced breakers hold up nothing, and old writes to them 
   deliver_delayed()
   expect is_at(:rollback)
 }
+
+test "the limit on resends is for the whole run, however often a breaker is replaced" {
+  set_up(example())
+  Breakers.revisions[north] = 70
+  var rollout = Rollout.survey(journal.load(site(), Breakers.net))
+  Breakers.replace(north, Breakers.held[north])
+  rollout.run(site(), :retune, 4, (_, step, _) => {
+    if step.breaker == north { Breakers.replace(north, Breakers.held[north]) }
+  })
+
+  // Beside the resends, its first write is sent twice, and its second once.
+  expect Breakers.write.calls.count(call => call.args.id == "north") == 100 + 3
+  expect rollout.contacts[north] == :lost(:ignores_writes)
+}
+
+test "whatever is lost, late or killed, a replacement keeps the margins, and the next run finishes" {
+  set_up(example())
+  Breakers.revisions[docks] = 2
+  Breakers.slow.add("docks")
+  _ = run_toward(:retune)
+  Breakers.slow.clear()
+  Breakers.replace(docks, Breakers.net.times(docks, each(0, 1)))
+  Breakers.delivers_when_due = each(true, false)
+  goal = each(Goal.all)
+  simulate(() => sim.with_crashes(() => {
+    _ = run_toward(goal) catch _ { return }
+  }))
+
+  _ = run_toward(goal)
+  deliver_delayed()
+  expect is_at(goal)
+}

@@ -10,7 +10,8 @@ const written = Reading { revision: 1, times: [1, 2, 3] }
 
 fn write_to_school(times: [Millis]) -> Reading? {
   expected: List<List<Millis>> = [untouched.times, written.times, [4, 5, 6], [0, 0, 0], [1, 1, 1]]
-  breakers.write_and_read_back("school", 0, times, expected)
+  var resends_left: Size = 0
+  breakers.write_and_read_back("school", 0, times, expected, 0, edit resends_left)
 }
 
 test "a breaker takes a write only at the revision that it's aimed at" {
