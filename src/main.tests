@@ -1601,3 +1601,59 @@ test "a replacement that fails is reported as any other breaker is" with scenari
       .starts_with("{trouble}: south, taken to be on new or old\n")
   })
 }
+
+// A run was killed just before south took its write, and a crew then set docks back to old.
+fn with_unsent_write(revision: Int, south: Str, scene: fn()) {
+  with_south_in_doubt(south_old, south_new, revision, south, () => {
+    set_by_hand("docks", [1500, 800])
+    scene()
+  })
+}
+
+const docks_at_risk = """
+  stray table: docks read back [1500, 800], and should be on new
+  margin at risk: south feeds docks: 200 ms short at 1000 A
+
+  """
+
+test "--adopt settles a neighbor's write that's in its way, even at a replacement" with scenarios {
+  with_unsent_write(each(0, 7), `{"revision":0,"times_ms":[1800,1100]}`, () => {
+    expect run_command("rollback net.json site") == stopped_by_strays(docks_at_risk)
+    expect revision_of("south") == 0
+    expect run_command("rollback net.json site --adopt")
+      == CommandResult { stdout: "adopted: docks: new -> old\n0 changed, 0 remaining\n" }
+  })
+}
+
+test "it writes nothing if that neighbor doesn't read back its confirmed table" with scenarios {
+  (revision, south, trouble) = each(
+    (
+      0,
+      `{"revision":0,"times_ms":[1800,1100],"fault":"unreachable"}`,
+      "unreachable: south, taken to be on old or new\n",
+    ),
+    (0, `{"revision":0,"times_ms":[1500,900]}`, ""),
+    (7, `{"revision":0,"times_ms":[1500,900]}`, ""),
+  )
+  with_unsent_write(revision, south, () => {
+    before = files_in("site/breakers")
+    expect_no_adoption(trouble + docks_at_risk)
+    expect files_in("site/breakers") == before
+  })
+}
+
+test "it stops if the write can't be settled, or turns out to have arrived" with scenarios {
+  with_unsent_write(0, `{"revision":0,"times_ms":[1800,1100],"fault":"delays_writes"}`, () => {
+    expect run_command("rollback net.json site --adopt")
+      == stopped_by_strays("not taking writes: south, taken to be on old or new\n" + docks_at_risk)
+
+    (result, _) = tasks.all(
+      () => run_command("rollback net.json site --adopt"),
+      () => {
+        _ = tasks.sleep(60ms)
+        set_by_hand("south", south_new)
+      },
+    )
+    expect result == stopped_by_strays("changed: south: old -> new\n" + docks_at_risk)
+  })
+}
