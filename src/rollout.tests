@@ -335,18 +335,72 @@ test "whatever is lost, late or killed while adopting, the next run that adopts 
   expect is_at(second)
 }
 
-// What --adopt should leave of the states that a survey found, by the ticket's words and the rule
-// on margins. Every table here is its breaker's own, and setting one moves the revision on.
-fn expected_after_adopting(net: Network, found: [State]) -> List<State> {
+// What --adopt should leave of the states that a survey found, and which breakers it should write,
+// by the tickets' words and the rule on margins. Every table here is its breaker's own, and setting
+// one moves the revision on.
+fn expected_after_adopting(net: Network, found: [State]) -> (List<State>, Set<Text>) {
   var states = copy found
   for at, breaker in net.breakers {
     if found[at].stray is none { continue }
-    if Breakers.silent.has(breaker.id) { return found }
+    if Breakers.silent.has(breaker.id) { return (found, Set()) }
     setting = breaker.settings.find_where(listed => listed.times == Breakers.held[at])
     states[at] = State { confirmed: setting else panic("the crew only sets listed tables") }
   }
 
-  if is_safe_in_any_mix(net, states) { states } else { found }
+  without_writes = states.map(state => State { confirmed: state.confirmed })
+  if not is_safe_in_any_mix(net, without_writes) { return (found, Set()) }
+
+  var refused = copy found, written = Set<Text>()
+  for at, breaker in net.breakers {
+    var with_this_write = copy without_writes
+    with_this_write[at] = states[at]
+    if is_safe_in_any_mix(net, with_this_write) { continue }
+
+    is_on_confirmed = Breakers.held[at] == net.times(at, found[at].confirmed)
+    if Breakers.silent.has(breaker.id) or not is_on_confirmed { return (found, Set()) }
+    written.add(breaker.id)
+    if not Breakers.slow.has(breaker.id) {
+      states[at] = without_writes[at]
+      refused[at] = without_writes[at]
+    }
+  }
+
+  (if is_safe_in_any_mix(net, states) { states } else { refused }, written)
+}
+
+fn adopt_as_expected() -> Rollout {
+  var rollout = Rollout.survey(journal.load(site(), Breakers.net))
+  (states, written) = expected_after_adopting(Breakers.net, rollout.now.states)
+  (held, earlier_calls) = (copy Breakers.held, Breakers.write.calls.size)
+  rollout.adopt(site())
+  expect rollout.now.states == states and Breakers.held == held
+  expect Set.of(Breakers.write.calls[earlier_calls..].map(call => copy call.args.id)) == written
+  rollout
+}
+
+test "from any state, --adopt settles just the writes in its way, and only if that's enough" {
+  var rng = random.new(each(0..1500))
+  net = random_network(edit rng, 4)
+  set_up(net)
+  var start = samples.random_grid(edit rng, net)
+  for at, breaker in net.breakers {
+    setting = rng.below(breaker.settings.size)
+    if setting != start.states[at].confirmed { _ = start.begin(at, Write { setting, revision: 2 }) }
+  }
+
+  journal.save(site(), start)
+  for at, state in start.states {
+    Breakers.held[at] =
+      net.times(at, if rng.chance(0.8) { state.confirmed } else { state.latest() })
+    if rng.chance(0.1) { Breakers.silent.add(net.breakers[at].id) }
+    if rng.chance(0.1) { Breakers.slow.add(net.breakers[at].id) }
+    if rng.chance(0.3) {
+      Breakers.revisions[at] = 2
+      Breakers.set_by_hand(at, rng.below(net.breakers[at].settings.size))
+    }
+  }
+
+  _ = adopt_as_expected()
 }
 
 test "over many runs, a crew's tables are adopted just when that's safe, and the margins hold" {
@@ -361,11 +415,7 @@ test "over many runs, a crew's tables are adopted just when that's safe, and the
       }
     }
 
-    var rollout = Rollout.survey(journal.load(site(), net))
-    expected = expected_after_adopting(net, rollout.now.states)
-    rollout.adopt(site())
-    expect rollout.now.states == expected
-
+    var rollout = adopt_as_expected()
     (is_stopped, writes) = (rollout.now.has_stray(), Breakers.writes)
     rollout.run(site(), Goal.all[rng.below(2)], 4, (_, _, _) => {
       id = "b{rng.below(6)}"
