@@ -1,10 +1,13 @@
 # Notes
 
 ## Open questions
-- **Does setting a table at the panel always move a breaker's revision on?** It does in all of the
-  ticket's cases, and an earlier run's unconfirmed write can then never arrive. If it hasn't moved,
-  that write could still land on top of the crew's table, and so could one that was sent to cancel
-  it. The journal can't allow for all three tables, so to keep rule 2 we don't adopt that one.
+- **Should `--adopt` settle a write that's in its way at a replaced breaker?** We do, if it reads back
+  its last confirmed table, since nothing else would get past it. But stepping its revision up is
+  what lets the old write arrive, and that write would break a margin with the crew's table. The
+  original had the same risk all along. If the write does arrive, the run stops and reports it.
+- **And if that replacement is on the write's own table?** The original would have had its write
+  confirmed there, but `--adopt` may only write a breaker that reads back its last confirmed table. So
+  it writes nothing, and refuses if either of the two tables clashes with the crew's.
 
 ## What must always hold
 1. At every listed fault current, each breaker is slower than every breaker that it feeds, by at
@@ -76,10 +79,14 @@
 - A table that a breaker wasn't given, even one of its approved ones, stops all writes, including a
   rollback's and the rest of a wave that's under way. That wave's unsent writes count as
   unconfirmed. Writes resume once that breaker reads back a table that the journal expects, or its
-  table is adopted.
+  table is adopted. The only exception is `--adopt` settling the writes in its way.
 - `--adopt` adopts all of the stray tables that a run starts with, or none. It adopts none if they'd
   break a margin, taken together, with any table that another breaker may be holding. That includes
-  an unconfirmed write's, even if its breaker answers.
+  an unconfirmed write's, until that's settled. It only settles the writes that are in its way. If
+  one isn't taken, its breaker is reported as not taking writes, and if one is answered with a stray
+  table, nothing is adopted.
+- A panel may leave the revision unmoved, so a breaker's own unconfirmed write is never settled for
+  the sake of adopting its table.
 - Adopting a table drops that breaker's unconfirmed write, which can no longer arrive.
 - An adoption is saved before it's printed, and stays even if the run stops later. If that save
   fails, the run reports the tables as stray, and stops. After that, or a kill, the journal may have

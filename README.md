@@ -99,6 +99,10 @@ and stops, if a margin is at risk, or if it prints `not adopted: ID: REASON` wit
 | `no answer` | The breaker no longer answers. |
 | `a write could still arrive` | It has an unconfirmed write, and its revision hasn't moved past it. |
 
+If all that's in the way is other breakers' unconfirmed writes, and those breakers read back their
+last confirmed tables, `--adopt` sends them those tables again to settle the writes, and then decides.
+Otherwise a refused adoption writes nothing.
+
 To play the crew, edit the breaker's file in the site's breakers/ folder. Change `times_ms`, add one
 to `revision`, and remove any `delayed_ms`, since the simulator takes that to be aimed at whichever
 revision the file has.

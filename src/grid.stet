@@ -138,6 +138,22 @@ spec fn suits_neighbors(grid: Grid, at: Int, state: State) -> Bool {
   }
 }
 
+fn Grid.fits(self, at: Size, state: State) -> Bool {
+  require at < @states.size
+  require max(state.confirmed, state.latest()) < @net.breakers[at].settings.size
+  claim result == suits_neighbors(self, at, state)
+
+  if @net.breakers[at].feeder is some(upper) {
+    if not are_coordinated(@net, upper, @states[upper], at, state) { return false }
+  }
+
+  for lower in @net.feeds[at] {
+    if not are_coordinated(@net, at, state, lower, @states[lower]) { return false }
+  }
+
+  true
+}
+
 // Records a write that's about to be sent. Returns false, and changes nothing, if the breaker
 // already has an unconfirmed write, or if this one could break a margin.
 pub fn Grid.begin(edit self, at: Size, write: Write) -> Bool {
@@ -159,14 +175,7 @@ pub fn Grid.begin(edit self, at: Size, write: Write) -> Bool {
 
   if @states[at].unconfirmed is not none { return false }
   next = State { ..@states[at], unconfirmed: write }
-  if @net.breakers[at].feeder is some(upper) {
-    if not are_coordinated(@net, upper, @states[upper], at, next) { return false }
-  }
-
-  for lower in @net.feeds[at] {
-    if not are_coordinated(@net, at, next, lower, @states[lower]) { return false }
-  }
-
+  if not @fits(at, next) { return false }
   @states[at] = next
   true
 }
@@ -286,6 +295,40 @@ pub fn Grid.adopted(self, revisions: [Revision?]) -> Grid? {
   }
 
   Grid.new(@net, states) catch _ { return none }
+}
+
+// Lists the breakers whose unconfirmed writes keep the stray tables from being adopted, if those
+// could be adopted with every other breaker on its confirmed table.
+pub fn Grid.writes_in_the_way(self, revisions: [Revision?]) -> List<Size> {
+  require revisions.size == @states.size
+  claim every index, at in result {
+    at < @states.size
+      and @states[at].stray is none
+      and every other in 0..index { result[other] < at }
+  }
+
+  claim result.is_empty() or every at, breaker in @net.breakers {
+    @states[at].stray is none or is_adoptable(breaker, @states[at], revisions[at])
+  }
+
+  settled = @states.map(state => {
+    if state.stray is none { State { confirmed: state.confirmed } } else { copy state }
+  })
+
+  without_writes = Grid.new(@net, settled) catch _ { panic("fewer tables can't break a margin") }
+  adopted = without_writes.adopted(revisions) else return []
+  var in_the_way = List<Size>()
+  for at, state in @states {
+    invariant every index, earlier in in_the_way {
+      earlier < at
+        and @states[earlier].stray is none
+        and every other in 0..index { in_the_way[other] < earlier }
+    }
+
+    if state.stray is none and not adopted.fits(at, state) { in_the_way.push(at) }
+  }
+
+  in_the_way
 }
 
 // `upper` is on the way from the source to `lower`, however far back.

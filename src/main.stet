@@ -234,11 +234,10 @@ fn carry_out(goal: Goal, net: Network, site: io.Folder, options: Moving) -> u8 {
   }
 
   claim Rollout.run.calls.size <= 1
-  claim never uses Breakers.write except [Rollout.run]
+  claim never uses Breakers.write except [Rollout.run, Rollout.adopt]
   claim never uses journal.save except [Rollout.run, Rollout.adopt]
 
-  // Tables are only adopted if that was asked for, and before there's a write of this run's to
-  // forget.
+  // Tables are only adopted if that was asked for, and before the run has begun a write of its own.
   claim before Rollout.adopt(_, _) { options.adopt and Rollout.run never called }
 
   // Without --adopt, nothing is written if the journal or the survey has a stray table that hasn't
@@ -255,6 +254,9 @@ fn carry_out(goal: Goal, net: Network, site: io.Folder, options: Moving) -> u8 {
       and evidence.strays_are_read_again(loaded)
       and evidence.survey_found_own_tables(loaded.net)
   }
+
+  // Nothing is sent once a write, even one for an adoption, has been answered with a stray table.
+  claim before Rollout.send(_, _, _, _) { evidence.no_write_found_a_stray() }
 
   // A table is only reported as adopted once its breaker has read it back in this run, and the
   // journal has been saved with every stray table adopted.

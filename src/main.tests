@@ -1657,3 +1657,12 @@ test "it stops if the write can't be settled, or turns out to have arrived" with
     expect result == stopped_by_strays("changed: south: old -> new\n" + docks_at_risk)
   })
 }
+
+test "after a kill, a power cut or a bad disk while settling that write, --adopt can be run again"
+    with scenarios {
+  with_unsent_write(each(0, 2), replacement_on_old, () => {
+    _ = simulate(() => run_command("rollback net.json site --adopt"))
+    expect held_by("south") == south_old and held_by("docks") == [1500, 800]
+    expect run_command("apply net.json site --adopt").exit_code == 0
+  })
+}

@@ -19,12 +19,14 @@ pub fn write_line(net: Network, wave_number: Int, step: Step, is_confirmed: Bool
   if is_confirmed { line } else { "{line} (not confirmed)" }
 }
 
-// Has a line for each breaker whose confirmed table isn't the one that it had when it was surveyed.
+// Has a line for each breaker that's now confirmed on the stray table that it was surveyed with.
 pub fn adoptions(surveyed: Grid, adopted: Grid) -> List<Text> {
   var lines = List<Text>()
   for at, breaker in adopted.net.breakers {
     (from, to) = (surveyed.states[at].confirmed, adopted.states[at].confirmed)
-    if from != to { lines.push(adoption_line(breaker, from, to)) }
+    if surveyed.states[at].stray is not none and from != to {
+      lines.push(adoption_line(breaker, from, to))
+    }
   }
 
   lines

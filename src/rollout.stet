@@ -115,24 +115,62 @@ spec fn Rollout.has_read_stray(self, at: Int) -> Bool {
 }
 
 // Takes each breaker that the survey found on a stray table to be on it, and saves that for later
-// runs. Changes nothing if any one can't be adopted, or if it fails to save the journal.
+// runs. If other breakers' unconfirmed writes are all that's in the way, it settles those first.
+// Adopts nothing if any one can't be adopted, or if it fails to save the journal.
 pub fn Rollout.adopt(edit self, site: io.Folder) {
-  claim if fails or @now.has_stray() { @now == old @now }
-  claim @contacts == old @contacts and @now.net == (old @now).net
-  claim @now.has_stray() or every at, breaker in @now.net.breakers {
+  claim if fails or @now.has_stray() { follows(old @now, @now) }
+  claim @now.net == (old @now).net
+  claim @now.has_stray() or no_write_found_a_stray()
+  claim every at, breaker in @now.net.breakers {
     if (old @now).states[at].stray is some(times) {
-      @contacts[at] is :ready(_) and is_own(breaker, times)
+      if fails or @now.has_stray() {
+        @now.states[at] == (old @now).states[at]
+      } else {
+        (old @contacts)[at] is :ready(_) and is_own(breaker, times)
+      }
     }
   }
 
   if not @now.has_stray() { return }
-  adopted = @now.adopted(@contacts.map(contact => contact.revision())) else {
-    @is_adoption_refused = true
-    return
+  has_new_stray = @settle_writes_in_the_way(site)
+  adopted = if has_new_stray { none } else { @now.adopted(@revisions()) }
+  @is_adoption_refused = adopted is none
+  if adopted is some(now) {
+    journal.save(site, now)
+    @now = now
+  }
+}
+
+// Returns true if one of those breakers reads back a stray table, which is too late to be adopted.
+fn Rollout.settle_writes_in_the_way(edit self, site: io.Folder) -> Bool {
+  claim follows(old @now, @now)
+  claim @contacts.size == old @contacts.size
+  claim every at in 0..@now.states.size {
+    if (old @now).states[at].stray is not none {
+      @now.states[at] == (old @now).states[at] and @contacts.get(at) == (old @contacts).get(at)
+    }
   }
 
-  journal.save(site, adopted)
-  @now = adopted
+  claim if succeeds and not result {
+    no_write_found_a_stray()
+      and every at, state in @now.states { state.stray == (old @now).states[at].stray }
+  }
+
+  in_the_way = @now.writes_in_the_way(@revisions())
+  if in_the_way.is_empty() or not in_the_way.all(at => @shows_confirmed(at)) { return false }
+  @cancel(site, in_the_way)
+  @has_stray_at(in_the_way)
+}
+
+fn Rollout.revisions(self) -> List<Revision?> { @contacts.map(contact => contact.revision()) }
+
+fn Rollout.shows_confirmed(self, at: Size) -> Bool {
+  @contacts[at] is :ready(reading)
+    and reading.times == @now.net.times(at, @now.states[at].confirmed)
+}
+
+fn Rollout.has_stray_at(self, positions: [Size]) -> Bool {
+  positions.any(at => @now.states[at].stray is not none)
 }
 
 // The setting that a run carries on from. It's the last confirmed one, unless the breaker has been
@@ -235,8 +273,6 @@ fn Rollout.read_again(edit self) {
   }
 }
 
-// An earlier run's write may still be on its way. Sending the table that its breaker was found on
-// to the same revision settles that: whichever arrives first is taken, and the other never can be.
 fn Rollout.cancel_unconfirmed_writes(edit self, site: io.Folder) {
   claim follows(old @now, @now)
 
@@ -247,16 +283,25 @@ fn Rollout.cancel_unconfirmed_writes(edit self, site: io.Folder) {
     if state.unconfirmed is not none and @contacts[at] is :ready(_) { in_doubt.push(at) }
   }
 
-  if in_doubt.is_empty() or @now.has_stray() { return }
+  if not in_doubt.is_empty() and not @now.has_stray() { @cancel(site, in_doubt) }
+}
+
+// An earlier run's write may still be on its way. Sending the table that its breaker was found on
+// to the same revision settles that: whichever arrives first is taken, and the other never can be.
+fn Rollout.cancel(edit self, site: io.Folder, in_doubt: [Size]) {
+  proved require are_distinct(in_doubt)
+  claim follows(old @now, @now) and @leaves_alone(old self, in_doubt)
+
   @settle(site, in_doubt, :cancel)
   @give_up_on(in_doubt.filter(at => @now.states[at].unconfirmed is not none))
 }
 
-// These breakers didn't take their writes. After a stray table, those may never have been sent.
+// These breakers didn't take their writes. If one read back a stray table, those may never have
+// been sent.
 fn Rollout.give_up_on(edit self, failed: [Size]) {
-  claim @now == old @now
+  claim @now == old @now and @leaves_alone(old self, failed)
 
-  if failed.is_empty() or @now.has_stray() { return }
+  if @has_stray_at(failed) { return }
   for at in failed {
     if @contacts[at] is :ready(_) { @contacts[at] = :lost(:ignores_writes) }
   }
@@ -294,15 +339,19 @@ fn Rollout.write_wave(edit self, site: io.Folder, wave: Wave) {
 // Sends these breakers' unconfirmed writes, and takes in what they read back.
 fn Rollout.settle(edit self, site: io.Folder, targets: [Size], intent: Intent) {
   proved require are_distinct(targets)
-  claim if succeeds { @now.has_stray() or no_write_found_a_stray() }
-  claim follows(old @now, @now)
+  claim if succeeds {
+    no_write_found_a_stray()
+      or any at in targets { at < @now.states.size and @now.states[at].stray is not none }
+  }
+
+  claim follows(old @now, @now) and @leaves_alone(old self, targets)
   claim every Breakers.write(id, revision, times) returned _ {
     allows_for(old @now, id, revision, times)
   }
 
   answers = @send(site, targets, intent)
   for index, answer in answers {
-    invariant follows(old @now, @now)
+    invariant follows(old @now, @now) and @leaves_alone(old self, targets)
     invariant every later in index..targets.size {
       if targets[later] < @now.states.size {
         @now.states[targets[later]] == (old @now).states[targets[later]]
@@ -326,6 +375,15 @@ fn Rollout.hear(edit self, at: Size, answer: Reading?) {
       @contacts[at] = :ready(reading)
     }
     none => @contacts[at] = :lost(:unreachable)
+  }
+}
+
+// Nothing has changed for any breaker but these.
+spec fn Rollout.leaves_alone(self, earlier: Rollout, targets: [Size]) -> Bool {
+  @contacts.size == earlier.contacts.size and every at in 0..@now.states.size {
+    targets.has(at)
+      or (@now.states.get(at) == earlier.now.states.get(at)
+        and @contacts.get(at) == earlier.contacts.get(at))
   }
 }
 

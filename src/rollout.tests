@@ -19,7 +19,7 @@ shared type Field {
   garbles: Bool = false,
   silent: Set<Text> = Set(),
 
-  // A crew is setting tables during a run, so the run can't be held to the margins.
+  // A crew is setting tables that a run can't see, so the run can't be held to the margins.
   is_tampered_with: Bool = false,
 
   // Writes to these breakers are kept in `delayed`, for the test to deliver.
@@ -400,6 +400,8 @@ test "from any state, --adopt settles just the writes in its way, and only if th
     }
   }
 
+  // The crew may have broken a margin at a breaker that can't be read. No table may change, though.
+  Breakers.is_tampered_with = not keeps_margins(net, Breakers.held)
   _ = adopt_as_expected()
 }
 
@@ -543,4 +545,17 @@ test "whatever is lost, late or killed, a replacement keeps the margins, and the
   _ = run_toward(goal)
   deliver_delayed()
   expect is_at(goal)
+}
+
+test "a table that turns up while --adopt settles a write isn't adopted" {
+  set_up(example())
+  var start = Grid.new(example(), [0, 2, 1, 0, 0, 0, 0].map(at => State { confirmed: Size(at) }))
+  expect start.begin(north, Write { setting: 1, revision: 1 })
+  Breakers.set_by_hand(north, 2)
+
+  // Mill is back on old. North then goes back too, which would be safe to adopt.
+  var rollout = Rollout.survey(start)
+  Breakers.set_by_hand(north, 0)
+  rollout.adopt(site())
+  expect rollout.now.has_stray() and Breakers.write.calls.size == 1
 }
