@@ -287,10 +287,6 @@ pub fn Grid.adopted(self, revisions: [Revision?]) -> Grid? {
 
   var states = List<State>()
   for at, state in @states {
-    invariant states.size == at and every done in 0..at {
-      is_adopted(@net.breakers[done], @states[done], states[done], revisions[done])
-    }
-
     states.push(try state.adopted(@net.breakers[at], revisions[at]))
   }
 

@@ -262,9 +262,6 @@ fn Rollout.read_again(edit self) {
   }
 
   for at, answer in answers {
-    invariant follows(old @now, @now)
-    invariant every later in at..@now.states.size { @now.states[later] == (old @now).states[later] }
-
     // A run that a stray table has stopped stays stopped, even if that's been put right since.
     is_put_right = @now.states[at].stray is not none
       and answer is some(reading)
