@@ -169,18 +169,20 @@ are in src/main.stet and src/rollout.stet, and src/evidence.stet defines their t
 - The safety check only refuses a write if it could break a margin, or if its breaker already has an
   unconfirmed one.
 - A breaker is only sent one of its listed tables, and only once the journal has been saved to allow
-  for it. Each save goes, durably, to the journal that the run loaded, at the site that it locked.
-- The journal keeps each unconfirmed write until that breaker has read back a later revision.
+  for it. Each save goes, durably, to the journal that the run loaded, in the folder that it
+  locked. A command only opens a site's folder once.
+- The journal keeps each unconfirmed write until that breaker has read back a later revision, even
+  if it has been replaced.
 - However the network file has been edited, a saved journal is either refused, or read back with the
   same tables, unconfirmed writes and stray tables.
 - `setup` doesn't reset a site that has a journal. At any other, it saves nothing until it has read
   each .json file in breakers/, and found that none is damaged, has taken a write or is holding one
   back.
-- Without `--adopt`, no wave starts if the run begins by reading a stray table, or if the journal has
-  one that hasn't been put right.
-- With it, no wave starts unless each breaker that began with a stray table has read back one of its
-  own tables in this run.
-- Either way, no further wave starts once a breaker has read back a stray table after a write.
+- Without `--adopt`, nothing is written if the run begins by reading a stray table, or if the journal
+  has one that hasn't been put right.
+- With it, nothing is written unless each breaker that began with a stray table has read back one of
+  its own tables in this run.
+- Either way, no further wave starts once a breaker has answered a write with a stray table.
 - A table is only reported as adopted if its breaker has read it back in this run, and the journal
   has been saved with the breaker on it and no stray table left.
 - A write is only reported as confirmed, and a breaker as changed, if the breaker has read that table
@@ -206,6 +208,11 @@ are in src/main.stet and src/rollout.stet, and src/evidence.stet defines their t
   breakers take writes, holding the lock for the whole run, and going by a breaker's latest reading.
   The tests lose and delay calls, kill runs, cut the power and start two runs at once, and look at
   the tables that the breakers really hold.
+- That a command stays at its site, and leaves the other alone, when a link is repointed or the folder
+  is renamed. That's tried at each of its file operations.
+- That a run reads the breakers again after its last write, and acts on what they show.
+- That a run carries on from a replacement's table, and keeps to the 100 resends. The tests let the
+  old write arrive at the replacement, and look at the real margins.
 - That a stray table stops the rest of its own wave. It's proved that each write first checks for a
   signal to stop, but not that the signal reaches it.
 - That a stray table is saved in the journal, and stops later runs until it's put right or adopted.
@@ -219,18 +226,21 @@ are in src/main.stet and src/rollout.stet, and src/evidence.stet defines their t
 - That the copy adds just the proposed tables, that a site accepts it, and that it's whole or missing
   after a kill, a power cut or a disk error. Also that a bad network or a failed copy is an error.
 - Which pairs `propose` lists as crossing, which tables it compares for each, and the wording.
-- That `--adopt` does adopt unless one of the four reasons above applies, and otherwise makes no
-  difference to the run. Also that an adoption isn't counted as a change, and is whole after a kill
-  or a power cut.
-- That the report lists every adoption, change, stray table and lost breaker, and words them
-  rightly.
+- That `--adopt` does adopt unless a margin is at risk or one of the three reasons applies, and that
+  it settles just the writes in its way, with the tables that those breakers already have. Also that
+  an adoption isn't counted as a change, and is whole after a kill or a power cut.
+- That the report lists every adoption, change, stray table, lost breaker, margin at risk and reason
+  not to adopt, and words them rightly.
 - That every breaker's file is among those that `setup` checks, and that a setup can be run again
   after a kill, a power cut or a disk error.
 - The command line, including which goal each command heads for, and the retries and time limits.
 
 **Assumed**
-- A breaker's revision counts the writes that it has taken, and never goes back. It only takes a write
-  that's aimed at its present revision.
-- Nobody else changes a breaker during a run, or while it's unreachable. If a crew sets a table and
-  the link stays down, a run can break a margin and still exit with 0, even with `--adopt`.
+- A breaker's revision counts the writes that it has taken, and only goes back if it's replaced. It
+  only takes a write that's aimed at its present revision. A write that was already settled doesn't
+  turn up at a later replacement.
+- Nobody else changes a breaker after its last reading, or while it's unreachable. If a crew sets a
+  table and the link stays down, a run can break a margin and still exit with 0, even with `--adopt`.
+- A table that's set during a run is only seen when its breaker is next read. Until then the run's
+  writes don't allow for it, so they can break a margin, which the run then reports.
 - Nobody else changes the journal.

@@ -2,6 +2,7 @@ import random
 import sim
 import system { FakeDisk }
 import ./grid { State }
+import ./holdups
 import ./network { Millis, Network }
 import ./network_file { Entry }
 import ./samples {
@@ -456,6 +457,11 @@ test "whatever a crew does before the last wave ends, the run knows of it or has
   })
 
   expect journal.load(site(), net).states == rollout.now.states
+  if not rollout.now.has_stray() {
+    // A breaker that's only lost at the last reading leaves no change without a cause.
+    _ = holdups.explain(rollout.now, :retune, rollout.frozen(), 4)
+  }
+
   for at, state in rollout.now.states {
     if rollout.frozen().has(at) { continue }
     expect not Breakers.silent.has(net.breakers[at].id)
