@@ -70,7 +70,8 @@
   run found, and adopting it confirms no write.
 - The reading after a run's last write leaves out breakers that are unreachable or not taking
   writes. A run that writes nothing reads each breaker just once. One that has stopped on a stray
-  table stays stopped, even if that reading finds it put right.
+  table stays stopped, even if that reading finds it put right. One that can't save the journal
+  before a write stops without that reading.
 - A run first settles an earlier run's unconfirmed write, by writing the last confirmed table again.
   A replaced breaker gets the table that it read back, and counts as found on that.
 - A breaker that's replaced during a run is caught up in the same way, once a write to it shows that
