@@ -13,8 +13,17 @@ import ./network { Breaker, Millis }
 import ./network_file { Entry, NetworkFile }
 import ./samples { example, example_json, keeps_margins, random_file, times_of }
 
-fn with_example(scene: fn()) {
-  scenarios.run(main, autostart: false, files: [("net.json", example_json)], scene)
+// Runs a scene on a machine that has this network in net.json.
+fn with_network(source: [u8], scene: fn()) {
+  scenarios.run(main, autostart: false, files: [("net.json", source)], scene)
+}
+
+// The machine also has a site for the network, which has just been set up in the folder `site`.
+fn with_site(source: [u8], scene: fn()) {
+  with_network(source, () => {
+    expect run_command("setup net.json site") == CommandResult {}
+    scene()
+  })
 }
 
 fn refused(message: Str) -> CommandResult {
@@ -22,7 +31,7 @@ fn refused(message: Str) -> CommandResult {
 }
 
 test "a missing or invalid network is refused" with scenarios {
-  with_example(() => {
+  with_network(example_json, () => {
     expect run_command("plan x") == refused(`"x": no such file or folder`)
     write_file("x", example_json.replace(`"mill"`, `"docks"`))
     expect run_command("plan x") == refused("x: docks is listed twice")
@@ -30,7 +39,7 @@ test "a missing or invalid network is refused" with scenarios {
 }
 
 test "each command that reads a network refuses another word in may_propose" with scenarios {
-  with_site(() => {
+  with_site(example_json, () => {
     write_file(
       "x",
       example_json.replace(`"mill",`, `"mill", "may_propose": ["faster", "quicker"],`),
@@ -53,14 +62,13 @@ const example_waves = """
   """
 
 test "plan prints the waves" with scenarios {
-  with_example(() => {
+  with_network(example_json, () => {
     expect run_command("plan net.json") == CommandResult { stdout: example_waves }
   })
 }
 
 test "plan names the tables that cross with no way past" with scenarios {
-  with_example(() => {
-    write_file("net.json", example_json.replace("[1400, 700, 500]", "[1400, 700, 499]"))
+  with_network(example_json.replace("[1400, 700, 500]", "[1400, 700, 499]"), () => {
     result = run_command("plan net.json")
     expect result.exit_code == 1
     expect result.stdout.ends_with("""
@@ -73,15 +81,8 @@ test "plan names the tables that cross with no way past" with scenarios {
   })
 }
 
-fn with_site(scene: fn()) {
-  with_example(() => {
-    expect run_command("setup net.json site") == CommandResult {}
-    scene()
-  })
-}
-
 test "a site is set up once, and its breakers can be given faults" with scenarios {
-  with_site(() => {
+  with_site(example_json, () => {
     expect run_command("setup net.json site") == refused("site is already set up")
     expect run_command("fault site mill dies-after-write") == CommandResult {}
     expect run_command("fault site dam healthy") == refused("there's no simulated breaker dam")
@@ -90,10 +91,8 @@ test "a site is set up once, and its breakers can be given faults" with scenario
 }
 
 test "a breaker can have a long name in another alphabet" with scenarios {
-  with_example(() => {
-    id = "Подстанция Северная, ячейка 12, выключатель ввода"
-    write_file("net.json", example_json.replace("school", id))
-    expect run_command("setup net.json site") == CommandResult {}
+  id = "Подстанция Северная, ячейка 12, выключатель ввода"
+  with_site(example_json.replace("school", id), () => {
     expect run_command("apply net.json site").stdout.contains("changed: {id}: old -> new\n")
   })
 }
@@ -113,7 +112,7 @@ fn is_at(goal: Goal) -> Bool {
 fn give_fault(id: Str, fault: Str) { expect run_command("fault site {id} {fault}").exit_code == 0 }
 
 test "apply follows the plan, and rollback undoes it" with scenarios {
-  with_site(() => {
+  with_site(example_json, () => {
     expect run_command("apply net.json site") == CommandResult {
       stdout: example_waves + """
         changed: intake: old -> new
@@ -135,7 +134,7 @@ test "apply follows the plan, and rollback undoes it" with scenarios {
 }
 
 test "each remaining change names the breaker that holds it up" with scenarios {
-  with_site(() => {
+  with_site(example_json, () => {
     give_fault("docks", "unreachable")
     give_fault("mill", "dies-after-write")
     expect run_command("apply net.json site") == CommandResult {
@@ -177,22 +176,14 @@ test "each remaining change names the breaker that holds it up" with scenarios {
   })
 }
 
-// Sets up `top`, which feeds `middle`, which feeds `far`. Each has its tables as JSON fields.
-fn with_line_of_three(top: Str, middle: Str, far: Str, scene: fn()) {
-  source = `{"margin_ms":100,"fault_currents_amps":[1000,4000],"breakers":[`
-    + `{"id":"top",`
-    + top
-    + `},`
-    + `{"id":"middle","fed_by":"top",`
-    + middle
-    + `},`
-    + `{"id":"far","fed_by":"middle",`
-    + far
-    + `}]}`
-  scenarios.run(main, autostart: false, files: [("net.json", source.bytes)], () => {
-    expect run_command("setup net.json site") == CommandResult {}
-    scene()
-  })
+// `top` feeds `middle`, which feeds `far`. Each has its tables as JSON fields.
+fn line_of_three(top: Str, middle: Str, far: Str) -> Text {
+  """
+    \{"margin_ms": 100, "fault_currents_amps": [1000, 4000], "breakers": [
+      \{"id": "top", {top}},
+      \{"id": "middle", "fed_by": "top", {middle}},
+      \{"id": "far", "fed_by": "middle", {far}}]}
+    """
 }
 
 fn expect_holdups_without_top_and_far(command: Str, on: Str, middle: Str, far: Str) {
@@ -220,7 +211,7 @@ test "a feeder is only named if every temporary table needs it" with scenarios {
   )
   top = `"old_ms":[400,400],"new_ms":[500,500]`
   middle = `"old_ms":[300,200],"new_ms":[200,300],"temporary_ms":` + temporary
-  with_line_of_three(top, middle, `"old_ms":[200,100],"new_ms":[100,200]`, () => {
+  with_site(line_of_three(top, middle, `"old_ms":[200,100],"new_ms":[100,200]`), () => {
     expect_holdups_without_top_and_far("apply", "old", middle: names, far: names)
 
     give_fault("far", "healthy")
@@ -233,7 +224,7 @@ test "a rollback names only the breakers that it needs" with scenarios {
   top = `"old_ms":[500,500],"new_ms":[400,400]`
   middle = `"old_ms":[200,300],"new_ms":[300,200],`
     + `"temporary_ms":{"slower":[400,400],"slow":[300,300]}`
-  with_line_of_three(top, middle, `"old_ms":[100,200],"new_ms":[200,100]`, () => {
+  with_site(line_of_three(top, middle, `"old_ms":[100,200],"new_ms":[200,100]`), () => {
     expect run_command("apply net.json site").exit_code == 0
     expect_holdups_without_top_and_far("rollback", "new", middle: "far", far: "far")
   })
@@ -244,13 +235,13 @@ test "a breaker below is only named if every temporary table needs it" with scen
   top = `"old_ms":[400,300],"new_ms":[300,400]`
   middle = `"old_ms":[300,200],"new_ms":[200,300],`
     + `"temporary_ms":{"faster":[150,150],"fast":[200,200]}`
-  with_line_of_three(top, middle, `"old_ms":[100,100],"new_ms":[50,50]`, () => {
+  with_site(line_of_three(top, middle, `"old_ms":[100,100],"new_ms":[50,50]`), () => {
     expect_holdups_without_top_and_far("apply", "old", middle: "top", far: "far")
   })
 }
 
 test "a write that arrives after its run has ended is picked up by the next" with scenarios {
-  with_site(() => {
+  with_site(example_json, () => {
     give_fault("docks", "delays-writes")
     for _ in 0..2 {
       stalled = run_command("apply net.json site")
@@ -266,7 +257,7 @@ test "a write that arrives after its run has ended is picked up by the next" wit
 }
 
 test "giving a breaker delays-writes again doesn't deliver its write" with scenarios {
-  with_site(() => {
+  with_site(example_json, () => {
     give_fault("docks", "delays-writes")
     expect run_command("apply net.json site").exit_code == 1
     before = held()
@@ -276,7 +267,7 @@ test "giving a breaker delays-writes again doesn't deliver its write" with scena
 }
 
 test "a rollback reports undoing a write that had arrived without being confirmed" with scenarios {
-  with_site(() => {
+  with_site(example_json, () => {
     give_fault("school", "dies-after-write")
     expect run_command("apply net.json site").exit_code == 1
     expect run_command("rollback net.json site").exit_code == 1
@@ -299,7 +290,7 @@ fn held_names() -> List<Text> {
 
 test "over many runs and faults, a report has every change that the breakers show" with scenarios {
   var rng = random.new(each(0..40))
-  with_site(() => {
+  with_site(example_json, () => {
     var reported = held_names()
     for _ in 0..5 {
       for breaker in example().breakers {
@@ -327,7 +318,7 @@ test "over many runs and faults, a report has every change that the breakers sho
 }
 
 test "nothing is written while a breaker has a table that it wasn't given" with scenarios {
-  with_site(() => {
+  with_site(example_json, () => {
     write_file("site/breakers/clinic.json", `{"revision":1,"times_ms":[1,2,3]}`)
     before = held()
     expect run_command("apply net.json site") == CommandResult {
@@ -341,7 +332,7 @@ test "nothing is written while a breaker has a table that it wasn't given" with 
 }
 
 test "an approved table is stray too, if the breaker wasn't given it" with scenarios {
-  with_site(() => {
+  with_site(example_json, () => {
     write_file("site/breakers/school.json", `{"revision":1,"times_ms":[500,250,60]}`)
     before = held()
     result = run_command("{each("apply", "rollback")} net.json site")
@@ -351,7 +342,7 @@ test "an approved table is stray too, if the breaker wasn't given it" with scena
 }
 
 test "nothing is written if the journal can't be saved" with scenarios {
-  with_site(() => {
+  with_site(example_json, () => {
     scenarios.main_host().edit_disk(disk => disk.free_bytes = 0)
     result = run_command("apply net.json site")
     expect result.exit_code == 3 and result.stdout == "" and is_at(:rollback)
@@ -360,7 +351,7 @@ test "nothing is written if the journal can't be saved" with scenarios {
 }
 
 test "a stray table is reported even if the journal can't be saved" with scenarios {
-  with_site(() => {
+  with_site(example_json, () => {
     write_file("site/breakers/clinic.json", `{"revision":1,"times_ms":[9000,9000,9000]}`)
     scenarios.main_host().edit_disk(disk => disk.free_bytes = 0)
     result = run_command("apply net.json site")
@@ -375,7 +366,7 @@ test "a stray table is reported even if the journal can't be saved" with scenari
 
 test "wherever the disk fails, a run that has started names each breaker in trouble"
     with scenarios {
-  with_site(() => {
+  with_site(example_json, () => {
     give_fault("docks", "unreachable")
     is_stray = each(true, false)
     if is_stray {
@@ -394,7 +385,7 @@ test "wherever the disk fails, a run that has started names each breaker in trou
 }
 
 test "an unreachable breaker that's at its goal is reported, and holds up nothing" with scenarios {
-  with_site(() => {
+  with_site(example_json, () => {
     is_damaged = each(true, false)
     if is_damaged {
       write_file("site/breakers/clinic.json", "")
@@ -412,7 +403,7 @@ test "an unreachable breaker that's at its goal is reported, and holds up nothin
 }
 
 test "a temporary table can be approved between runs" with scenarios {
-  with_site(() => {
+  with_site(example_json, () => {
     write_file("draft.json", example_json.replace("[1400, 700, 500]", "[1400, 700, 499]"))
     expect run_command("apply draft.json site").stdout.ends_with("4 changed, 2 remaining\n")
     expect run_command("apply net.json site").stdout.ends_with("2 changed, 0 remaining\n")
@@ -449,7 +440,7 @@ const search_further =
   "Run propose to find temporary tables that would get past, or search further with --lookahead.\n"
 
 test "plan searches four writes deep, unless --lookahead says otherwise" with scenarios {
-  with_example(() => {
+  with_network(example_json, () => {
     (writes, option, is_enough) = each(
       (4, "", true),
       (5, "", false),
@@ -466,7 +457,7 @@ test "plan searches four writes deep, unless --lookahead says otherwise" with sc
 }
 
 test "apply, rollback and their reports all follow --lookahead" with scenarios {
-  with_example(() => {
+  with_network(example_json, () => {
     write_file("deep.json", needing_writes(5))
     expect run_command("setup deep.json site") == CommandResult {}
     for command in ["apply", "rollback"] {
@@ -486,7 +477,7 @@ test "apply, rollback and their reports all follow --lookahead" with scenarios {
 }
 
 test "a long lookahead ends at once when no order could do more" with scenarios {
-  with_site(() => {
+  with_site(example_json, () => {
     write_file("draft.json", example_json.replace("[1400, 700, 500]", "[1400, 700, 499]"))
     expect run_command("plan draft.json --lookahead 30") == run_command("plan draft.json")
 
@@ -501,7 +492,7 @@ test "a long lookahead ends at once when no order could do more" with scenarios 
 }
 
 test "a lookahead that isn't a whole number from 1 up is refused" with scenarios {
-  with_site(() => {
+  with_site(example_json, () => {
     command =
       each("plan net.json", "propose net.json", "apply net.json site", "rollback net.json site")
     result = run_command("{command} --lookahead {each("0", "-1", "1.5", "deep", "")}")
@@ -511,7 +502,7 @@ test "a lookahead that isn't a whole number from 1 up is refused" with scenarios
 }
 
 test "a site without a journal is refused" with scenarios {
-  with_site(() => {
+  with_site(example_json, () => {
     expect run_command("apply net.json .").exit_code == 2
     write_file("site/journal.json", "")
     expect run_command("apply net.json site").exit_code == 2 and is_at(:rollback)
@@ -519,7 +510,7 @@ test "a site without a journal is refused" with scenarios {
 }
 
 test "setup doesn't reset a retuned site that has lost its journal" with scenarios {
-  with_site(() => {
+  with_site(example_json, () => {
     expect run_command("apply net.json site").exit_code == 0
     remove_file("site/journal.json")
     expect run_command("setup net.json site") == refused(
@@ -540,22 +531,18 @@ fn all_files() -> Map<Text, List<u8>> {
 
 // None of these breakers feeds another.
 fn flat_network(ids: [Text], old_ms: Millis, new_ms: Millis) -> Text {
-  breakers = ids.map(id => Entry { id, old_ms: [old_ms], new_ms: [new_ms] })
-  json.encode(NetworkFile { margin_ms: 1, fault_currents_amps: [1000], breakers })
+  json.encode(samples.file_of(ids.map(id => Entry { id, old_ms: [old_ms], new_ms: [new_ms] })))
 }
 
 test "without a journal, setup leaves a site as it is if any breaker has been used" with scenarios {
   // Their files have a plain name, a hidden one, one like an unfinished save's, and a hashed one.
   ids: List<Text> = ["a", ".b", ".a.json.0123456789abcdef.saving~", "я".repeat(99)]
   used = each(0..4)
-  with_example(() => {
-    entries = List.filled_by(ids.size, at => {
-      Entry { id: ids[at], old_ms: [5], new_ms: [if at == used { 6 } else { 5 }] }
-    })
+  entries = List.filled_by(ids.size, at => {
+    Entry { id: ids[at], old_ms: [5], new_ms: [if at == used { 6 } else { 5 }] }
+  })
 
-    file = NetworkFile { margin_ms: 1, fault_currents_amps: [1000], breakers: entries }
-    write_file("net.json", json.encode(file))
-    expect run_command("setup net.json site") == CommandResult {}
+  with_site(json.encode(samples.file_of(entries)), () => {
     give_fault(ids[used], each("healthy", "dies-after-write", "delays-writes"))
     _ = run_command("apply net.json site")
     if each(true, false) { _ = run_command("rollback net.json site") }
@@ -575,7 +562,7 @@ fn expect_setup_to_be_refused() {
 }
 
 test "nor does it replace a breaker that's damaged or can't be read" with scenarios {
-  with_site(() => {
+  with_site(example_json, () => {
     remove_file("site/journal.json")
     path = "site/breakers/{each("school", "unlisted")}.json"
     match each<Text?>("", `{"revision":0}`, `{"revision":-1,"times_ms":[1]}`, "[]", none) {
@@ -591,7 +578,7 @@ test "nor does it replace a breaker that's damaged or can't be read" with scenar
 }
 
 test "a site that was never written can be set up again, whatever else is there" with scenarios {
-  with_site(() => {
+  with_site(example_json, () => {
     give_fault("docks", each("unreachable", "dies-after-write", "delays-writes"))
     write_file("site/breakers/school.json", `{"revision":0,"times_ms":[450,450]}`)
     write_file("site/breakers/.mill.json.0123456789abcdef.saving~", `{"revis`)
@@ -603,8 +590,7 @@ test "a site that was never written can be set up again, whatever else is there"
 }
 
 test "a setup that's cut short can be run again, with the same network or another" with scenarios {
-  with_example(() => {
-    write_file("net.json", flat_network(["a", "b", "c"], 5, 6))
+  with_network(flat_network(["a", "b", "c"], 5, 6), () => {
     write_file("edited.json", flat_network(["b", "c", "d"], 7, 8))
     first = simulate(() => run_command("setup net.json site"))
 
@@ -620,7 +606,7 @@ test "a setup that's cut short can be run again, with the same network or anothe
 
 test "after a kill, a power cut or a bad disk, the margins hold and either goal can be reached"
     with scenarios {
-  with_site(() => {
+  with_site(example_json, () => {
     result = simulate(() => run_command("apply net.json site"))
     expect keeps_margins(example(), held())
     expect result.exit_code != 0 or is_at(:retune)
@@ -633,7 +619,7 @@ test "after a kill, a power cut or a bad disk, the margins hold and either goal 
 test "a retune and a rollback never overlap" with scenarios {
   // A breaker that's held up past all of its calls' time limits rightly counts as having failed.
   sim.set_max_delay(20ms)
-  with_site(() => {
+  with_site(example_json, () => {
     (forward, back) = simulate(only: [], () => {
       tasks.all(
         () => run_command("apply net.json site"),
@@ -656,7 +642,7 @@ test "a retune and a rollback never overlap" with scenarios {
 }
 
 test "a site is refused while a run has it" with scenarios {
-  with_site(() => {
+  with_site(example_json, () => {
     first = start_command("apply net.json site")
     _ = tasks.sleep(30ms)
     expect run_command("rollback net.json site") == refused("site is in use by another run")
@@ -665,7 +651,7 @@ test "a site is refused while a run has it" with scenarios {
 }
 
 test "a breaker can fail at any moment of a run" with scenarios {
-  with_site(() => {
+  with_site(example_json, () => {
     delay = 20ms * each(0..12)
     (result, _) = tasks.all(
       () => run_command("apply net.json site"),
@@ -700,13 +686,6 @@ const fork_json = """
     \{"id": "school", "fed_by": "north", "old_ms": [600, 80], "new_ms": [500, 60]}]}
   """
 
-fn with_site_of(source: Str, scene: fn()) {
-  with_network(source, () => {
-    expect run_command("setup net.json site") == CommandResult {}
-    scene()
-  })
-}
-
 // A crew mends a breaker's link, and sets a table at its panel.
 fn set_by_hand(id: Str, times: [Millis]) {
   write_file(
@@ -724,7 +703,7 @@ fn stopped_by_strays(stdout: Str) -> CommandResult {
 }
 
 test "apply adopts a table that was set by hand, whether or not it was reported" with scenarios {
-  with_site_of(pair_json, () => {
+  with_site(pair_json, () => {
     set_by_hand("docks", [1200, 600])
     if each(true, false) {
       expect run_command("apply net.json site")
@@ -744,7 +723,7 @@ test "apply adopts a table that was set by hand, whether or not it was reported"
 }
 
 test "a rollback's change starts from the adopted table" with scenarios {
-  with_site_of(pair_json, () => {
+  with_site(pair_json, () => {
     set_by_hand("docks", [1200, 600])
     expect run_command("rollback net.json site --adopt") == CommandResult {
       stdout: """
@@ -759,7 +738,7 @@ test "a rollback's change starts from the adopted table" with scenarios {
 }
 
 test "adoptions are listed from the source, and later runs remember them" with scenarios {
-  with_site_of(fork_json, () => {
+  with_site(fork_json, () => {
     set_by_hand("mill", [800, 300])
     set_by_hand("north", [1000, 500])
     give_fault("school", "unreachable")
@@ -779,7 +758,7 @@ test "adoptions are listed from the source, and later runs remember them" with s
 }
 
 test "an approved temporary table can be adopted" with scenarios {
-  with_site_of(fork_json, () => {
+  with_site(fork_json, () => {
     set_by_hand("north", [1400, 500])
     expect run_command("apply net.json site --adopt") == CommandResult {
       stdout: """
@@ -807,7 +786,7 @@ fn expect_no_adoption(stdout: Str, reasons: Str = "") {
 }
 
 test "if one stray table is none of its breaker's own, no table is adopted" with scenarios {
-  with_site_of(fork_json, () => {
+  with_site(fork_json, () => {
     set_by_hand("north", [1400, 500])
     set_by_hand("school", [550, 70])
     expect_no_adoption(
@@ -822,7 +801,7 @@ test "if one stray table is none of its breaker's own, no table is adopted" with
 }
 
 test "a table that only an earlier run has read isn't adopted" with scenarios {
-  with_site_of(pair_json, () => {
+  with_site(pair_json, () => {
     set_by_hand("docks", [1200, 600])
     expect run_command("apply net.json site").exit_code == 3
     give_fault("docks", "unreachable")
@@ -834,7 +813,7 @@ test "a table that only an earlier run has read isn't adopted" with scenarios {
 }
 
 test "a table that breaks a margin isn't adopted" with scenarios {
-  with_site_of(fork_json, () => {
+  with_site(fork_json, () => {
     set_by_hand("north", [1000, 500])
     expect_no_adoption("""
       stray table: north read back [1000, 500], and should be on old
@@ -845,7 +824,7 @@ test "a table that breaks a margin isn't adopted" with scenarios {
 }
 
 test "nor is one that would break a margin if a neighbor's write hasn't arrived" with scenarios {
-  with_site_of(pair_json, () => {
+  with_site(pair_json, () => {
     give_fault("docks", "dies-after-write")
     expect run_command("apply net.json site").exit_code == 1
     set_by_hand("south", [1500, 900])
@@ -865,7 +844,7 @@ test "nor is one that would break a margin if a neighbor's write hasn't arrived"
 }
 
 test "a breaker in doubt is adopted from its last confirmed table" with scenarios {
-  with_site_of(fork_json, () => {
+  with_site(fork_json, () => {
     give_fault("north", each("dies-after-write", "delays-writes"))
     expect run_command("apply net.json site").stdout.contains("north, on old or temporary slow")
     set_by_hand("north", [1000, 500])
@@ -877,7 +856,7 @@ test "a breaker in doubt is adopted from its last confirmed table" with scenario
 }
 
 test "the table that's adopted is the one that's there now, once it's approved" with scenarios {
-  with_site_of(fork_json, () => {
+  with_site(fork_json, () => {
     set_by_hand("north", [1400, 500])
     expect run_command("rollback net.json site").exit_code == 3
     set_by_hand("north", [1500, 500])
@@ -897,7 +876,7 @@ test "the table that's adopted is the one that's there now, once it's approved" 
 }
 
 test "with nothing to adopt, the option makes no difference" with scenarios {
-  with_site(() => {
+  with_site(example_json, () => {
     expect run_command("setup net.json other") == CommandResult {}
     if each(true, false) {  // A stray table that has been put right isn't adopted.
       set_by_hand("school", [500, 250, 60])
@@ -917,14 +896,14 @@ test "with nothing to adopt, the option makes no difference" with scenarios {
 }
 
 test "only apply and rollback take --adopt" with scenarios {
-  with_example(() => {
+  with_network(example_json, () => {
     result = run_command("{each("plan net.json", "propose net.json", "setup net.json x")} --adopt")
     expect result.exit_code == 2 and result.stdout == "" and result.stderr.contains("--adopt")
   })
 }
 
 test "nothing is adopted if the journal can't be saved" with scenarios {
-  with_site_of(pair_json, () => {
+  with_site(pair_json, () => {
     set_by_hand("docks", [1200, 600])
     scenarios.main_host().edit_disk(disk => disk.free_bytes = 0)
     result = run_command("apply net.json site --adopt")
@@ -935,7 +914,7 @@ test "nothing is adopted if the journal can't be saved" with scenarios {
 
 test "after a kill, a power cut or a bad disk, the tables that were read are all adopted or none"
     with scenarios {
-  with_site_of(fork_json, () => {
+  with_site(fork_json, () => {
     set_by_hand("north", [1400, 500])
     set_by_hand("school", [500, 60])
     first = simulate(() => run_command("apply net.json site --adopt"))
@@ -960,10 +939,6 @@ const crossed_json = """
     \{"id": "school", "fed_by": "north", "old_ms": [600, 300, 80], "new_ms": [500, 250, 60]}]}
   """
 
-fn with_network(source: Str, scene: fn()) {
-  scenarios.run(main, autostart: false, files: [("net.json", source.bytes)], scene)
-}
-
 const crossed_proposal = """
   crossing: north feeds mill: north first is 400 ms short at 1000 A, mill first is 200 ms short at 12000 A
   propose: mill: faster [800, 400, 100]
@@ -972,8 +947,7 @@ const crossed_proposal = """
   """
 
 test "propose gets a retune that's part-way past a crossing, by way of its copy" with scenarios {
-  with_network(crossed_json, () => {
-    expect run_command("setup net.json site") == CommandResult {}
+  with_site(crossed_json, () => {
     expect run_command("apply net.json site").stdout.ends_with("2 changed, 2 remaining\n")
 
     var before = all_files()
@@ -1097,7 +1071,7 @@ test "propose lists what would remain, and no table that wouldn't help" with sce
 }
 
 test "propose refuses a bad network, and writes no copy" with scenarios {
-  with_example(() => {
+  with_network(example_json, () => {
     expect run_command("propose x --out y") == refused(`"x": no such file or folder`)
     write_file("x", example_json.replace(`"mill"`, `"docks"`))
     expect run_command("propose x --out y") == refused("x: docks is listed twice")
@@ -1106,8 +1080,7 @@ test "propose refuses a bad network, and writes no copy" with scenarios {
 }
 
 test "propose refuses a file that exists or can't be written, and prints nothing" with scenarios {
-  with_network(crossed_json, () => {
-    expect run_command("setup net.json site") == CommandResult {}
+  with_site(crossed_json, () => {
     write_file("empty", "")
     out = each("net.json", "empty", "site", "site/journal.json", "nowhere/x.json", "net.json/x")
     before = all_files()
@@ -1118,7 +1091,7 @@ test "propose refuses a file that exists or can't be written, and prints nothing
 }
 
 test "the copy is written even if it adds nothing, or changes remain" with scenarios {
-  with_example(() => {
+  with_network(example_json, () => {
     expect run_command("propose net.json --out same.json")
       == CommandResult { stdout: "0 proposed, 0 remaining\n" }
     expect json.equals(read_file_bytes("same.json") else [], example_json)
@@ -1130,7 +1103,7 @@ test "the copy is written even if it adds nothing, or changes remain" with scena
 }
 
 test "propose searches four writes deep, unless --lookahead says otherwise" with scenarios {
-  with_example(() => {
+  with_network(example_json, () => {
     (writes, option, summary) = each(
       (5, "", "1 proposed, 0 remaining\n"),
       (5, "--lookahead 5", "0 proposed, 0 remaining\n"),
@@ -1174,9 +1147,7 @@ test "a site takes the copy while one breaker is on a temporary table and one is
     .replace("[1200, 600, 350]", "[1200, 600, 650]")
     .replace("[1500, 900, 600]", "[1500, 900, 850]")
     .replace("[2600, 1500, 900]", "[2600, 1500, 1100]")
-  with_example(() => {
-    write_file("net.json", source)
-    expect run_command("setup net.json site") == CommandResult {}
+  with_site(source, () => {
     give_fault("mill", "dies-after-write")
     expect run_command("apply net.json site").stdout.contains("north, on temporary slow")
     expect run_command("propose net.json --out copy.json").stdout.contains("propose: docks: faster")
@@ -1227,7 +1198,7 @@ fn files_in(folder: Str) -> Map<Text, List<u8>> {
 }
 
 test "a run finishes at its own site if the link to it is pointed at another" with scenarios {
-  with_site(() => {
+  with_site(example_json, () => {
     expect run_command("setup net.json other") == CommandResult {}
     untouched = files_in("other")
     point_link("site")
@@ -1305,7 +1276,7 @@ test "wherever its site is replaced, a command ends as it would have, and leaves
 }
 
 test "a table that's set by hand while a slow disk saves its breaker isn't lost" with scenarios {
-  with_site_of(pair_json, () => {
+  with_site(pair_json, () => {
     scenarios.set_disk_fault(:slow(1s))
     _ = tasks.all(
       () => give_fault("docks", "unreachable"),
@@ -1338,7 +1309,7 @@ fn apply_to_pair(option: Str, interfere: concurrent fn()) -> CommandResult {
 }
 
 test "a table that's set by hand after its breaker's write stops the run" with scenarios {
-  with_site_of(pair_json, () => {
+  with_site(pair_json, () => {
     result = apply_to_pair(each("", "--adopt"), () => set_by_hand("docks", [1500, 800]))
     expect result == stopped_by_strays("""
       wave 1: docks -> new
@@ -1356,7 +1327,7 @@ test "a table that's set by hand after its breaker's write stops the run" with s
 }
 
 test "a breaker that stops answering after its write is reported as unreachable" with scenarios {
-  with_site_of(pair_json, () => {
+  with_site(pair_json, () => {
     dead = `{"revision":1,"times_ms":[1200,600],"fault":"unreachable"}`
     result = apply_to_pair("", () => write_file("site/breakers/docks.json", dead))
     expect result.exit_code == 0
@@ -1381,7 +1352,7 @@ fn with_saved_site(source: Str, currents: Str, saved: [(Str, Str, Str)], scene: 
 }
 
 test "a stray table that breaks a margin is reported as that" with scenarios {
-  with_site_of(pair_json, () => {
+  with_site(pair_json, () => {
     set_by_hand("south", [1500, 900])
     for command in ["apply net.json site", "rollback net.json site --adopt"] {
       expect run_command(command) == stopped_by_strays("""
