@@ -8,6 +8,11 @@ import server/scenarios {
   CommandResult, read_file, read_file_bytes, remove_file, run_command, start_command, write_file,
 }
 
+import ./commands/site_files {
+  BreakerFile, JournalEntry, SavedBreaker, SentWrite, all_files, breaker_path, files_in, held_by,
+  read_journal, revision_of, set_by_hand, write_breaker, write_site,
+}
+
 import ./grid { State }
 import ./network { Breaker, Millis }
 import ./network_file { Entry, NetworkFile }
@@ -99,11 +104,6 @@ test "a breaker can have a long name in another alphabet" with scenarios {
 
 // The tables that the simulated breakers really hold.
 fn held() -> List<List<Millis>> { example().breakers.map(breaker => held_by(breaker.id)) }
-
-fn held_by(id: Str) -> List<Millis> {
-  saved = read_file("site/breakers/{id}.json") else panic("a breaker's file is missing")
-  json.parse(saved).at("times_ms").decode<List<Millis>>()
-}
 
 fn is_at(goal: Goal) -> Bool {
   held() == times_of(example(), example().breakers.map(breaker => breaker.target(goal)))
@@ -319,7 +319,7 @@ test "over many runs and faults, a report has every change that the breakers sho
 
 test "nothing is written while a breaker has a table that it wasn't given" with scenarios {
   with_site(example_json, () => {
-    write_file("site/breakers/clinic.json", `{"revision":1,"times_ms":[1,2,3]}`)
+    set_by_hand("clinic", [1, 2, 3])
     before = held()
     expect run_command("apply net.json site") == CommandResult {
       exit_code: 3,
@@ -333,7 +333,7 @@ test "nothing is written while a breaker has a table that it wasn't given" with 
 
 test "an approved table is stray too, if the breaker wasn't given it" with scenarios {
   with_site(example_json, () => {
-    write_file("site/breakers/school.json", `{"revision":1,"times_ms":[500,250,60]}`)
+    set_by_hand("school", [500, 250, 60])
     before = held()
     result = run_command("{each("apply", "rollback")} net.json site")
     expect result.exit_code == 3 and held() == before
@@ -352,7 +352,7 @@ test "nothing is written if the journal can't be saved" with scenarios {
 
 test "a stray table is reported even if the journal can't be saved" with scenarios {
   with_site(example_json, () => {
-    write_file("site/breakers/clinic.json", `{"revision":1,"times_ms":[9000,9000,9000]}`)
+    set_by_hand("clinic", [9000, 9000, 9000])
     scenarios.main_host().edit_disk(disk => disk.free_bytes = 0)
     result = run_command("apply net.json site")
     expect result.exit_code == 3
@@ -369,9 +369,7 @@ test "wherever the disk fails, a run that has started names each breaker in trou
   with_site(example_json, () => {
     give_fault("docks", "unreachable")
     is_stray = each(true, false)
-    if is_stray {
-      write_file("site/breakers/clinic.json", `{"revision":1,"times_ms":[1,2,3]}`)
-    }
+    if is_stray { set_by_hand("clinic", [1, 2, 3]) }
 
     command = each("apply", "rollback")
     result = simulate(() => run_command("{command} net.json site"))
@@ -388,7 +386,7 @@ test "an unreachable breaker that's at its goal is reported, and holds up nothin
   with_site(example_json, () => {
     is_damaged = each(true, false)
     if is_damaged {
-      write_file("site/breakers/clinic.json", "")
+      write_file(breaker_path("clinic"), "")
     } else {
       give_fault("clinic", "unreachable")
     }
@@ -523,12 +521,6 @@ test "setup doesn't reset a retuned site that has lost its journal" with scenari
   })
 }
 
-fn all_files() -> Map<Text, List<u8>> {
-  var files = Map<Text, List<u8>>()
-  scenarios.main_host().edit_disk(disk => files = disk.files)
-  files
-}
-
 // None of these breakers feeds another.
 fn flat_network(ids: [Text], old_ms: Millis, new_ms: Millis) -> Text {
   json.encode(samples.file_of(ids.map(id => Entry { id, old_ms: [old_ms], new_ms: [new_ms] })))
@@ -564,11 +556,12 @@ fn expect_setup_to_be_refused() {
 test "nor does it replace a breaker that's damaged or can't be read" with scenarios {
   with_site(example_json, () => {
     remove_file("site/journal.json")
-    path = "site/breakers/{each("school", "unlisted")}.json"
+    id = each("school", "unlisted")
+    path = breaker_path(id)
     match each<Text?>("", `{"revision":0}`, `{"revision":-1,"times_ms":[1]}`, "[]", none) {
       some(contents) => write_file(path, contents)
       none => {
-        write_file(path, `{"revision":0,"times_ms":[1]}`)
+        write_breaker(id, BreakerFile { revision: 0, times_ms: [1] })
         scenarios.main_host().edit_disk(disk => disk.denied = [path])
       }
     }
@@ -580,7 +573,7 @@ test "nor does it replace a breaker that's damaged or can't be read" with scenar
 test "a site that was never written can be set up again, whatever else is there" with scenarios {
   with_site(example_json, () => {
     give_fault("docks", each("unreachable", "dies-after-write", "delays-writes"))
-    write_file("site/breakers/school.json", `{"revision":0,"times_ms":[450,450]}`)
+    write_breaker("school", BreakerFile { revision: 0, times_ms: [450, 450] })
     write_file("site/breakers/.mill.json.0123456789abcdef.saving~", `{"revis`)
     write_file("site/breakers/notes.txt", "Ask about the docks.")
     remove_file("site/journal.json")
@@ -685,14 +678,6 @@ const fork_json = """
       "temporary_ms": \{"slow": [1400, 500]}},
     \{"id": "school", "fed_by": "north", "old_ms": [600, 80], "new_ms": [500, 60]}]}
   """
-
-// A crew mends a breaker's link, and sets a table at its panel.
-fn set_by_hand(id: Str, times: [Millis]) {
-  write_file(
-    "site/breakers/{id}.json",
-    "\{\"revision\":{revision_of(id) + 1},\"times_ms\":{times}}",
-  )
-}
 
 fn stopped_by_strays(stdout: Str) -> CommandResult {
   CommandResult {
@@ -1187,16 +1172,6 @@ fn point_link(to: Path) {
   })
 }
 
-// The files below a folder, by their paths from it.
-fn files_in(folder: Str) -> Map<Text, List<u8>> {
-  var files = Map<Text, List<u8>>()
-  for path, contents in all_files() {
-    if path.strip_prefix("{folder}/") is some(name) { files[name] = contents }
-  }
-
-  files
-}
-
 test "a run finishes at its own site if the link to it is pointed at another" with scenarios {
   with_site(example_json, () => {
     expect run_command("setup net.json other") == CommandResult {}
@@ -1286,21 +1261,17 @@ test "a table that's set by hand while a slow disk saves its breaker isn't lost"
       },
     )
 
-    expect read_file("site/breakers/docks.json")
+    expect read_file(breaker_path("docks"))
       == `{"revision":1,"times_ms":[1200,600],"fault":"unreachable"}` + "\n"
   })
 }
 
 // Retunes the pair, and interferes once docks is confirmed and south's write is about to be sent.
 fn apply_to_pair(option: Str, interfere: concurrent fn()) -> CommandResult {
-  is_south_begun = `"south":{"confirmed_ms":[1800,1100],"unconfirmed":{`
   (result, _) = tasks.all(
     () => run_command("apply net.json site {option}"),
     () => {
-      while read_file("site/journal.json")?.contains(is_south_begun) != true {
-        _ = tasks.sleep(1ms)
-      }
-
+      while read_journal().breakers["south"].unconfirmed is none { _ = tasks.sleep(1ms) }
       interfere()
     },
   )
@@ -1328,26 +1299,12 @@ test "a table that's set by hand after its breaker's write stops the run" with s
 
 test "a breaker that stops answering after its write is reported as unreachable" with scenarios {
   with_site(pair_json, () => {
-    dead = `{"revision":1,"times_ms":[1200,600],"fault":"unreachable"}`
-    result = apply_to_pair("", () => write_file("site/breakers/docks.json", dead))
+    dead = BreakerFile { revision: 1, times_ms: [1200, 600], fault: "unreachable" }
+    result = apply_to_pair("", () => write_breaker("docks", dead))
     expect result.exit_code == 0
     expect result.stdout.ends_with(
       "unreachable: docks, taken to be on new\n2 changed, 0 remaining\n"
     )
-  })
-}
-
-fn journal_text(currents: Str, entries: [Text]) -> Text {
-  "\{\"fault_currents_amps\":{currents},\"breakers\":\{{entries.join(",")}}}"
-}
-
-// Writes a site's files. Each breaker has its id, its entry in the journal and its own file.
-fn with_saved_site(source: Str, currents: Str, saved: [(Str, Str, Str)], scene: fn()) {
-  with_network(source, () => {
-    entries = saved.map(((id, entry, _)) => "\"{id}\":{entry}")
-    write_file("site/journal.json", journal_text(currents, entries))
-    for (id, _, device) in saved { write_file("site/breakers/{id}.json", device) }
-    scene()
   })
 }
 
@@ -1365,20 +1322,28 @@ test "a stray table that breaks a margin is reported as that" with scenarios {
 }
 
 test "a refused adoption gives each breaker's reason" with scenarios {
-  saved: List<(Str, Str, Str)> = [
-    (
-      "mill",
-      `{"confirmed_ms":[1200,100],"stray_ms":[800,300]}`,
-      `{"revision":1,"times_ms":[800,300],"fault":"unreachable"}`,
-    ),
-    (
-      "north",
-      `{"confirmed_ms":[1400,300],"unconfirmed":{"times_ms":[1400,500],"revision":0}}`,
-      `{"revision":0,"times_ms":[1000,500]}`,
-    ),
-    ("school", `{"confirmed_ms":[600,80]}`, `{"revision":1,"times_ms":[900,450]}`),
+  saved = [
+    SavedBreaker {
+      id: "mill",
+      entry: JournalEntry { confirmed_ms: [1200, 100], stray_ms: [800, 300] },
+      file: BreakerFile { revision: 1, times_ms: [800, 300], fault: "unreachable" },
+    },
+    SavedBreaker {
+      id: "north",
+      entry: JournalEntry {
+        confirmed_ms: [1400, 300],
+        unconfirmed: SentWrite { times_ms: [1400, 500], revision: 0 },
+      },
+      file: BreakerFile { revision: 0, times_ms: [1000, 500] },
+    },
+    SavedBreaker {
+      id: "school",
+      entry: JournalEntry { confirmed_ms: [600, 80] },
+      file: BreakerFile { revision: 1, times_ms: [900, 450] },
+    },
   ]
-  with_saved_site(fork_json, "[1000,12000]", saved, () => {
+  with_network(fork_json, () => {
+    write_site([1000, 12000], saved)
     expect run_command("apply net.json site --adopt") == stopped_by_strays("""
       stray table: north read back [1000, 500], and should be on old or temporary slow
       stray table: mill read back [800, 300], and should be on old
@@ -1392,15 +1357,19 @@ test "a refused adoption gives each breaker's reason" with scenarios {
   })
 }
 
-// What the ticket says of one breaker at a site that a crew has visited.
-data Visited { tables: List<List<Millis>>, reason: Text? }
+// A breaker at a site that a crew has visited, and what the report should make of it.
+data Visited {
+  saved: SavedBreaker,
+  tables: List<List<Millis>>,  // The ones to compare with its neighbors'.
+  reason: Text?,               // Why its table can't be adopted.
+}
 
-// Leaves a breaker as a run and then a crew might have. Returns its entry in the journal too.
-fn visit(edit rng: random.Rng, breaker: Breaker, state: State, is_stray: Bool) -> (Visited, Text) {
+// Makes up a breaker as a run and then a crew might have left it.
+fn visit(edit rng: random.Rng, breaker: Breaker, state: State, is_stray: Bool) -> Visited {
   given = [state.confirmed, state.latest()].map(at => copy breaker.settings[at].times)
-  var entry = "\"confirmed_ms\":{given[0]}", times = copy given[0]
+  var entry = JournalEntry { confirmed_ms: given[0] }, times = copy given[0]
   if state.unconfirmed is not none {
-    entry.add(",\"unconfirmed\":\{\"times_ms\":{given[1]},\"revision\":0}")
+    entry.unconfirmed = SentWrite { times_ms: given[1], revision: 0 }
   }
 
   while is_stray and given.has(times) {
@@ -1413,14 +1382,11 @@ fn visit(edit rng: random.Rng, breaker: Breaker, state: State, is_stray: Bool) -
   }
 
   (is_silent, revision) = (rng.chance(0.3), if is_stray { rng.below(2) } else { 0 })
-  if is_stray and is_silent { entry.add(",\"stray_ms\":{times}") }
+  if is_stray and is_silent { entry.stray_ms = times }
 
   // It takes no write, so one that's in doubt stays in doubt.
   fault = if is_silent { "unreachable" } else { "delays_writes" }
-  write_file(
-    "site/breakers/{breaker.id}.json",
-    "\{\"revision\":{revision},\"times_ms\":{times},\"fault\":\"{fault}\"}",
-  )
+  file = BreakerFile { revision, times_ms: times, fault }
 
   reason: Text? = if not is_stray {
     none
@@ -1434,10 +1400,11 @@ fn visit(edit rng: random.Rng, breaker: Breaker, state: State, is_stray: Bool) -
     none
   }
 
-  (
-    Visited { tables: if is_stray { [times] } else { given }, reason },
-    "\"{breaker.id}\":\{{entry}}",
-  )
+  Visited {
+    saved: SavedBreaker { id: breaker.id, entry, file },
+    tables: if is_stray { [times] } else { given },
+    reason,
+  }
 }
 
 // Tries every pair of tables at every current.
@@ -1472,15 +1439,13 @@ test "whatever a crew has set, a stop ends with each margin at risk, and each re
   net = file.to_network()
   states = samples.random_grid(edit rng, net).states
   with_network(json.encode(file), () => {
-    var visited = List<Visited>(), entries = List<Text>()
+    var visited = List<Visited>()
     surely_stray = rng.below(5)
     for at, breaker in net.breakers {
-      (left, entry) = visit(edit rng, breaker, states[at], at == surely_stray or rng.chance(0.3))
-      visited.push(left)
-      entries.push(entry)
+      visited.push(visit(edit rng, breaker, states[at], at == surely_stray or rng.chance(0.3)))
     }
 
-    write_file("site/journal.json", journal_text("{net.currents}", entries))
+    write_site(net.currents.map(amps => Int(amps)), visited.map(breaker => copy breaker.saved))
     risks = expected_risks(net, visited)
     var reasons = List<Text>()
     for at, breaker in net.breakers {
@@ -1502,21 +1467,32 @@ test "whatever a crew has set, a stop ends with each margin at risk, and each re
   })
 }
 
-// South has an unconfirmed write, and is as `south` says. Docks is confirmed on new.
-fn with_south_in_doubt(from: [Millis], to: [Millis], revision: Int, south: Str, scene: fn()) {
-  entry = "\{\"confirmed_ms\":{from},\"unconfirmed\":\{\"times_ms\":{to},\"revision\":{revision}}}"
-  docks = ("docks", `{"confirmed_ms":[1200,600]}`, `{"revision":1,"times_ms":[1200,600]}`)
-  with_saved_site(pair_json, "[1000,4000]", [("south", entry, south), docks], scene)
+// Writes a site for the pair, at which south has an unconfirmed write and docks is confirmed on
+// new.
+fn leave_south_in_doubt(from: [Millis], to: [Millis], revision: Int, south: BreakerFile) {
+  unconfirmed = SentWrite { times_ms: to, revision }
+  write_site(
+    [1000, 4000],
+    [
+      SavedBreaker {
+        id: "south",
+        entry: JournalEntry { confirmed_ms: from, unconfirmed },
+        file: south,
+      },
+      SavedBreaker {
+        id: "docks",
+        entry: JournalEntry { confirmed_ms: [1200, 600] },
+        file: BreakerFile { revision: 1, times_ms: [1200, 600] },
+      },
+    ],
+  )
 }
 
 const south_old: List<Millis> = [1800, 1100]
 const south_new: List<Millis> = [1500, 900]
-const replacement_on_old = `{"revision":0,"times_ms":[1800,1100]}`
 
-fn revision_of(id: Str) -> Int {
-  saved = read_file("site/breakers/{id}.json") else panic("a breaker's file is missing")
-  json.parse(saved).at("revision").decode<Int>()
-}
+// South has taken no write, either because it's new or because none has arrived.
+const unwritten_south = BreakerFile { revision: 0, times_ms: south_old }
 
 test "a run carries on from a replacement that's on its unconfirmed table" with scenarios {
   (command, stdout) = each(
@@ -1532,13 +1508,15 @@ test "a run carries on from a replacement that's on its unconfirmed table" with 
     ),
     ("apply", "wave 1: south -> new\nchanged: south: old -> new\n1 changed, 0 remaining\n"),
   )
-  with_south_in_doubt(south_new, south_old, 1, replacement_on_old, () => {
+  with_network(pair_json, () => {
+    leave_south_in_doubt(south_new, south_old, 1, unwritten_south)
     expect run_command("{command} net.json site") == CommandResult { stdout }
   })
 }
 
 test "and from one that's on its confirmed table" with scenarios {
-  with_south_in_doubt(south_old, south_new, each(6, 99), replacement_on_old, () => {
+  with_network(pair_json, () => {
+    leave_south_in_doubt(south_old, south_new, each(6, 99), unwritten_south)
     expect run_command("apply net.json site") == CommandResult {
       stdout: "wave 1: south -> new\nchanged: south: old -> new\n1 changed, 0 remaining\n",
     }
@@ -1546,7 +1524,8 @@ test "and from one that's on its confirmed table" with scenarios {
 }
 
 test "a replacement is sent its table up to 100 times a run" with scenarios {
-  with_south_in_doubt(south_new, south_old, each(100, 150), replacement_on_old, () => {
+  with_network(pair_json, () => {
+    leave_south_in_doubt(south_new, south_old, each(100, 150), unwritten_south)
     expect run_command("rollback net.json site") == CommandResult {
       exit_code: 1,
       stdout: """
@@ -1566,7 +1545,8 @@ test "a replacement is sent its table up to 100 times a run" with scenarios {
 test "a replacement that fails is reported as any other breaker is" with scenarios {
   (fault, trouble) =
     each(("dies-after-write", "unreachable"), ("delays-writes", "not taking writes"))
-  with_south_in_doubt(south_new, south_old, 5, replacement_on_old, () => {
+  with_network(pair_json, () => {
+    leave_south_in_doubt(south_new, south_old, 5, unwritten_south)
     give_fault("south", fault)
     expect run_command("rollback net.json site").stdout
       .starts_with("{trouble}: south, taken to be on new or old\n")
@@ -1574,11 +1554,9 @@ test "a replacement that fails is reported as any other breaker is" with scenari
 }
 
 // A run was killed just before south took its write, and a crew then set docks back to old.
-fn with_unsent_write(revision: Int, south: Str, scene: fn()) {
-  with_south_in_doubt(south_old, south_new, revision, south, () => {
-    set_by_hand("docks", [1500, 800])
-    scene()
-  })
+fn leave_write_in_the_way(revision: Int, south: BreakerFile) {
+  leave_south_in_doubt(south_old, south_new, revision, south)
+  set_by_hand("docks", [1500, 800])
 }
 
 const docks_at_risk = """
@@ -1588,7 +1566,8 @@ const docks_at_risk = """
   """
 
 test "--adopt settles a neighbor's write that's in its way, even at a replacement" with scenarios {
-  with_unsent_write(each(0, 7), `{"revision":0,"times_ms":[1800,1100]}`, () => {
+  with_network(pair_json, () => {
+    leave_write_in_the_way(each(0, 7), unwritten_south)
     expect run_command("rollback net.json site") == stopped_by_strays(docks_at_risk)
     expect revision_of("south") == 0
     expect run_command("rollback net.json site --adopt")
@@ -1600,13 +1579,14 @@ test "it writes nothing if that neighbor doesn't read back its confirmed table" 
   (revision, south, trouble) = each(
     (
       0,
-      `{"revision":0,"times_ms":[1800,1100],"fault":"unreachable"}`,
+      BreakerFile { ..unwritten_south, fault: "unreachable" },
       "unreachable: south, taken to be on old or new\n",
     ),
-    (0, `{"revision":0,"times_ms":[1500,900]}`, ""),
-    (7, `{"revision":0,"times_ms":[1500,900]}`, ""),
+    (0, BreakerFile { revision: 0, times_ms: south_new }, ""),
+    (7, BreakerFile { revision: 0, times_ms: south_new }, ""),
   )
-  with_unsent_write(revision, south, () => {
+  with_network(pair_json, () => {
+    leave_write_in_the_way(revision, south)
     before = files_in("site/breakers")
     expect_no_adoption(trouble + docks_at_risk)
     expect files_in("site/breakers") == before
@@ -1614,7 +1594,8 @@ test "it writes nothing if that neighbor doesn't read back its confirmed table" 
 }
 
 test "it stops if the write can't be settled, or turns out to have arrived" with scenarios {
-  with_unsent_write(0, `{"revision":0,"times_ms":[1800,1100],"fault":"delays_writes"}`, () => {
+  with_network(pair_json, () => {
+    leave_write_in_the_way(0, BreakerFile { ..unwritten_south, fault: "delays_writes" })
     expect run_command("rollback net.json site --adopt")
       == stopped_by_strays("not taking writes: south, taken to be on old or new\n" + docks_at_risk)
 
@@ -1631,7 +1612,8 @@ test "it stops if the write can't be settled, or turns out to have arrived" with
 
 test "after a kill, a power cut or a bad disk while settling that write, --adopt can be run again"
     with scenarios {
-  with_unsent_write(each(0, 2), replacement_on_old, () => {
+  with_network(pair_json, () => {
+    leave_write_in_the_way(each(0, 2), unwritten_south)
     _ = simulate(() => run_command("rollback net.json site --adopt"))
     expect held_by("south") == south_old and held_by("docks") == [1500, 800]
     expect run_command("apply net.json site --adopt").exit_code == 0
