@@ -203,7 +203,7 @@ fn expect_holdups_without_top_and_far(command: Str, on: Str, middle: Str, far: S
 }
 
 // With "slower", `top` has to change first, and with "slow" it needn't.
-test "a feeder is only named if every temporary table needs it" with scenarios {
+test "a feeder only holds up a change if every temporary table needs it" with scenarios {
   (temporary, names) = each(
     (`{"slower":[400,400],"slow":[300,300]}`, "far"),
     (`{"slow":[300,300],"slower":[400,400]}`, "far"),
@@ -231,7 +231,7 @@ test "a rollback names only the breakers that it needs" with scenarios {
 }
 
 // With "faster", `far` has to change first, and with "fast" it needn't.
-test "a breaker below is only named if every temporary table needs it" with scenarios {
+test "a breaker below only holds up a change if every temporary table needs it" with scenarios {
   top = `"old_ms":[400,300],"new_ms":[300,400]`
   middle = `"old_ms":[300,200],"new_ms":[200,300],`
     + `"temporary_ms":{"faster":[150,150],"fast":[200,200]}`
@@ -331,7 +331,7 @@ test "nothing is written while a breaker has a table that it wasn't given" with 
   })
 }
 
-test "an approved table is stray too, if the breaker wasn't given it" with scenarios {
+test "one of a breaker's own tables is stray if the breaker wasn't given it" with scenarios {
   with_site(example_json, () => {
     set_by_hand("school", [500, 250, 60])
     before = held()
@@ -553,7 +553,8 @@ fn expect_setup_to_be_refused() {
   expect all_files() == before
 }
 
-test "nor does it replace a breaker that's damaged or can't be read" with scenarios {
+test "without a journal, setup doesn't replace a breaker that's damaged or can't be read"
+    with scenarios {
   with_site(example_json, () => {
     remove_file("site/journal.json")
     id = each("school", "unlisted")
@@ -808,7 +809,7 @@ test "a table that breaks a margin isn't adopted" with scenarios {
   })
 }
 
-test "nor is one that would break a margin if a neighbor's write hasn't arrived" with scenarios {
+test "a table isn't adopted if it's only safe once a neighbor's write has arrived" with scenarios {
   with_site(pair_json, () => {
     give_fault("docks", "dies-after-write")
     expect run_command("apply net.json site").exit_code == 1
@@ -860,7 +861,7 @@ test "the table that's adopted is the one that's there now, once it's approved" 
   })
 }
 
-test "with nothing to adopt, the option makes no difference" with scenarios {
+test "with nothing to adopt, --adopt makes no difference" with scenarios {
   with_site(example_json, () => {
     expect run_command("setup net.json other") == CommandResult {}
     if each(true, false) {  // A stray table that has been put right isn't adopted.
@@ -958,7 +959,7 @@ test "propose gets a retune that's part-way past a crossing, by way of its copy"
   })
 }
 
-test "one table can serve two crossings, under a name that's free" with scenarios {
+test "one proposed table can serve two crossings, under a name that's free" with scenarios {
   source = """
     \{"margin_ms": 100, "fault_currents_amps": [8000, 2000, 500], "breakers": [
       \{"id": "pump", "fed_by": "bus", "old_ms": [200, 400, 700], "new_ms": [300, 500, 600]},
@@ -1075,7 +1076,7 @@ test "propose refuses a file that exists or can't be written, and prints nothing
   })
 }
 
-test "the copy is written even if it adds nothing, or changes remain" with scenarios {
+test "propose writes its copy even if that adds nothing, or changes remain" with scenarios {
   with_network(example_json, () => {
     expect run_command("propose net.json --out same.json")
       == CommandResult { stdout: "0 proposed, 0 remaining\n" }
@@ -1105,7 +1106,8 @@ fn remaining_lines(result: CommandResult) -> List<Text> {
   result.stdout.lines().filter(line => line.starts_with("remaining: ")).map(line => copy line)
 }
 
-test "with the copy, a retune finishes each change that propose doesn't list" with scenarios {
+test "with propose's copy, a retune finishes each change that isn't listed as remaining"
+    with scenarios {
   var rng = random.new(each(0..150))
   file = random_file(edit rng, rng.between(2, 7))
   option = "--lookahead {rng.between(1, 4)}"
@@ -1125,7 +1127,7 @@ test "with the copy, a retune finishes each change that propose doesn't list" wi
   })
 }
 
-test "a site takes the copy while one breaker is on a temporary table and one is in doubt"
+test "a site takes propose's copy while one breaker is on a temporary table and one is in doubt"
     with scenarios {
   // Docks now crosses south.
   source = example_json
@@ -1143,7 +1145,8 @@ test "a site takes the copy while one breaker is on a temporary table and one is
   })
 }
 
-test "after a kill, a power cut or a bad disk, the copy is whole or isn't there" with scenarios {
+test "after a kill, a power cut or a bad disk, propose's copy is whole or isn't there"
+    with scenarios {
   with_network(crossed_json, () => {
     expect run_command("propose net.json --out whole.json").exit_code == 0
     result = simulate(() => run_command("propose net.json --out copy.json"))
@@ -1158,7 +1161,7 @@ test "after a kill, a power cut or a bad disk, the copy is whole or isn't there"
   })
 }
 
-test "of two runs that write the same file at once, one is refused" with scenarios {
+test "of two runs of propose that write the same file at once, one is refused" with scenarios {
   with_network(crossed_json, () => {
     write_file("other.json", example_json)
     scenarios.check_concurrent("propose net.json --out x.json", "propose other.json --out x.json")
@@ -1185,10 +1188,10 @@ test "a run finishes at its own site if the link to it is pointed at another" wi
   })
 }
 
-type Replacement = by_link | by_rename
+type Swap = by_link | by_rename
 
 // Makes `current` lead to what was `other`. Returns where the first site and the other are now.
-fn replace_site(how: Replacement) -> (Text, Text) {
+fn swap_site(how: Swap) -> (Text, Text) {
   if how is :by_link {
     point_link("other")
     return ("site", "other")
@@ -1205,10 +1208,10 @@ fn replace_site(how: Replacement) -> (Text, Text) {
 // More than any of the commands below makes.
 const max_file_operations = 300
 
-test "wherever its site is replaced, a command ends as it would have, and leaves the other alone"
+test "wherever its site is swapped, a command ends as it would have, and leaves the other alone"
     with scenarios {
   set_time_limit(120s)
-  how = each(Replacement.all)
+  how = each(Swap.all)
   (earlier, command) = each<(List<Text>, Text)>(
     (["setup net.json SITE"], "apply net.json SITE"),
     (["setup net.json SITE", "apply net.json SITE"], "rollback net.json SITE --adopt"),
@@ -1240,7 +1243,7 @@ test "wherever its site is replaced, a command ends as it would have, and leaves
       operation,
       1m,
       () => run_command(command.replace("SITE", "current")),
-      _ => replace_site(how),
+      _ => swap_site(how),
     )
 
     (began, other) = places else return
@@ -1308,7 +1311,7 @@ test "a breaker that stops answering after its write is reported as unreachable"
   })
 }
 
-test "a stray table that breaks a margin is reported as that" with scenarios {
+test "a stray table that breaks a margin is reported with the margin at risk" with scenarios {
   with_site(pair_json, () => {
     set_by_hand("south", [1500, 900])
     for command in ["apply net.json site", "rollback net.json site --adopt"] {
@@ -1514,7 +1517,7 @@ test "a run carries on from a replacement that's on its unconfirmed table" with 
   })
 }
 
-test "and from one that's on its confirmed table" with scenarios {
+test "a run carries on from a replacement that's on its confirmed table" with scenarios {
   with_network(pair_json, () => {
     leave_south_in_doubt(south_old, south_new, each(6, 99), unwritten_south)
     expect run_command("apply net.json site") == CommandResult {
@@ -1575,7 +1578,8 @@ test "--adopt settles a neighbor's write that's in its way, even at a replacemen
   })
 }
 
-test "it writes nothing if that neighbor doesn't read back its confirmed table" with scenarios {
+test "--adopt writes nothing if a neighbor in its way doesn't read back its confirmed table"
+    with scenarios {
   (revision, south, trouble) = each(
     (
       0,
@@ -1593,7 +1597,8 @@ test "it writes nothing if that neighbor doesn't read back its confirmed table" 
   })
 }
 
-test "it stops if the write can't be settled, or turns out to have arrived" with scenarios {
+test "--adopt stops if a write in its way can't be settled, or turns out to have arrived"
+    with scenarios {
   with_network(pair_json, () => {
     leave_write_in_the_way(0, BreakerFile { ..unwritten_south, fault: "delays_writes" })
     expect run_command("rollback net.json site --adopt")
@@ -1610,7 +1615,7 @@ test "it stops if the write can't be settled, or turns out to have arrived" with
   })
 }
 
-test "after a kill, a power cut or a bad disk while settling that write, --adopt can be run again"
+test "after a kill, a power cut or a bad disk while it settles a write, --adopt can be run again"
     with scenarios {
   with_network(pair_json, () => {
     leave_write_in_the_way(each(0, 2), unwritten_south)

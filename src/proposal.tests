@@ -103,7 +103,7 @@ fn floors_and_costs(file: NetworkFile) -> List<(Cost, Cost)> {
   })
 }
 
-test "the floor is never too high, and is exact if no table has been approved" {
+test "the floor on a proposal's cost is never too high, and is exact with no table approved" {
   var rng = random.new(each(0..500))
   var file = random_file(edit rng, rng.between(2, 30))
   for (floor, cost) in floors_and_costs(file) { expect floor <= cost }
@@ -112,7 +112,7 @@ test "the floor is never too high, and is exact if no table has been approved" {
   for (floor, cost) in floors_and_costs(file) { expect floor == cost }
 }
 
-test "nor is it too high where a feeder has many tables, and many breakers that cross it" {
+test "the floor on a proposal's cost holds where a feeder has many tables, and many cross it" {
   var rng = random.new(each(0..40))
   var hub = Entry { id: "hub", old_ms: [2, 1, 2, 1, 2, 1, 2, 1], new_ms: [1, 2, 1, 2, 1, 2, 1, 2] }
   hub.may_propose = [:faster]
@@ -166,8 +166,8 @@ test "nothing is proposed if a plan gets as far by taking one order after anothe
   expect proposed(entries, lookahead: 2) == ""
 }
 
-// This is the open question in NOTES.md.
-test "otherwise a choice is weighed by its best single order" {
+// A plan that took two orders could do without a's table, which is proposed all the same.
+test "a choice of candidates is weighed by its best single order" {
   var entries = needing_two_orders()
   entries[5].may_propose = both
   expect proposed(entries, lookahead: 2) == "a faster, y faster"

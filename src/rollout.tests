@@ -296,7 +296,7 @@ test "a table that turns up after an adoption stops the run, and the adoption st
   expect Breakers.held[south] == Breakers.net.times(south, 0)
 }
 
-test "one of its own tables isn't adopted if a breaker only shows it later in the run" {
+test "a breaker's own table isn't adopted if it only shows up later in the run" {
   set_up(example())
   Breakers.set_by_hand(docks, 1)
   var rollout = Rollout.survey(journal.load(site(), Breakers.net))
@@ -337,7 +337,7 @@ test "whatever is lost, late or killed while adopting, the next run that adopts 
 }
 
 // What --adopt should leave of the states that a survey found, and which breakers it should write,
-// by the tickets' words and the rule on margins. Every table here is its breaker's own, and setting
+// by README.md's rules and the rule on margins. Every table here is its breaker's own, and setting
 // one moves the revision on.
 fn expected_after_adopting(net: Network, found: [State]) -> (List<State>, Set<Text>) {
   var states = copy found
