@@ -1,38 +1,50 @@
-// These tests run the real main on a simulated machine.
+// The tests here and in commands/ run the real main on a simulated machine. This file has the ways
+// to start one, and the tests of the command line. Each file in commands/ has one subject.
 import file_details
 import json
 import random
 import sim
 import tasks
-import server/scenarios {
-  CommandResult, read_file, read_file_bytes, remove_file, run_command, start_command, write_file,
+import server/scenarios { CommandResult, run_command, start_command, write_file }
+import ./commands/networks {
+  example_waves, fork_json, held, is_at, leave_south_in_doubt, pair_json, south_new, south_old,
+  unwritten_south,
 }
-
 import ./commands/site_files {
   BreakerFile, JournalEntry, SavedBreaker, SentWrite, all_files, breaker_path, files_in, held_by,
   read_journal, revision_of, set_by_hand, write_breaker, write_site,
 }
-
 import ./grid { State }
 import ./network { Breaker, Millis }
-import ./network_file { Entry, NetworkFile }
-import ./samples { example, example_json, keeps_margins, random_file, times_of }
+import ./samples { example, example_json, keeps_margins }
 
 // Runs a scene on a machine that has this network in net.json.
-fn with_network(source: [u8], scene: fn()) {
+pub fn with_network(source: [u8], scene: fn()) {
   scenarios.run(main, autostart: false, files: [("net.json", source)], scene)
 }
 
 // The machine also has a site for the network, which has just been set up in the folder `site`.
-fn with_site(source: [u8], scene: fn()) {
+pub fn with_site(source: [u8], scene: fn()) {
   with_network(source, () => {
     expect run_command("setup net.json site") == CommandResult {}
     scene()
   })
 }
 
-fn refused(message: Str) -> CommandResult {
+pub fn give_fault(id: Str, fault: Str) {
+  expect run_command("fault site {id} {fault}").exit_code == 0
+}
+
+pub fn refused(message: Str) -> CommandResult {
   CommandResult { exit_code: 2, stderr: "retune: {message}\n" }
+}
+
+fn stopped_by_strays(stdout: Str) -> CommandResult {
+  CommandResult {
+    exit_code: 3,
+    stdout,
+    stderr: "retune: stopped, as a breaker has a table that it wasn't given\n",
+  }
 }
 
 test "a missing or invalid network is refused" with scenarios {
@@ -54,62 +66,6 @@ test "each command that reads a network refuses another word in may_propose" wit
     expect result.exit_code == 2 and result.stdout == "" and result.stderr.contains("may_propose")
   })
 }
-
-const example_waves = """
-  wave 1: north -> temporary slow
-  wave 1: school -> new
-  wave 1: docks -> new
-  wave 2: mill -> new
-  wave 2: south -> new
-  wave 3: intake -> new
-  wave 3: north -> new
-
-  """
-
-test "plan prints the waves" with scenarios {
-  with_network(example_json, () => {
-    expect run_command("plan net.json") == CommandResult { stdout: example_waves }
-  })
-}
-
-test "plan names the tables that cross with no way past" with scenarios {
-  with_network(example_json.replace("[1400, 700, 500]", "[1400, 700, 499]"), () => {
-    result = run_command("plan net.json")
-    expect result.exit_code == 1
-    expect result.stdout.ends_with("""
-      wave 3: intake -> new
-      remaining: north, on old: no safe order was found past mill
-      remaining: mill, on old: no safe order was found past north
-      Run propose to find temporary tables that would get past, or search further with --lookahead.
-
-      """)
-  })
-}
-
-test "a site is set up once, and its breakers can be given faults" with scenarios {
-  with_site(example_json, () => {
-    expect run_command("setup net.json site") == refused("site is already set up")
-    expect run_command("fault site mill dies-after-write") == CommandResult {}
-    expect run_command("fault site dam healthy") == refused("there's no simulated breaker dam")
-    expect run_command("fault site mill tired").exit_code == 2
-  })
-}
-
-test "a breaker can have a long name in another alphabet" with scenarios {
-  id = "Подстанция Северная, ячейка 12, выключатель ввода"
-  with_site(example_json.replace("school", id), () => {
-    expect run_command("apply net.json site").stdout.contains("changed: {id}: old -> new\n")
-  })
-}
-
-// The tables that the simulated breakers really hold.
-fn held() -> List<List<Millis>> { example().breakers.map(breaker => held_by(breaker.id)) }
-
-fn is_at(goal: Goal) -> Bool {
-  held() == times_of(example(), example().breakers.map(breaker => breaker.target(goal)))
-}
-
-fn give_fault(id: Str, fault: Str) { expect run_command("fault site {id} {fault}").exit_code == 0 }
 
 test "apply follows the plan, and rollback undoes it" with scenarios {
   with_site(example_json, () => {
@@ -256,16 +212,6 @@ test "a write that arrives after its run has ended is picked up by the next" wit
   })
 }
 
-test "giving a breaker delays-writes again doesn't deliver its write" with scenarios {
-  with_site(example_json, () => {
-    give_fault("docks", "delays-writes")
-    expect run_command("apply net.json site").exit_code == 1
-    before = held()
-    give_fault("docks", "delays-writes")
-    expect held() == before
-  })
-}
-
 test "a rollback reports undoing a write that had arrived without being confirmed" with scenarios {
   with_site(example_json, () => {
     give_fault("school", "dies-after-write")
@@ -408,87 +354,6 @@ test "a temporary table can be approved between runs" with scenarios {
   })
 }
 
-// Each breaker below `top` can only change while `top` is on the temporary table of the same name.
-// So `top` needs this many writes, in either direction.
-fn needing_writes(count: Size) -> Text {
-  below = count - 1
-  times = List.filled(2 * below, Millis(0))
-  var top = Entry { id: "top", old_ms: [], new_ms: [] }, entries = List<Entry>()
-  for _ in 0..below {
-    top.old_ms.extend([2, 1])
-    top.new_ms.extend([1, 2])
-  }
-
-  for at in 0..below {
-    var entry = Entry { id: "b{at}", fed_by: "top", old_ms: times, new_ms: times }
-    entry.old_ms[2 * at] = 1
-    entry.new_ms[2 * at + 1] = 1
-    entries.push(entry)
-    top.temporary_ms["b{at}"] = top.new_ms[..2 * at] + [2, 2] + top.old_ms[2 * at + 2..]
-  }
-
-  json.encode(NetworkFile {
-    margin_ms: 1,
-    fault_currents_amps: List.filled_by(times.size, at => at + 1),
-    breakers: [top] + entries,
-  })
-}
-
-const search_further =
-  "Run propose to find temporary tables that would get past, or search further with --lookahead.\n"
-
-test "plan searches four writes deep, unless --lookahead says otherwise" with scenarios {
-  with_network(example_json, () => {
-    (writes, option, is_enough) = each(
-      (4, "", true),
-      (5, "", false),
-      (4, "--lookahead 3", false),
-      (5, "--lookahead 5", true),
-      (5, "--lookahead {Int.max_value()}", true),
-    )
-    write_file("deep.json", needing_writes(writes))
-    result = run_command("plan deep.json {option}")
-    expect result.exit_code == if is_enough { 0 } else { 1 }
-    expect result.stdout.count(": top -> ") == if is_enough { writes } else { 0 }
-    expect result.stdout.ends_with(search_further) == not is_enough
-  })
-}
-
-test "apply, rollback and their reports all follow --lookahead" with scenarios {
-  with_network(example_json, () => {
-    write_file("deep.json", needing_writes(5))
-    expect run_command("setup deep.json site") == CommandResult {}
-    for command in ["apply", "rollback"] {
-      shallow = run_command("{command} deep.json site")
-      expect shallow.exit_code == 1
-      expect shallow.stdout.ends_with(search_further + "0 changed, 5 remaining\n")
-
-      give_fault("b0", "unreachable")
-      held_up = run_command("{command} deep.json site --lookahead 5")
-      expect held_up.exit_code == 1 and held_up.stdout.count(": held up by b0\n") == 5
-
-      give_fault("b0", "healthy")
-      deep = run_command("{command} deep.json site --lookahead 5")
-      expect deep.exit_code == 0 and deep.stdout.ends_with("5 changed, 0 remaining\n")
-    }
-  })
-}
-
-test "a long lookahead ends at once when no order could do more" with scenarios {
-  with_site(example_json, () => {
-    write_file("draft.json", example_json.replace("[1400, 700, 500]", "[1400, 700, 499]"))
-    expect run_command("plan draft.json --lookahead 30") == run_command("plan draft.json")
-
-    give_fault("docks", "unreachable")
-    held_up = run_command("apply net.json site --lookahead 30")
-    expect held_up.stdout.ends_with("3 changed, 3 remaining\n")
-
-    give_fault("south", "unreachable")
-    expect run_command("apply net.json site --lookahead {Int.max_value()}").stdout
-      .contains("remaining: intake, on old: held up by south, docks\n")
-  })
-}
-
 test "a lookahead that isn't a whole number from 1 up is refused" with scenarios {
   with_site(example_json, () => {
     command =
@@ -504,97 +369,6 @@ test "a site without a journal is refused" with scenarios {
     expect run_command("apply net.json .").exit_code == 2
     write_file("site/journal.json", "")
     expect run_command("apply net.json site").exit_code == 2 and is_at(:rollback)
-  })
-}
-
-test "setup doesn't reset a retuned site that has lost its journal" with scenarios {
-  with_site(example_json, () => {
-    expect run_command("apply net.json site").exit_code == 0
-    remove_file("site/journal.json")
-    expect run_command("setup net.json site") == refused(
-      "the journal of site is missing, and breakers/docks.json has taken a write. "
-        + "Set up a new site in a fresh folder."
-    )
-
-    expect is_at(:retune) and read_file("site/journal.json") is none
-    expect run_command("{each("apply", "rollback")} net.json site").exit_code == 2
-  })
-}
-
-// None of these breakers feeds another.
-fn flat_network(ids: [Text], old_ms: Millis, new_ms: Millis) -> Text {
-  json.encode(samples.file_of(ids.map(id => Entry { id, old_ms: [old_ms], new_ms: [new_ms] })))
-}
-
-test "without a journal, setup leaves a site as it is if any breaker has been used" with scenarios {
-  // Their files have a plain name, a hidden one, one like an unfinished save's, and a hashed one.
-  ids: List<Text> = ["a", ".b", ".a.json.0123456789abcdef.saving~", "я".repeat(99)]
-  used = each(0..4)
-  entries = List.filled_by(ids.size, at => {
-    Entry { id: ids[at], old_ms: [5], new_ms: [if at == used { 6 } else { 5 }] }
-  })
-
-  with_site(json.encode(samples.file_of(entries)), () => {
-    give_fault(ids[used], each("healthy", "dies-after-write", "delays-writes"))
-    _ = run_command("apply net.json site")
-    if each(true, false) { _ = run_command("rollback net.json site") }
-
-    remove_file("site/journal.json")
-    write_file("net.json", flat_network(if each(true, false) { ids } else { ["other"] }, 5, 6))
-    expect_setup_to_be_refused()
-  })
-}
-
-fn expect_setup_to_be_refused() {
-  before = all_files()
-  result = run_command("setup net.json site")
-  expect result.exit_code == 2 and result.stdout == ""
-  expect result.stderr.starts_with("retune: the journal of site is missing, and breakers/")
-  expect all_files() == before
-}
-
-test "without a journal, setup doesn't replace a breaker that's damaged or can't be read"
-    with scenarios {
-  with_site(example_json, () => {
-    remove_file("site/journal.json")
-    id = each("school", "unlisted")
-    path = breaker_path(id)
-    match each<Text?>("", `{"revision":0}`, `{"revision":-1,"times_ms":[1]}`, "[]", none) {
-      some(contents) => write_file(path, contents)
-      none => {
-        write_breaker(id, BreakerFile { revision: 0, times_ms: [1] })
-        scenarios.main_host().edit_disk(disk => disk.denied = [path])
-      }
-    }
-
-    expect_setup_to_be_refused()
-  })
-}
-
-test "a site that was never written can be set up again, whatever else is there" with scenarios {
-  with_site(example_json, () => {
-    give_fault("docks", each("unreachable", "dies-after-write", "delays-writes"))
-    write_breaker("school", BreakerFile { revision: 0, times_ms: [450, 450] })
-    write_file("site/breakers/.mill.json.0123456789abcdef.saving~", `{"revis`)
-    write_file("site/breakers/notes.txt", "Ask about the docks.")
-    remove_file("site/journal.json")
-    expect run_command("setup net.json site") == CommandResult {} and is_at(:rollback)
-    expect run_command("apply net.json site").stdout.starts_with(example_waves) and is_at(:retune)
-  })
-}
-
-test "a setup that's cut short can be run again, with the same network or another" with scenarios {
-  with_network(flat_network(["a", "b", "c"], 5, 6), () => {
-    write_file("edited.json", flat_network(["b", "c", "d"], 7, 8))
-    first = simulate(() => run_command("setup net.json site"))
-
-    next = each("net.json", "edited.json")
-    if read_file("site/journal.json") is none {
-      expect first.exit_code != 0 and run_command("setup {next} site") == CommandResult {}
-      expect run_command("apply {next} site").stdout.ends_with("3 changed, 0 remaining\n")
-    } else {
-      expect run_command("setup {next} site") == refused("site is already set up")
-    }
   })
 }
 
@@ -664,28 +438,6 @@ test "a breaker can fail at any moment of a run" with scenarios {
     give_fault("north", "healthy")
     expect run_command("rollback net.json site").exit_code == 0 and is_at(:rollback)
   })
-}
-
-const pair_json = """
-  \{"margin_ms": 200, "fault_currents_amps": [1000, 4000], "breakers": [
-    \{"id": "south", "old_ms": [1800, 1100], "new_ms": [1500, 900]},
-    \{"id": "docks", "fed_by": "south", "old_ms": [1500, 800], "new_ms": [1200, 600]}]}
-  """
-
-const fork_json = """
-  \{"margin_ms": 200, "fault_currents_amps": [1000, 12000], "breakers": [
-    \{"id": "mill", "fed_by": "north", "old_ms": [1200, 100], "new_ms": [800, 300]},
-    \{"id": "north", "old_ms": [1400, 300], "new_ms": [1000, 500],
-      "temporary_ms": \{"slow": [1400, 500]}},
-    \{"id": "school", "fed_by": "north", "old_ms": [600, 80], "new_ms": [500, 60]}]}
-  """
-
-fn stopped_by_strays(stdout: Str) -> CommandResult {
-  CommandResult {
-    exit_code: 3,
-    stdout,
-    stderr: "retune: stopped, as a breaker has a table that it wasn't given\n",
-  }
 }
 
 test "apply adopts a table that was set by hand, whether or not it was reported" with scenarios {
@@ -917,257 +669,6 @@ test "after a kill, a power cut or a bad disk, the tables that were read are all
   })
 }
 
-const crossed_json = """
-  \{"margin_ms": 200, "fault_currents_amps": [1000, 4000, 12000], "breakers": [
-    \{"id": "intake", "old_ms": [2400, 1500, 1000], "new_ms": [2600, 1500, 900]},
-    \{"id": "north", "fed_by": "intake", "old_ms": [1400, 700, 300], "new_ms": [1000, 700, 500]},
-    \{"id": "mill", "fed_by": "north", "old_ms": [1200, 400, 100], "new_ms": [800, 400, 300]},
-    \{"id": "school", "fed_by": "north", "old_ms": [600, 300, 80], "new_ms": [500, 250, 60]}]}
-  """
-
-const crossed_proposal = """
-  crossing: north feeds mill: north first is 400 ms short at 1000 A, mill first is 200 ms short at 12000 A
-  propose: mill: faster [800, 400, 100]
-  1 proposed, 0 remaining
-
-  """
-
-test "propose gets a retune that's part-way past a crossing, by way of its copy" with scenarios {
-  with_site(crossed_json, () => {
-    expect run_command("apply net.json site").stdout.ends_with("2 changed, 2 remaining\n")
-
-    var before = all_files()
-    expect run_command("propose net.json") == CommandResult { stdout: crossed_proposal }
-    expect all_files() == before
-
-    expect run_command("propose net.json --out approved.json")
-      == CommandResult { stdout: crossed_proposal }
-    before["approved.json"] = read_file_bytes("approved.json") else panic("the copy is missing")
-    expect all_files() == before
-
-    expect run_command("apply approved.json site") == CommandResult {
-      stdout: """
-        wave 1: mill -> temporary faster
-        wave 2: north -> new
-        wave 3: mill -> new
-        changed: north: old -> new
-        changed: mill: old -> new
-        2 changed, 0 remaining
-
-        """,
-    }
-  })
-}
-
-test "one proposed table can serve two crossings, under a name that's free" with scenarios {
-  source = """
-    \{"margin_ms": 100, "fault_currents_amps": [8000, 2000, 500], "breakers": [
-      \{"id": "pump", "fed_by": "bus", "old_ms": [200, 400, 700], "new_ms": [300, 500, 600]},
-      \{"id": "yard", "old_ms": [300, 600, 900], "new_ms": [400, 600, 800],
-        "temporary_ms": \{"slow": [400, 600, 900]}},
-      \{"id": "bus", "old_ms": [300, 500, 800], "new_ms": [400, 600, 700],
-        "temporary_ms": \{"slower": [300, 500, 900]}},
-      \{"id": "crane", "fed_by": "yard", "old_ms": [200, 400, 800], "new_ms": [300, 400, 700]},
-      \{"id": "kiln", "fed_by": "bus", "old_ms": [150, 300, 650], "new_ms": [220, 450, 500]}]}
-    """
-  with_network(source, () => {
-    expect run_command("propose net.json") == CommandResult {
-      stdout: """
-        crossing: bus feeds pump: bus first is 100 ms short at 500 A, pump first is 100 ms short at 8000 A
-        crossing: bus feeds kiln: bus first is 50 ms short at 500 A, kiln first is 50 ms short at 2000 A
-        propose: bus: slower-2 [400, 600, 800]
-        1 proposed, 0 remaining
-
-        """,
-    }
-  })
-}
-
-test "may_propose limits the candidates, and not the approved tables" with scenarios {
-  source = """
-    \{"margin_ms": 100, "fault_currents_amps": [1000, 4000], "breakers": [
-      \{"id": "top", "old_ms": [600, 400], "new_ms": [500, 500]},
-      \{"id": "middle", "fed_by": "top", "old_ms": [500, 300], "new_ms": [400, 400]},
-      \{"id": "low", "fed_by": "middle", "old_ms": [400, 200], "new_ms": [300, 300],
-        "may_propose": ["slower"]},
-      \{"id": "spur", "fed_by": "top", "old_ms": [500, 250], "new_ms": [350, 380],
-        "may_propose": [], "temporary_ms": \{"quick": [350, 250]}}]}
-    """
-  with_network(source, () => {
-    expect run_command("propose net.json") == CommandResult {
-      stdout: """
-        crossing: top feeds middle: top first is 100 ms short at 1000 A, middle first is 100 ms short at 4000 A
-        crossing: middle feeds low: middle first is 100 ms short at 1000 A, low first is 100 ms short at 4000 A
-        crossing: top feeds spur: top first is 100 ms short at 1000 A, spur first is 80 ms short at 4000 A
-        propose: top: slower [600, 500]
-        propose: middle: slower [500, 400]
-        2 proposed, 0 remaining
-
-        """,
-    }
-  })
-}
-
-const partly_stuck_json = """
-  \{"margin_ms": 100, "fault_currents_amps": [1000, 4000], "breakers": [
-    \{"id": "grid", "old_ms": [1000, 800], "new_ms": [900, 900],
-      "may_propose": ["faster"]},
-    \{"id": "ring", "fed_by": "grid", "old_ms": [900, 700], "new_ms": [800, 800],
-      "may_propose": []},
-    \{"id": "east", "fed_by": "ring", "old_ms": [700, 500], "new_ms": [650, 700]},
-    \{"id": "farm", "fed_by": "east", "old_ms": [600, 400], "new_ms": [500, 600]},
-    \{"id": "west", "fed_by": "ring", "old_ms": [500, 300], "new_ms": [400, 400]},
-    \{"id": "quarry", "fed_by": "west", "old_ms": [400, 200], "new_ms": [300, 300],
-      "may_propose": ["slower"]}]}
-  """
-
-test "propose lists what would remain, and no table that wouldn't help" with scenarios {
-  with_network(partly_stuck_json, () => {
-    expect run_command("propose net.json") == CommandResult {
-      exit_code: 1,
-      stdout: """
-        crossing: grid feeds ring: grid first is 100 ms short at 1000 A, ring first is 100 ms short at 4000 A
-        crossing: east feeds farm: east first is 50 ms short at 1000 A, farm first is 200 ms short at 4000 A
-        crossing: west feeds quarry: west first is 100 ms short at 1000 A, quarry first is 100 ms short at 4000 A
-        propose: west: slower [500, 400]
-        remaining: grid, on old: no safe order was found past ring
-        remaining: ring, on old: no safe order was found past grid
-        remaining: east, on old: no safe order was found past ring, farm
-        remaining: farm, on old: no safe order was found past east
-        1 proposed, 4 remaining
-
-        """,
-    }
-
-    expect run_command("propose net.json --lookahead 30") == run_command("propose net.json")
-    expect run_command("plan net.json") == CommandResult {
-      exit_code: 1,
-      stdout: """
-        remaining: grid, on old: no safe order was found past ring
-        remaining: ring, on old: no safe order was found past grid
-        remaining: east, on old: no safe order was found past ring, farm
-        remaining: farm, on old: no safe order was found past east
-        remaining: west, on old: no safe order was found past quarry
-        remaining: quarry, on old: no safe order was found past west
-        Run propose to find temporary tables that would get past, or search further with --lookahead.
-
-        """,
-    }
-  })
-}
-
-test "propose refuses a bad network, and writes no copy" with scenarios {
-  with_network(example_json, () => {
-    expect run_command("propose x --out y") == refused(`"x": no such file or folder`)
-    write_file("x", example_json.replace(`"mill"`, `"docks"`))
-    expect run_command("propose x --out y") == refused("x: docks is listed twice")
-    expect read_file("y") is none
-  })
-}
-
-test "propose refuses a file that exists or can't be written, and prints nothing" with scenarios {
-  with_site(crossed_json, () => {
-    write_file("empty", "")
-    out = each("net.json", "empty", "site", "site/journal.json", "nowhere/x.json", "net.json/x")
-    before = all_files()
-    result = run_command("propose net.json --out {out}")
-    expect result.exit_code == 2 and result.stdout == "" and result.stderr.contains(out)
-    expect all_files() == before
-  })
-}
-
-test "propose writes its copy even if that adds nothing, or changes remain" with scenarios {
-  with_network(example_json, () => {
-    expect run_command("propose net.json --out same.json")
-      == CommandResult { stdout: "0 proposed, 0 remaining\n" }
-    expect json.equals(read_file_bytes("same.json") else [], example_json)
-
-    write_file("stuck.json", partly_stuck_json)
-    expect run_command("propose stuck.json --out better.json").exit_code == 1
-    expect run_command("propose better.json").stdout.ends_with("0 proposed, 4 remaining\n")
-  })
-}
-
-test "propose searches four writes deep, unless --lookahead says otherwise" with scenarios {
-  with_network(example_json, () => {
-    (writes, option, summary) = each(
-      (5, "", "1 proposed, 0 remaining\n"),
-      (5, "--lookahead 5", "0 proposed, 0 remaining\n"),
-      (4, "", "0 proposed, 0 remaining\n"),
-      (4, "--lookahead 1", "0 proposed, 4 remaining\n"),
-      (5, "--lookahead {Int.max_value()}", "0 proposed, 0 remaining\n"),
-    )
-    write_file("deep.json", needing_writes(writes))
-    expect run_command("propose deep.json {option}").stdout.ends_with(summary)
-  })
-}
-
-fn remaining_lines(result: CommandResult) -> List<Text> {
-  result.stdout.lines().filter(line => line.starts_with("remaining: ")).map(line => copy line)
-}
-
-test "with propose's copy, a retune finishes each change that isn't listed as remaining"
-    with scenarios {
-  var rng = random.new(each(0..150))
-  file = random_file(edit rng, rng.between(2, 7))
-  option = "--lookahead {rng.between(1, 4)}"
-  with_network(json.encode(file), () => {
-    proposed = run_command("propose net.json --out approved.json {option}")
-    expect run_command("propose net.json {option}") == proposed
-    expect proposed.exit_code == if remaining_lines(proposed).is_empty() { 0 } else { 1 }
-
-    expect run_command("setup net.json site") == CommandResult {}
-    applied = run_command("apply approved.json site {option}")
-    expect applied.exit_code == proposed.exit_code
-    expect remaining_lines(applied) == remaining_lines(proposed)
-    for entry in file.breakers {
-      is_listed = proposed.stdout.contains("remaining: {entry.id},")
-      expect held_by(entry.id) == if is_listed { entry.old_ms } else { entry.new_ms }
-    }
-  })
-}
-
-test "a site takes propose's copy while one breaker is on a temporary table and one is in doubt"
-    with scenarios {
-  // Docks now crosses south.
-  source = example_json
-    .replace("[1200, 600, 350]", "[1200, 600, 650]")
-    .replace("[1500, 900, 600]", "[1500, 900, 850]")
-    .replace("[2600, 1500, 900]", "[2600, 1500, 1100]")
-  with_site(source, () => {
-    give_fault("mill", "dies-after-write")
-    expect run_command("apply net.json site").stdout.contains("north, on temporary slow")
-    expect run_command("propose net.json --out copy.json").stdout.contains("propose: docks: faster")
-
-    expect run_command("apply copy.json site").stdout.ends_with("2 changed, 2 remaining\n")
-    give_fault("mill", "healthy")
-    expect run_command("{each("apply", "rollback")} copy.json site").exit_code == 0
-  })
-}
-
-test "after a kill, a power cut or a bad disk, propose's copy is whole or isn't there"
-    with scenarios {
-  with_network(crossed_json, () => {
-    expect run_command("propose net.json --out whole.json").exit_code == 0
-    result = simulate(() => run_command("propose net.json --out copy.json"))
-    expect read_file("net.json") == crossed_json
-    expect result.exit_code != 2 or result.stdout == ""
-    if read_file("copy.json") is none {
-      expect result.exit_code != 0 and result.stdout == ""
-      expect run_command("propose net.json --out copy.json").exit_code == 0
-    }
-
-    expect read_file("copy.json") == read_file("whole.json")
-  })
-}
-
-test "of two runs of propose that write the same file at once, one is refused" with scenarios {
-  with_network(crossed_json, () => {
-    write_file("other.json", example_json)
-    scenarios.check_concurrent("propose net.json --out x.json", "propose other.json --out x.json")
-  })
-}
-
 fn point_link(to: Path) {
   scenarios.main_host().run_function(() => {
     file_details.make_symlink(to, "next")
@@ -1250,22 +751,6 @@ test "wherever its site is swapped, a command ends as it would have, and leaves 
     expect operation < max_file_operations
     expect files_in(other) == untouched
     expect result == expected and files_in(began) == files_in("undisturbed")
-  })
-}
-
-test "a table that's set by hand while a slow disk saves its breaker isn't lost" with scenarios {
-  with_site(pair_json, () => {
-    scenarios.set_disk_fault(:slow(1s))
-    _ = tasks.all(
-      () => give_fault("docks", "unreachable"),
-      () => {
-        _ = tasks.sleep(500ms)
-        set_by_hand("docks", [1200, 600])
-      },
-    )
-
-    expect read_file(breaker_path("docks"))
-      == `{"revision":1,"times_ms":[1200,600],"fault":"unreachable"}` + "\n"
   })
 }
 
@@ -1469,33 +954,6 @@ test "whatever a crew has set, a stop ends with each margin at risk, and each re
     }
   })
 }
-
-// Writes a site for the pair, at which south has an unconfirmed write and docks is confirmed on
-// new.
-fn leave_south_in_doubt(from: [Millis], to: [Millis], revision: Int, south: BreakerFile) {
-  unconfirmed = SentWrite { times_ms: to, revision }
-  write_site(
-    [1000, 4000],
-    [
-      SavedBreaker {
-        id: "south",
-        entry: JournalEntry { confirmed_ms: from, unconfirmed },
-        file: south,
-      },
-      SavedBreaker {
-        id: "docks",
-        entry: JournalEntry { confirmed_ms: [1200, 600] },
-        file: BreakerFile { revision: 1, times_ms: [1200, 600] },
-      },
-    ],
-  )
-}
-
-const south_old: List<Millis> = [1800, 1100]
-const south_new: List<Millis> = [1500, 900]
-
-// South has taken no write, either because it's new or because none has arrived.
-const unwritten_south = BreakerFile { revision: 0, times_ms: south_old }
 
 test "a run carries on from a replacement that's on its unconfirmed table" with scenarios {
   (command, stdout) = each(
