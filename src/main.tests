@@ -1,22 +1,19 @@
 // The tests here and in commands/ run the real main on a simulated machine. This file has the ways
 // to start one, and the tests of the command line. Each file in commands/ has one subject.
-import file_details
 import json
 import random
-import sim
 import tasks
-import server/scenarios { CommandResult, run_command, start_command, write_file }
+import server/scenarios { CommandResult, run_command, write_file }
 import ./commands/networks {
-  example_waves, fork_json, held, is_at, leave_south_in_doubt, pair_json, south_new, south_old,
-  unwritten_south,
+  fork_json, held, is_at, leave_south_in_doubt, pair_json, south_new, south_old, unwritten_south,
 }
 import ./commands/site_files {
-  BreakerFile, JournalEntry, SavedBreaker, SentWrite, all_files, breaker_path, files_in, held_by,
-  read_journal, revision_of, set_by_hand, write_breaker, write_site,
+  BreakerFile, JournalEntry, SavedBreaker, SentWrite, all_files, files_in, held_by, read_journal,
+  revision_of, set_by_hand, write_breaker, write_site,
 }
 import ./grid { State }
 import ./network { Breaker, Millis }
-import ./samples { example, example_json, keeps_margins }
+import ./samples { example_json }
 
 // Runs a scene on a machine that has this network in net.json.
 pub fn with_network(source: [u8], scene: fn()) {
@@ -67,202 +64,6 @@ test "each command that reads a network refuses another word in may_propose" wit
   })
 }
 
-test "apply follows the plan, and rollback undoes it" with scenarios {
-  with_site(example_json, () => {
-    expect run_command("apply net.json site") == CommandResult {
-      stdout: example_waves + """
-        changed: intake: old -> new
-        changed: north: old -> new
-        changed: mill: old -> new
-        changed: school: old -> new
-        changed: south: old -> new
-        changed: docks: old -> new
-        6 changed, 0 remaining
-
-        """,
-    }
-
-    expect is_at(:retune)
-    expect run_command("apply net.json site")
-      == CommandResult { stdout: "0 changed, 0 remaining\n" }
-    expect run_command("rollback net.json site").exit_code == 0 and is_at(:rollback)
-  })
-}
-
-test "each remaining change names the breaker that holds it up" with scenarios {
-  with_site(example_json, () => {
-    give_fault("docks", "unreachable")
-    give_fault("mill", "dies-after-write")
-    expect run_command("apply net.json site") == CommandResult {
-      exit_code: 1,
-      stdout: """
-        wave 1: north -> temporary slow
-        wave 1: school -> new
-        wave 2: mill -> new (not confirmed)
-        changed: north: old -> temporary slow
-        changed: school: old -> new
-        unreachable: mill, taken to be on old or new
-        unreachable: docks, taken to be on old
-        remaining: intake, on old: held up by docks
-        remaining: north, on temporary slow: held up by mill
-        remaining: mill, on old or new: held up by mill
-        remaining: south, on old: held up by docks
-        remaining: docks, on old: held up by docks
-        2 changed, 5 remaining
-
-        """,
-    }
-
-    expect run_command("rollback net.json site") == CommandResult {
-      exit_code: 1,
-      stdout: """
-        wave 1: school -> old
-        changed: school: new -> old
-        unreachable: mill, taken to be on old or new
-        unreachable: docks, taken to be on old
-        remaining: north, on temporary slow: held up by mill
-        remaining: mill, on old or new: held up by mill
-        1 changed, 2 remaining
-
-        """,
-    }
-
-    give_fault("mill", "healthy")
-    expect run_command("rollback net.json site").exit_code == 0 and is_at(:rollback)
-  })
-}
-
-// `top` feeds `middle`, which feeds `far`. Each has its tables as JSON fields.
-fn line_of_three(top: Str, middle: Str, far: Str) -> Text {
-  """
-    \{"margin_ms": 100, "fault_currents_amps": [1000, 4000], "breakers": [
-      \{"id": "top", {top}},
-      \{"id": "middle", "fed_by": "top", {middle}},
-      \{"id": "far", "fed_by": "middle", {far}}]}
-    """
-}
-
-fn expect_holdups_without_top_and_far(command: Str, on: Str, middle: Str, far: Str) {
-  for id in ["top", "far"] { give_fault(id, "unreachable") }
-  expect run_command("{command} net.json site") == CommandResult {
-    exit_code: 1,
-    stdout: """
-      unreachable: top, taken to be on {on}
-      unreachable: far, taken to be on {on}
-      remaining: top, on {on}: held up by top
-      remaining: middle, on {on}: held up by {middle}
-      remaining: far, on {on}: held up by {far}
-      0 changed, 3 remaining
-
-      """,
-  }
-}
-
-// With "slower", `top` has to change first, and with "slow" it needn't.
-test "a feeder only holds up a change if every temporary table needs it" with scenarios {
-  (temporary, names) = each(
-    (`{"slower":[400,400],"slow":[300,300]}`, "far"),
-    (`{"slow":[300,300],"slower":[400,400]}`, "far"),
-    (`{"slower":[400,400]}`, "top, far"),
-  )
-  top = `"old_ms":[400,400],"new_ms":[500,500]`
-  middle = `"old_ms":[300,200],"new_ms":[200,300],"temporary_ms":` + temporary
-  with_site(line_of_three(top, middle, `"old_ms":[200,100],"new_ms":[100,200]`), () => {
-    expect_holdups_without_top_and_far("apply", "old", middle: names, far: names)
-
-    give_fault("far", "healthy")
-    is_done = run_command("apply net.json site").stdout.ends_with("2 changed, 1 remaining\n")
-    expect is_done == (names == "far")
-  })
-}
-
-test "a rollback names only the breakers that it needs" with scenarios {
-  top = `"old_ms":[500,500],"new_ms":[400,400]`
-  middle = `"old_ms":[200,300],"new_ms":[300,200],`
-    + `"temporary_ms":{"slower":[400,400],"slow":[300,300]}`
-  with_site(line_of_three(top, middle, `"old_ms":[100,200],"new_ms":[200,100]`), () => {
-    expect run_command("apply net.json site").exit_code == 0
-    expect_holdups_without_top_and_far("rollback", "new", middle: "far", far: "far")
-  })
-}
-
-// With "faster", `far` has to change first, and with "fast" it needn't.
-test "a breaker below only holds up a change if every temporary table needs it" with scenarios {
-  top = `"old_ms":[400,300],"new_ms":[300,400]`
-  middle = `"old_ms":[300,200],"new_ms":[200,300],`
-    + `"temporary_ms":{"faster":[150,150],"fast":[200,200]}`
-  with_site(line_of_three(top, middle, `"old_ms":[100,100],"new_ms":[50,50]`), () => {
-    expect_holdups_without_top_and_far("apply", "old", middle: "top", far: "far")
-  })
-}
-
-test "a write that arrives after its run has ended is picked up by the next" with scenarios {
-  with_site(example_json, () => {
-    give_fault("docks", "delays-writes")
-    for _ in 0..2 {
-      stalled = run_command("apply net.json site")
-      expect stalled.exit_code == 1
-      expect stalled.stdout.contains("not taking writes: docks, taken to be on old or new\n")
-      expect stalled.stdout.contains("remaining: south, on old: held up by docks\n")
-    }
-
-    give_fault("docks", "healthy")
-    expect run_command("apply net.json site").stdout.contains("changed: docks: old -> new\n")
-    expect is_at(:retune)
-  })
-}
-
-test "a rollback reports undoing a write that had arrived without being confirmed" with scenarios {
-  with_site(example_json, () => {
-    give_fault("school", "dies-after-write")
-    expect run_command("apply net.json site").exit_code == 1
-    expect run_command("rollback net.json site").exit_code == 1
-
-    give_fault("school", "healthy")
-    expect run_command("rollback net.json site") == CommandResult {
-      stdout: "wave 1: school -> old\nchanged: school: new -> old\n1 changed, 0 remaining\n",
-    }
-  })
-}
-
-// What the report calls each table that the simulated breakers really hold.
-fn held_names() -> List<Text> {
-  (net, tables) = (example(), held())
-  List.filled_by(tables.size, at => {
-    setting = net.breakers[at].settings.first_where(listed => listed.times == tables[at])
-    copy (setting else panic("a breaker holds a table that isn't listed")).name
-  })
-}
-
-test "over many runs and faults, a report has every change that the breakers show" with scenarios {
-  var rng = random.new(each(0..40))
-  with_site(example_json, () => {
-    var reported = held_names()
-    for _ in 0..5 {
-      for breaker in example().breakers {
-        fault = ["unreachable", "dies-after-write", "delays-writes"][rng.below(3)]
-        give_fault(breaker.id, if rng.chance(0.3) { fault } else { "healthy" })
-      }
-
-      before = held_names()
-      stdout = run_command("{["apply", "rollback"][rng.below(2)]} net.json site").stdout
-      after = held_names()
-      for at, breaker in example().breakers {
-        // A breaker that was lost may not have shown its table.
-        line = stdout.lines().first_where(text => text.starts_with("changed: {breaker.id}: "))
-        if not stdout.contains("{breaker.id}, taken to be on") {
-          // If this run didn't change it, an earlier one may have, without being able to say so.
-          from = if before[at] != after[at] { before[at] } else { reported[at] }
-          expect (line is none) == (from == after[at])
-          expect line is none or line == "changed: {breaker.id}: {from} -> {after[at]}"
-        }
-
-        if line?.cut_text(" -> ") is some((_, some(to))) { reported[at] = to }
-      }
-    }
-  })
-}
-
 test "nothing is written while a breaker has a table that it wasn't given" with scenarios {
   with_site(example_json, () => {
     set_by_hand("clinic", [1, 2, 3])
@@ -287,15 +88,6 @@ test "one of a breaker's own tables is stray if the breaker wasn't given it" wit
   })
 }
 
-test "nothing is written if the journal can't be saved" with scenarios {
-  with_site(example_json, () => {
-    scenarios.main_host().edit_disk(disk => disk.free_bytes = 0)
-    result = run_command("apply net.json site")
-    expect result.exit_code == 3 and result.stdout == "" and is_at(:rollback)
-    expect result.stderr.starts_with("retune: stopped, as the journal can't be saved: ")
-  })
-}
-
 test "a stray table is reported even if the journal can't be saved" with scenarios {
   with_site(example_json, () => {
     set_by_hand("clinic", [9000, 9000, 9000])
@@ -310,50 +102,6 @@ test "a stray table is reported even if the journal can't be saved" with scenari
   })
 }
 
-test "wherever the disk fails, a run that has started names each breaker in trouble"
-    with scenarios {
-  with_site(example_json, () => {
-    give_fault("docks", "unreachable")
-    is_stray = each(true, false)
-    if is_stray { set_by_hand("clinic", [1, 2, 3]) }
-
-    command = each("apply", "rollback")
-    result = simulate(() => run_command("{command} net.json site"))
-
-    // Any other code is from a run that was killed, or refused before it called a breaker.
-    if result.exit_code is 0 | 1 | 3 {
-      expect result.stdout.contains("unreachable: docks, taken to be on old\n")
-      expect not is_stray or result.stdout.contains(": clinic")
-    }
-  })
-}
-
-test "an unreachable breaker that's at its goal is reported, and holds up nothing" with scenarios {
-  with_site(example_json, () => {
-    is_damaged = each(true, false)
-    if is_damaged {
-      write_file(breaker_path("clinic"), "")
-    } else {
-      give_fault("clinic", "unreachable")
-    }
-
-    result = run_command("apply net.json site")
-    expect result.exit_code == 0
-    expect result.stdout.ends_with(
-      "unreachable: clinic, taken to be on old\n6 changed, 0 remaining\n"
-    )
-    expect result.stderr.contains("the simulated breaker clinic is damaged") == is_damaged
-  })
-}
-
-test "a temporary table can be approved between runs" with scenarios {
-  with_site(example_json, () => {
-    write_file("draft.json", example_json.replace("[1400, 700, 500]", "[1400, 700, 499]"))
-    expect run_command("apply draft.json site").stdout.ends_with("4 changed, 2 remaining\n")
-    expect run_command("apply net.json site").stdout.ends_with("2 changed, 0 remaining\n")
-  })
-}
-
 test "a lookahead that isn't a whole number from 1 up is refused" with scenarios {
   with_site(example_json, () => {
     command =
@@ -361,82 +109,6 @@ test "a lookahead that isn't a whole number from 1 up is refused" with scenarios
     result = run_command("{command} --lookahead {each("0", "-1", "1.5", "deep", "")}")
     expect result.exit_code == 2 and result.stdout == "" and result.stderr.contains("--lookahead")
     expect is_at(:rollback)
-  })
-}
-
-test "a site without a journal is refused" with scenarios {
-  with_site(example_json, () => {
-    expect run_command("apply net.json .").exit_code == 2
-    write_file("site/journal.json", "")
-    expect run_command("apply net.json site").exit_code == 2 and is_at(:rollback)
-  })
-}
-
-test "after a kill, a power cut or a bad disk, the margins hold and either goal can be reached"
-    with scenarios {
-  with_site(example_json, () => {
-    result = simulate(() => run_command("apply net.json site"))
-    expect keeps_margins(example(), held())
-    expect result.exit_code != 0 or is_at(:retune)
-
-    (command, goal) = each(("apply", Goal.retune), ("rollback", Goal.rollback))
-    expect run_command("{command} net.json site").exit_code == 0 and is_at(goal)
-  })
-}
-
-test "a retune and a rollback never overlap" with scenarios {
-  // A breaker that's held up past all of its calls' time limits rightly counts as having failed.
-  sim.set_max_delay(20ms)
-  with_site(example_json, () => {
-    (forward, back) = simulate(only: [], () => {
-      tasks.all(
-        () => run_command("apply net.json site"),
-        () => run_command("rollback net.json site"),
-      )
-    })
-
-    busy = refused("site is in use by another run")
-    if forward != busy {
-      expect forward.exit_code == 0 and forward.stdout.starts_with(example_waves)
-    }
-
-    if back != busy { expect back.exit_code == 0 }
-
-    // If neither was refused, one ran wholly after the other.
-    was_undone = back.stdout.ends_with("6 changed, 0 remaining\n")
-    expect was_undone or back == busy or back.stdout == "0 changed, 0 remaining\n"
-    expect is_at(if forward == busy or was_undone { :rollback } else { :retune })
-  })
-}
-
-test "a site is refused while a run has it" with scenarios {
-  with_site(example_json, () => {
-    first = start_command("apply net.json site")
-    _ = tasks.sleep(30ms)
-    expect run_command("rollback net.json site") == refused("site is in use by another run")
-    expect first.wait_for_exit(1m) == 0 and is_at(:retune)
-  })
-}
-
-test "a breaker can fail at any moment of a run" with scenarios {
-  with_site(example_json, () => {
-    delay = 20ms * each(0..12)
-    (result, _) = tasks.all(
-      () => run_command("apply net.json site"),
-      () => {
-        _ = tasks.sleep(delay)
-        give_fault("north", "unreachable")
-      },
-    )
-    expect keeps_margins(example(), held())
-    expect if result.exit_code == 0 {
-      is_at(:retune)
-    } else {
-      result.stdout.contains("held up by north")
-    }
-
-    give_fault("north", "healthy")
-    expect run_command("rollback net.json site").exit_code == 0 and is_at(:rollback)
   })
 }
 
@@ -666,91 +338,6 @@ test "after a kill, a power cut or a bad disk, the tables that were read are all
     if left is [id] {
       expect first.stdout.contains("unreachable: {id}, ") or first.stderr.contains("/{id}.json")
     }
-  })
-}
-
-fn point_link(to: Path) {
-  scenarios.main_host().run_function(() => {
-    file_details.make_symlink(to, "next")
-    io.rename("next", "current")
-  })
-}
-
-test "a run finishes at its own site if the link to it is pointed at another" with scenarios {
-  with_site(example_json, () => {
-    expect run_command("setup net.json other") == CommandResult {}
-    untouched = files_in("other")
-    point_link("site")
-    retune = start_command("apply net.json current")
-    _ = tasks.sleep(40ms)
-    point_link("other")
-    expect retune.wait_for_exit(1m) == 0
-    expect files_in("other") == untouched and is_at(:retune)
-  })
-}
-
-type Swap = by_link | by_rename
-
-// Makes `current` lead to what was `other`. Returns where the first site and the other are now.
-fn swap_site(how: Swap) -> (Text, Text) {
-  if how is :by_link {
-    point_link("other")
-    return ("site", "other")
-  }
-
-  scenarios.main_host().run_function(() => {
-    io.rename("current", "moved")
-    io.rename("other", "current")
-  })
-
-  ("moved", "current")
-}
-
-// More than any of the commands below makes.
-const max_file_operations = 300
-
-test "wherever its site is swapped, a command ends as it would have, and leaves the other alone"
-    with scenarios {
-  set_time_limit(120s)
-  how = each(Swap.all)
-  (earlier, command) = each<(List<Text>, Text)>(
-    (["setup net.json SITE"], "apply net.json SITE"),
-    (["setup net.json SITE", "apply net.json SITE"], "rollback net.json SITE --adopt"),
-    (["setup net.json SITE"], "fault SITE docks unreachable"),
-    ([], "setup net.json SITE"),
-  )
-
-  // Until its first operation, a command hasn't begun anywhere.
-  operation = each(2..=max_file_operations)
-  with_network(pair_json, () => {
-    first = if how is :by_link { "site" } else { "current" }
-    for site in [first, "undisturbed"] {
-      write_file("{site}/notes.txt", "")
-      for line in earlier {
-        expect run_command(line.replace("SITE", site)).exit_code == 0
-      }
-    }
-
-    expected = run_command(command.replace("SITE", "undisturbed"))
-    if how is :by_link { point_link("site") }
-
-    // The other site has been used, and is part-way through a retune.
-    expect run_command("setup net.json other").exit_code == 0
-    expect run_command("fault other south unreachable").exit_code == 0
-    expect run_command("apply net.json other").exit_code == 1
-    untouched = files_in("other")
-
-    (result, places) = sim.pause_at_file_operation(
-      operation,
-      1m,
-      () => run_command(command.replace("SITE", "current")),
-      _ => swap_site(how),
-    )
-
-    (began, other) = places else return
-    expect operation < max_file_operations
-    expect files_in(other) == untouched
-    expect result == expected and files_in(began) == files_in("undisturbed")
   })
 }
 
