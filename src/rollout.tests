@@ -535,6 +535,22 @@ test "the limit on resends is for the whole run, however often a breaker is repl
   expect rollout.contacts[north] == :lost(:ignores_writes)
 }
 
+test "the resends that --adopt uses count toward the run's limit" {
+  set_up(example())
+  var start = Grid.new(example(), [0, 0, 0, 0, 0, 1, 0].map(at => State { confirmed: Size(at) }))
+  expect start.begin(south, Write { setting: 1, revision: 69 })
+
+  // Docks is back on old, so the write to south's replacement is in the way.
+  var rollout = Rollout.survey(start)
+  rollout.adopt(site())
+  expect not rollout.now.has_stray() and Breakers.write.calls.size == 70
+
+  Breakers.replace(south, Breakers.held[south])
+  rollout.run(site(), :retune, 4, (_, _, _) => {})
+  expect Breakers.write.calls.count(call => call.args.id == "south") == 100 + 1
+  expect rollout.contacts[south] == :lost(:ignores_writes)
+}
+
 test "whatever is lost, late or killed, a replacement keeps the margins, and the next run finishes" {
   set_up(example())
   Breakers.revisions[docks] = 2

@@ -1,9 +1,9 @@
 // Tests of what `apply` and `rollback` write, and which changes they report.
 import random
 import server/scenarios { CommandResult, run_command, write_file }
-import ../main { give_fault, with_site }
+import ../main { give_fault, refused, with_site }
 import ../samples { example, example_json }
-import ./networks { example_waves, held, is_at }
+import ./networks { example_waves, fork_json, held, is_at, pair_json }
 
 test "apply follows the plan, and rollback undoes it" with scenarios {
   with_site(example_json, () => {
@@ -35,11 +35,53 @@ test "a temporary table can be approved between runs" with scenarios {
   })
 }
 
+test "a network that leaves out a table that's in use is refused" with scenarios {
+  with_site(fork_json, () => {
+    give_fault("mill", "dies-after-write")
+    expect run_command("apply net.json site") == CommandResult {
+      exit_code: 1,
+      stdout: """
+        wave 1: north -> temporary slow
+        wave 1: school -> new
+        wave 2: mill -> new (not confirmed)
+        changed: north: old -> temporary slow
+        changed: school: old -> new
+        unreachable: mill, taken to be on old or new
+        remaining: north, on temporary slow: held up by mill
+        remaining: mill, on old or new: held up by mill
+        2 changed, 2 remaining
+
+        """,
+    }
+
+    write_file("edited.json", fork_json.replace(`"slow": [1400, 500]`, ""))
+    expect run_command("rollback edited.json site")
+      == refused("north may hold [1400, 500], which the network doesn't list for it")
+  })
+}
+
 test "a site without a journal is refused" with scenarios {
   with_site(example_json, () => {
     expect run_command("apply net.json .").exit_code == 2
     write_file("site/journal.json", "")
     expect run_command("apply net.json site").exit_code == 2 and is_at(:rollback)
+  })
+}
+
+test "a write that's held back isn't confirmed, and holds up its feeder" with scenarios {
+  with_site(pair_json, () => {
+    give_fault("docks", "delays-writes")
+    expect run_command("apply net.json site") == CommandResult {
+      exit_code: 1,
+      stdout: """
+        wave 1: docks -> new (not confirmed)
+        not taking writes: docks, taken to be on old or new
+        remaining: south, on old: held up by docks
+        remaining: docks, on old or new: held up by docks
+        0 changed, 2 remaining
+
+        """,
+    }
   })
 }
 

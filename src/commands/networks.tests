@@ -14,13 +14,14 @@ pub const example_waves = """
 
   """
 
-// The tables that the simulated breakers really hold.
+// The tables that the breakers of the example's site really hold.
 pub fn held() -> List<List<Millis>> { example().breakers.map(breaker => held_by(breaker.id)) }
 
 pub fn is_at(goal: Goal) -> Bool {
   held() == times_of(example(), example().breakers.map(breaker => breaker.target(goal)))
 }
 
+// South on new breaks the margin with docks on old.
 pub const pair_json = """
   \{"margin_ms": 200, "fault_currents_amps": [1000, 4000], "breakers": [
     \{"id": "south", "old_ms": [1800, 1100], "new_ms": [1500, 900]},
@@ -54,6 +55,7 @@ pub fn leave_south_in_doubt(from: [Millis], to: [Millis], revision: Int, south: 
   )
 }
 
+// North and mill cross, and get past each other by way of north's temporary table.
 pub const fork_json = """
   \{"margin_ms": 200, "fault_currents_amps": [1000, 12000], "breakers": [
     \{"id": "mill", "fed_by": "north", "old_ms": [1200, 100], "new_ms": [800, 300]},
@@ -62,6 +64,7 @@ pub const fork_json = """
     \{"id": "school", "fed_by": "north", "old_ms": [600, 80], "new_ms": [500, 60]}]}
   """
 
+// North and mill cross, and no temporary table has been approved.
 pub const crossed_json = """
   \{"margin_ms": 200, "fault_currents_amps": [1000, 4000, 12000], "breakers": [
     \{"id": "intake", "old_ms": [2400, 1500, 1000], "new_ms": [2600, 1500, 900]},

@@ -5,7 +5,7 @@ import ../main { give_fault, with_network, with_site }
 import ../network { Millis }
 import ../network_file { Entry, NetworkFile }
 import ../samples { example_json }
-import ./networks { example_waves }
+import ./networks { example_waves, fork_json }
 
 test "plan prints the waves" with scenarios {
   with_network(example_json, () => {
@@ -24,6 +24,31 @@ test "plan names the tables that cross with no way past" with scenarios {
       Run propose to find temporary tables that would get past, or search further with --lookahead.
 
       """)
+  })
+}
+
+test "a temporary table takes two writes, so a lookahead of one can't use it" with scenarios {
+  with_network(fork_json, () => {
+    expect run_command("plan net.json") == CommandResult {
+      stdout: """
+        wave 1: north -> temporary slow
+        wave 1: school -> new
+        wave 2: mill -> new
+        wave 3: north -> new
+
+        """,
+    }
+
+    expect run_command("plan net.json --lookahead 1") == CommandResult {
+      exit_code: 1,
+      stdout: """
+        wave 1: school -> new
+        remaining: north, on old: no safe order was found past mill
+        remaining: mill, on old: no safe order was found past north
+
+        """
+        + search_further,
+    }
   })
 }
 
