@@ -1,3 +1,4 @@
+import ./network { Millis }
 import ./network_file { Entry, NetworkFile }
 import ./report
 import ./routes

@@ -114,3 +114,27 @@ pub fn Network.find_clash(self, upper: [Millis], lower: [Millis]) -> Size? {
 
   none
 }
+
+// How far two tables are from keeping the margin, at one of the fault currents. A stray table can
+// have any times, so that may be more than an Int holds.
+pub data Shortfall { ms: i128, current: Size }
+
+// Gives the first current that has it, or none if the two tables keep the margin.
+pub fn Network.largest_shortfall(self, upper: [Millis], lower: [Millis]) -> Shortfall? {
+  require upper.size == @currents.size and lower.size == @currents.size
+  claim (result is none) == every at in 0..upper.size { upper[at] >= lower[at] + @margin }
+  claim if result is some(Shortfall { ms, current }) {
+    current < upper.size
+      and upper[current] + ms == lower[current] + @margin
+      and every at in 0..upper.size { upper[at] + ms >= lower[at] + @margin }
+      and every at in 0..current { upper[at] + ms > lower[at] + @margin }
+  }
+
+  var largest = Shortfall { ms: 0, current: 0 }
+  for current in 0..upper.size {
+    ms = i128(lower[current]) + @margin - upper[current]
+    if ms > largest.ms { largest = Shortfall { ms, current } }
+  }
+
+  if largest.ms > 0 { largest } else { none }
+}

@@ -42,7 +42,8 @@ pub fn Repairs.breakers(self) -> List<Size> {
 // What each of a breaker's routes needs, or none for a route that no repair would allow.
 type Needs = List<Repairs?>
 
-data Candidate { route: Route, repairs: Repairs }
+// A route that a breaker could take, once these breakers are back.
+data PossibleRoute { route: Route, repairs: Repairs }
 
 // For each breaker, gives the fewest repairs that let it end on its goal, by any order that writes
 // each breaker up to `max_writes` times. `ideal` is a plan with nothing frozen.
@@ -59,9 +60,9 @@ pub fn fewest(
     at => List.filled<Repairs?>(options[at].size, :nobody),
     (one, other) => List.filled_by(one.size, index => (try one[index]).plus(try other[index])),
     (from, known, to) => {
-      candidates = cheapest_first(from, options[from], known, frozen)
+      possible = cheapest_first(from, options[from], known, frozen)
       options[to].map(route => {
-        candidates.first_where(
+        possible.first_where(
           next => ideal.links.can_interleave(to, route, from, next.route)
         )?.repairs
       })
@@ -71,22 +72,27 @@ pub fn fewest(
   List.filled_by(needs.size, at => {
     target = net.breakers[at].target(goal)
     cheapest_first(at, options[at], needs[at], frozen)
-      .first_where(candidate => candidate.route.last() == target)?.repairs
+      .first_where(option => option.route.last() == target)?.repairs
   })
 }
 
 // Lists the routes that are possible. A frozen breaker has to be back itself, unless it stays put.
-fn cheapest_first(at: Size, options: [Route], needs: Needs, frozen: Set<Size>) -> List<Candidate> {
+fn cheapest_first(
+  at: Size,
+  options: [Route],
+  needs: Needs,
+  frozen: Set<Size>,
+) -> List<PossibleRoute> {
   own: Repairs = if frozen.has(at) { :one(at) } else { :nobody }
-  var candidates = List<Candidate>()
+  var possible = List<PossibleRoute>()
   for index, route in options {
     others = needs[index] else continue
-    candidates.push(Candidate {
+    possible.push(PossibleRoute {
       route,
       repairs: if route.size == 1 { others } else { others.plus(own) },
     })
   }
 
-  candidates.sort_by_int(candidate => candidate.repairs.count())
-  candidates
+  possible.sort_by_int(option => option.repairs.count())
+  possible
 }

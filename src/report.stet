@@ -1,9 +1,9 @@
 // The lines that the commands print.
 import ./candidates { Table }
-import ./crossings { Crossing, Shortfall }
+import ./crossings { Crossing }
 import ./grid { Grid }
 import ./holdups { Holdup }
-import ./network { Breaker, Network }
+import ./network { Breaker, Network, Shortfall }
 import ./risks
 import ./rollout { Rollout }
 import ./waves { Step }

@@ -1,7 +1,6 @@
 // Finds the margins that stray tables may be breaking.
-import ./crossings { Shortfall, largest_shortfall }
 import ./grid { Grid }
-import ./network { Millis }
+import ./network { Millis, Shortfall }
 
 // The shortfall is the greatest that the two may have, at the first current that has it.
 pub data Risk { upper: Size, lower: Size, shortfall: Shortfall }
@@ -12,7 +11,7 @@ pub fn find(now: Grid) -> List<Risk> {
   for lower, breaker in now.net.breakers {
     upper = breaker.feeder else continue
     shortfalls = possible_tables(now, upper).flat_map(above => {
-      possible_tables(now, lower).filter_map(below => largest_shortfall(now.net, above, below))
+      possible_tables(now, lower).filter_map(below => now.net.largest_shortfall(above, below))
     })
 
     shortfall = shortfalls.min_by(short => (-short.ms, short.current)) else continue

@@ -91,7 +91,7 @@ Cost is Price {
 }
 
 // What these routes leave undone, however many writes they take.
-fn shortfall(net: Network, routes: [Route], goal: Goal) -> (Int, Int) {
+fn left_undone(net: Network, routes: [Route], goal: Goal) -> (Int, Int) {
   costs = List.filled_by(routes.size, at => Cost.new(net.breakers[at], routes[at], goal))
   (costs.sum(cost => cost.unfinished), costs.sum(cost => cost.left_on_temporary))
 }
@@ -134,15 +134,15 @@ pub fn Plan.new(now: Grid, frozen: Set<Size>) -> Plan {
 pub fn plan(now: Grid, goal: Goal, frozen: Set<Size>, lookahead: Lookahead) -> Plan {
   net = now.net
   var found = Plan.new(now, frozen)
-  unavoidable = shortfall(net, found.best_ends(net, goal), goal)
+  unavoidable = left_undone(net, found.best_ends(net, goal), goal)
 
   // Short routes are far quicker to search, and usually enough. Where one search ends, the next
   // may get further, and each one that writes anything lowers the cost, so this ends.
-  while shortfall(net, found.routes, goal) > unavoidable {
+  while left_undone(net, found.routes, goal) > unavoidable {
     var extended = copy found
     for max_writes in 1..=lookahead {
       extended = found.followed_by(found.search(net, goal, max_writes))
-      if shortfall(net, extended.routes, goal) == unavoidable { break }
+      if left_undone(net, extended.routes, goal) == unavoidable { break }
     }
 
     if extended.routes == found.routes { break }
