@@ -122,11 +122,14 @@ pub fn Grid.has_stray(self) -> Bool {
   @states.any(state => state.stray is not none)
 }
 
-// Says whether these are the times of a setting that the breaker may be holding.
-pub fn Grid.expects(self, at: Size, times: [Millis]) -> Bool {
+// The two tables that the breaker may be holding: its confirmed one, and that of its unconfirmed
+// write. With no such write, they're the same.
+pub fn Grid.expected_tables(self, at: Size) -> [[Millis]; 2] {
   state = @states[at]
-  times == @net.times(at, state.confirmed) or times == @net.times(at, state.latest())
+  [@net.times(at, state.confirmed), @net.times(at, state.latest())]
 }
+
+pub fn Grid.expects(self, at: Size, times: [Millis]) -> Bool { @expected_tables(at).has(times) }
 
 // The breaker would keep the margin with its feeder, and with all that it feeds, in this state.
 spec fn suits_neighbors(grid: Grid, at: Int, state: State) -> Bool {

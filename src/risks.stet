@@ -10,8 +10,8 @@ pub fn find(now: Grid) -> List<Risk> {
   var found = List<Risk>()
   for lower, breaker in now.net.breakers {
     upper = breaker.feeder else continue
-    shortfalls = possible_tables(now, upper).flat_map(above => {
-      possible_tables(now, lower).filter_map(below => now.net.largest_shortfall(above, below))
+    shortfalls = tables_to_compare(now, upper).flat_map(above => {
+      tables_to_compare(now, lower).filter_map(below => now.net.largest_shortfall(above, below))
     })
 
     shortfall = shortfalls.min_by(short => (-short.ms, short.current)) else continue
@@ -22,10 +22,9 @@ pub fn find(now: Grid) -> List<Risk> {
 }
 
 // A stray table with the wrong number of times can't be compared with any other.
-fn possible_tables(now: Grid, at: Size) -> List<List<Millis>> {
-  state = now.states[at]
-  match state.stray {
+fn tables_to_compare(now: Grid, at: Size) -> List<List<Millis>> {
+  match now.states[at].stray {
     some(times) => if times.size == now.net.currents.size { [copy times] } else { [] }
-    none => [copy now.net.times(at, state.confirmed), copy now.net.times(at, state.latest())]
+    none => now.expected_tables(at).map(times => copy times)
   }
 }

@@ -423,15 +423,14 @@ fn Rollout.send(edit self, site: io.Folder, targets: [Size], intent: Intent) -> 
   @has_written = true
   outcomes = with Alarm = breakers.Flag.new() {
     tasks.map(targets, max_tasks: max_calls, at => {
-      state = @now.states[at]
-      write = state.unconfirmed else panic("a write is begun before it's sent")
+      write = @now.states[at].unconfirmed else panic("a write is begun before it's sent")
       shown = @contacts[at].revision() else panic("a lost breaker isn't written")
       times = match intent {
         :install => @now.net.times(at, write.setting)
         :cancel => @now.net.times(at, @found_on(at))
       }
 
-      expected = [copy @now.net.times(at, state.confirmed), copy @now.net.times(at, write.setting)]
+      expected = @now.expected_tables(at).map(table => copy table)
       id = @now.net.breakers[at].id
       var left = @resends_left[at]
       answer = breakers.write_and_read_back(id, write.revision, times, expected, shown, edit left)
