@@ -283,43 +283,37 @@ fn carry_out(goal: Goal, net: Network, site: io.Folder, options: Moving) -> u8 {
     last journal.save(_, saved) returned _ and is_finished(saved, goal)
   }
 
-  start = journal.load(site, net)
-  var job = Rollout.survey(start)
+  var job = Rollout.survey(journal.load(site, net))
   if options.adopt {
-    surveyed = job
-    job.adopt(site) catch e {
-      return print_unsaved(report.changes(start, surveyed, job.now), job, e)
-    }
-
-    print_lines(report.adoptions(surveyed.now, job.now))
+    adopted = job.adopt(site) catch e { return print_unsaved(job, e) }
+    print_lines(report.adoptions(net, adopted))
   }
 
-  found = job
   job.run(site, goal, options.lookahead, (wave_number, step, is_confirmed) => {
     Console.print(report.write_line(net, wave_number, step, is_confirmed))
   }) catch e {
-    return print_unsaved(report.changes(start, found, job.now), job, e)
+    return print_unsaved(job, e)
   }
 
-  print_outcome(report.changes(start, found, job.now), job, goal, options.lookahead)
+  print_outcome(job, goal, options.lookahead)
 }
 
-fn print_unsaved(changes: [Text], job: Rollout, problem: io.Error) -> u8 {
-  print_lines(changes + report.troubles(job))
+fn print_unsaved(job: Rollout, problem: io.Error) -> u8 {
+  print_lines(report.summary(job))
   io.report(stopped, "retune: stopped, as the journal can't be saved: {problem}")
 }
 
-fn print_outcome(changes: [Text], job: Rollout, goal: Goal, lookahead: Lookahead) -> u8 {
+fn print_outcome(job: Rollout, goal: Goal, lookahead: Lookahead) -> u8 {
   claim if result == 0 { is_finished(job.now, goal) }
 
-  print_lines(changes + report.troubles(job))
+  print_lines(report.summary(job))
   if job.now.has_stray() {
     return io.report(stopped, "retune: stopped, as a breaker has a table that it wasn't given")
   }
 
   remaining = holdups.explain(job.now, goal, job.frozen(), lookahead)
   print_lines(report.remaining(job.now, remaining) + report.advice(remaining))
-  Console.print("{changes.size} changed, {remaining.size} remaining")
+  Console.print("{job.changes().size} changed, {remaining.size} remaining")
   if remaining.is_empty() { 0 } else { changes_remain }
 }
 

@@ -5,7 +5,7 @@ import ./grid { Grid }
 import ./holdups { Holdup }
 import ./network { Breaker, Network, Shortfall }
 import ./risks
-import ./rollout { Rollout }
+import ./rollout { Change, Rollout }
 import ./waves { Step }
 
 pub fn step_line(net: Network, wave_number: Int, step: Step) -> Text {
@@ -19,72 +19,40 @@ pub fn write_line(net: Network, wave_number: Int, step: Step, is_confirmed: Bool
   if is_confirmed { line } else { "{line} (not confirmed)" }
 }
 
-// Has a line for each breaker that's now confirmed on the stray table that it was surveyed with.
-pub fn adoptions(surveyed: Grid, adopted: Grid) -> List<Text> {
-  var lines = List<Text>()
-  for at, breaker in adopted.net.breakers {
-    (from, to) = (surveyed.states[at].confirmed, adopted.states[at].confirmed)
-    if surveyed.states[at].stray is not none and from != to {
-      lines.push(adoption_line(breaker, from, to))
-    }
-  }
-
-  lines
+pub fn adoptions(net: Network, adopted: [Change]) -> List<Text> {
+  adopted.map(change => adoption_line(net.breakers[change.breaker], change.from, change.to))
 }
 
 fn adoption_line(breaker: Breaker, from: Size, to: Size) -> Text {
   "adopted: {breaker.id}: {breaker.settings[from].name} -> {breaker.settings[to].name}"
 }
 
-// Has a line for each breaker that has confirmed a setting other than the one that the run `found`
-// it on, or else the one of a write that's unconfirmed in the journal that it `loaded`. A breaker
-// counts as found on a table that was adopted.
-pub fn changes(loaded: Grid, found: Rollout, end: Grid) -> List<Text> {
-  claim before change_line(breaker, _, to) {
-    any at in 0..end.states.size {
-      breaker == end.net.breakers[at]
-        and to == end.states[at].confirmed
-        and at < min(loaded.states.size, found.now.states.size)
-        and (to != found.now.states[at].confirmed
-          or to != loaded.states[at].confirmed
-          or (found.now.states[at].unconfirmed is some(write)
-            and end.states[at].unconfirmed != write))
-    }
-  }
+// What a run has done and found, which is printed however it ends.
+pub fn summary(job: Rollout) -> List<Text> {
+  changes(job) + troubles(job) + margins_at_risk(job.now) + refusals(job)
+}
 
-  var lines = List<Text>()
-  for at, breaker in end.net.breakers {
-    is_still_in_doubt =
-      found.now.states[at].unconfirmed is some(write) and end.states[at].unconfirmed == write
-    if is_still_in_doubt { continue }
-
-    (recorded, found_on) = (loaded.states[at], found.found_on(at))
-    to = end.states[at].confirmed
-    from = if found_on == to and to == recorded.latest() { recorded.confirmed } else { found_on }
-    if from != to { lines.push(change_line(breaker, from, to)) }
-  }
-
-  lines
+fn changes(job: Rollout) -> List<Text> {
+  job.changes()
+    .map(change => change_line(job.now.net.breakers[change.breaker], change.from, change.to))
 }
 
 fn change_line(breaker: Breaker, from: Size, to: Size) -> Text {
   "changed: {breaker.id}: {breaker.settings[from].name} -> {breaker.settings[to].name}"
 }
 
-// Names the stray tables and lost breakers, and then says what follows from the stray tables.
-pub fn troubles(rollout: Rollout) -> List<Text> {
+// Names the stray tables and the lost breakers.
+fn troubles(job: Rollout) -> List<Text> {
   var lines = List<Text>()
-  for at, breaker in rollout.now.net.breakers {
-    setting = setting_text(rollout.now, at)
-    if rollout.now.states[at].stray is some(times) {
+  for at, breaker in job.now.net.breakers {
+    setting = setting_text(job.now, at)
+    if job.now.states[at].stray is some(times) {
       lines.push("stray table: {breaker.id} read back {times}, and should be on {setting}")
-    } else if rollout.contacts[at] is :lost(trouble) {
+    } else if job.contacts[at] is :lost(trouble) {
       lines.push("{trouble.text}: {breaker.id}, taken to be on {setting}")
     }
   }
 
-  if rollout.now.has_stray() { lines.append(margins_at_risk(rollout.now)) }
-  if rollout.is_adoption_refused { lines.append(refusals(rollout)) }
   lines
 }
 
@@ -95,10 +63,11 @@ fn margins_at_risk(now: Grid) -> List<Text> {
   })
 }
 
-fn refusals(rollout: Rollout) -> List<Text> {
+fn refusals(job: Rollout) -> List<Text> {
+  if not job.is_adoption_refused { return [] }
   var lines = List<Text>()
-  for at, breaker in rollout.now.net.breakers {
-    refusal = rollout.now.states[at].refusal(breaker, rollout.contacts[at].revision()) else continue
+  for at, breaker in job.now.net.breakers {
+    refusal = job.now.states[at].refusal(breaker, job.contacts[at].revision()) else continue
     lines.push("not adopted: {breaker.id}: {refusal.text}")
   }
 

@@ -7,6 +7,9 @@ pub data Risk { upper: Size, lower: Size, shortfall: Shortfall }
 
 // Lists each feeder and fed breaker that may miss the margin, in the order of the lower breakers.
 pub fn find(now: Grid) -> List<Risk> {
+  // A grid keeps the margins on the tables that it expects.
+  if not now.has_stray() { return [] }
+
   var found = List<Risk>()
   for lower, breaker in now.net.breakers {
     upper = breaker.feeder else continue

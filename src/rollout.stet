@@ -6,7 +6,7 @@ import ./evidence {
   allows_for, expects, follows, has_read_back_step, has_shown_own_table, is_expected,
   no_write_found_a_stray, remembers_every_write, strays_are_put_right, survey_found_no_stray,
 }
-import ./grid { Grid, Reading, Revision, Write, is_own }
+import ./grid { Grid, Reading, Revision, State, Write, is_own }
 import ./journal
 import ./network { Goal }
 import ./routes { Lookahead }
@@ -40,6 +40,8 @@ pub type Rollout {
   pub readonly is_adoption_refused: Bool = false,
   has_written: Bool = false,
   resends_left: List<Size>,
+  recorded: List<State>,  // What the journal had when the run began.
+  origins: List<Origin> = [],
 }
 
 // Reads every breaker. One that doesn't answer is taken to be as the journal has it.
@@ -48,6 +50,8 @@ pub fn Rollout.survey(take now: Grid) -> Rollout {
   claim result.now.has_stray() or strays_are_put_right(old now)
   claim result.now.has_stray() or survey_found_no_stray(old now)
   claim result.contacts.size == result.now.states.size
+  claim result.is_at_origins()
+  claim result.recorded == (old now).states
   claim every at in 0..result.contacts.size { result.has_read_stray(at) }
 
   // A stray table is on record, whether it was just read or the journal's hasn't been put right.
@@ -76,6 +80,7 @@ pub fn Rollout.survey(take now: Grid) -> Rollout {
   }
 
   var rollout = Rollout {
+    recorded: now.states,
     now,
     contacts: List.filled(readings.size, :lost(:unreachable)),
     resends_left: List.filled(readings.size, max_resends),
@@ -104,6 +109,7 @@ pub fn Rollout.survey(take now: Grid) -> Rollout {
     rollout.hear(at, reading)
   }
 
+  rollout.measure_changes_from_here()
   rollout
 }
 
@@ -116,8 +122,9 @@ spec fn Rollout.has_read_stray(self, at: Int) -> Bool {
 
 // Takes each breaker that the survey found on a stray table to be on it, and saves that for later
 // runs. If other breakers' unconfirmed writes are all that's in the way, it settles those first.
-// Adopts nothing if any one can't be adopted, or if it fails to save the journal.
-pub fn Rollout.adopt(edit self, site: io.Folder) {
+// Adopts nothing if any one can't be adopted, or if it fails to save the journal. Returns what it
+// has adopted.
+pub fn Rollout.adopt(edit self, site: io.Folder) -> List<Change> {
   claim if fails or @now.has_stray() { follows(old @now, @now) }
   claim @now.net == (old @now).net
   claim @now.has_stray() or no_write_found_a_stray()
@@ -131,14 +138,37 @@ pub fn Rollout.adopt(edit self, site: io.Folder) {
     }
   }
 
-  if not @now.has_stray() { return }
+  if not @now.has_stray() { return [] }
   has_new_stray = @settle_writes_in_the_way(site)
   adopted = if has_new_stray { none } else { @now.adopted(@revisions()) }
   @is_adoption_refused = adopted is none
+  var adoptions = List<Change>()
   if adopted is some(now) {
     journal.save(site, now)
+    adoptions = changes_between(@now, now)
     @now = now
   }
+
+  @measure_changes_from_here()
+  adoptions
+}
+
+fn changes_between(before: Grid, after: Grid) -> List<Change> {
+  claim every change in result {
+    change.breaker < min(before.states.size, after.states.size)
+      and change.to == after.states[change.breaker].confirmed
+      and change.to != before.states[change.breaker].confirmed
+  }
+
+  var changes = List<Change>()
+  for at, state in before.states {
+    to = after.states[at].confirmed
+    if to != state.confirmed {
+      changes.push(Change { breaker: at, from: state.confirmed, to })
+    }
+  }
+
+  changes
 }
 
 // Returns true if one of those breakers reads back a stray table, which is too late to be adopted.
@@ -175,13 +205,65 @@ fn Rollout.has_stray_at(self, positions: [Size]) -> Bool {
 
 // The setting that a run carries on from. It's the last confirmed one, unless the breaker has been
 // replaced by one that's on the table of its unconfirmed write.
-pub fn Rollout.found_on(self, at: Size) -> Size {
+fn Rollout.found_on(self, at: Size) -> Size {
   state = @now.states[at]
   write = state.unconfirmed else return state.confirmed
   is_on_write = @contacts[at] is :ready(reading)
     and reading.revision < write.revision
     and reading.times == @now.net.times(at, write.setting)
   if is_on_write { write.setting } else { state.confirmed }
+}
+
+// A breaker has gone from one of its settings to another.
+pub data Change { breaker: Size, from: Size, to: Size }
+
+// A breaker as the survey left it, or the adoption if there was one, and the setting that it had.
+data Origin { found: State, found_on: Size }
+  where found.unconfirmed is not none or found_on == found.confirmed
+
+// What a crew has set, or a replacement came with, isn't the run's change.
+fn Rollout.measure_changes_from_here(edit self) {
+  @origins = List.filled_by(@now.states.size, at => {
+    Origin { found: @now.states[at], found_on: @found_on(at) }
+  })
+}
+
+// Each origin has its breaker as it is now.
+spec fn Rollout.is_at_origins(self) -> Bool {
+  @origins.size == @now.states.size
+    and every at, origin in @origins { origin.found == @now.states[at] }
+}
+
+// The setting that the breaker has changed from, if it has changed.
+fn Origin.changed_from(self, recorded: State, now: State) -> Size? {
+  // Until an earlier run's write is settled, there's no telling which table the breaker will keep.
+  if @found.unconfirmed is some(write) and now.unconfirmed == write { return none }
+  if now.confirmed != @found_on { return @found_on }
+
+  // This run hasn't moved it. But if an earlier run's write did, that run couldn't confirm it and
+  // didn't report it, so this one does.
+  is_on_earlier_write = @found_on == recorded.latest() and @found_on != recorded.confirmed
+  if is_on_earlier_write { recorded.confirmed } else { none }
+}
+
+// Lists the changes that the run has confirmed so far.
+pub fn Rollout.changes(self) -> List<Change> {
+  claim every change in result {
+    at = change.breaker
+    at < min(@now.states.size, min(@recorded.size, @origins.size))
+      and change.to == @now.states[at].confirmed
+      and (change.to != @origins[at].found.confirmed
+        or change.to != @recorded[at].confirmed
+        or (@origins[at].found.unconfirmed is some(write) and @now.states[at].unconfirmed != write))
+  }
+
+  var changes = List<Change>()
+  for at, state in @now.states {
+    from = @origins[at].changed_from(@recorded[at], state) else continue
+    changes.push(Change { breaker: at, from, to: state.confirmed })
+  }
+
+  changes
 }
 
 pub fn Rollout.frozen(self) -> Set<Size> {

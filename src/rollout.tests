@@ -79,7 +79,7 @@ fn set_up(net: Network) {
 // Each run starts from the journal, as a command does.
 fn run_toward(goal: Goal, adopts: Bool = false) -> Rollout {
   var rollout = Rollout.survey(journal.load(site(), Breakers.net))
-  if adopts { rollout.adopt(site()) }
+  if adopts { _ = rollout.adopt(site()) }
   rollout.run(site(), goal, 4, (_, step, is_confirmed) => {
     if is_confirmed {
       expect Breakers.held[step.breaker] == Breakers.net.times(step.breaker, step.setting)
@@ -280,7 +280,7 @@ test "an adoption is saved before any write, and the next run carries on from it
   set_up(example())
   Breakers.set_by_hand(docks, 1)
   var rollout = Rollout.survey(journal.load(site(), Breakers.net))
-  rollout.adopt(site())
+  _ = rollout.adopt(site())
   expect rollout.now.states[docks].is_settled_on(1) and Breakers.writes == 0
 
   _ = run_toward(:retune)
@@ -300,7 +300,7 @@ test "a breaker's own table isn't adopted if it only shows up later in the run" 
   set_up(example())
   Breakers.set_by_hand(docks, 1)
   var rollout = Rollout.survey(journal.load(site(), Breakers.net))
-  rollout.adopt(site())
+  _ = rollout.adopt(site())
   Breakers.set_by_hand(north, 1)
   Breakers.set_by_hand(mill, 1)
   rollout.run(site(), :retune, 4, (wave_number, _, _) => expect wave_number == 1)
@@ -373,7 +373,7 @@ fn adopt_as_expected() -> Rollout {
   var rollout = Rollout.survey(journal.load(site(), Breakers.net))
   (states, written) = expected_after_adopting(Breakers.net, rollout.now.states)
   (held, earlier_calls) = (copy Breakers.held, Breakers.write.calls.size)
-  rollout.adopt(site())
+  _ = rollout.adopt(site())
   expect rollout.now.states == states and Breakers.held == held
   expect Set.of(Breakers.write.calls[earlier_calls..].map(call => copy call.args.id)) == written
   rollout
@@ -542,7 +542,7 @@ test "the resends that --adopt uses count toward the run's limit" {
 
   // Docks is back on old, so the write to south's replacement is in the way.
   var rollout = Rollout.survey(start)
-  rollout.adopt(site())
+  _ = rollout.adopt(site())
   expect not rollout.now.has_stray() and Breakers.write.calls.size == 70
 
   Breakers.replace(south, Breakers.held[south])
@@ -578,6 +578,6 @@ test "a table that turns up while --adopt settles a write isn't adopted" {
   // Mill is back on old. North then goes back too, which would be safe to adopt.
   var rollout = Rollout.survey(start)
   Breakers.set_by_hand(north, 0)
-  rollout.adopt(site())
+  _ = rollout.adopt(site())
   expect rollout.now.has_stray() and Breakers.write.calls.size == 1
 }
