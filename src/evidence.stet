@@ -78,8 +78,8 @@ pub spec fn survey_found_no_stray(known: Grid) -> Bool {
 
 // So is each table that was read back after a write.
 pub spec fn no_write_found_a_stray() -> Bool {
-  every breakers.write_and_read_back(_, _, _, expected, _, _) returned answer {
-    if answer is some(reading) { expected.has(reading.times) }
+  every breakers.write_and_read_back(delivery, _) returned answer {
+    if answer is some(reading) { delivery.expected.has(reading.times) }
   }
 }
 

@@ -1,12 +1,12 @@
 // Carries out a retune or a rollback, one wave at a time, and plans again when a breaker fails.
 import io
 import tasks
-import ./breakers { Alarm, Breakers, has_read_back }
+import ./breakers { Alarm, Breakers, Delivery, ResendCounts, Resends, has_read_back }
 import ./evidence {
   allows_for, expects, follows, has_read_back_step, has_shown_own_table, is_expected,
   no_write_found_a_stray, remembers_every_write, strays_are_put_right, survey_found_no_stray,
 }
-import ./grid { Grid, Reading, Revision, State, Write, is_own }
+import ./grid { Grid, Reading, Revision, State, Write, is_own, may_show }
 import ./journal
 import ./network { Goal }
 import ./routes { Lookahead }
@@ -14,9 +14,6 @@ import ./waves { Step, Wave }
 
 // The most breakers that are called at once.
 const max_calls = 64
-
-// The most times in a run that a replaced breaker is sent the table that it already has.
-const max_resends = 100
 
 pub table Trouble | text: Str {
   unreachable     | "unreachable"
@@ -39,7 +36,7 @@ pub type Rollout {
   pub readonly contacts: List<Contact>,
   pub readonly is_adoption_refused: Bool = false,
   has_written: Bool = false,
-  resends_left: List<Size>,
+  resends: ResendCounts,
   recorded: List<State>,  // What the journal had when the run began.
   origins: List<Origin> = [],
 }
@@ -83,7 +80,7 @@ pub fn Rollout.survey(take now: Grid) -> Rollout {
     recorded: now.states,
     now,
     contacts: List.filled(readings.size, :lost(:unreachable)),
-    resends_left: List.filled(readings.size, max_resends),
+    resends: ResendCounts.new(),
   }
 
   for at, reading in readings {
@@ -492,8 +489,8 @@ fn Rollout.send(edit self, site: io.Folder, targets: [Size], intent: Intent) -> 
     }
   }
 
-  claim before breakers.write_and_read_back(id, _, _, expected, _, _) {
-    every times in expected { expects(old @now, id, times) }
+  claim before breakers.write_and_read_back(delivery, _) {
+    every times in delivery.expected { expects(old @now, delivery.id, times) }
   }
 
   claim if succeeds
@@ -503,23 +500,31 @@ fn Rollout.send(edit self, site: io.Folder, targets: [Size], intent: Intent) -> 
 
   journal.save(site, @now)
   @has_written = true
-  outcomes = with Alarm = breakers.Flag.new() {
-    tasks.map(targets, max_tasks: max_calls, at => {
-      write = @now.states[at].unconfirmed else panic("a write is begun before it's sent")
-      shown = @contacts[at].revision() else panic("a lost breaker isn't written")
-      times = match intent {
-        :install => @now.net.times(at, write.setting)
-        :cancel => @now.net.times(at, @found_on(at))
-      }
-
-      expected = @now.expected_tables(at).map(table => copy table)
-      id = @now.net.breakers[at].id
-      var left = @resends_left[at]
-      answer = breakers.write_and_read_back(id, write.revision, times, expected, shown, edit left)
-      (answer, left)
+  deliveries = targets.map(at => @delivery(at, intent))
+  with Alarm = breakers.Flag.new(), Resends = edit @resends {
+    tasks.map_index(targets.size, max_tasks: max_calls, index => {
+      :ready(shown) = @contacts[targets[index]] else panic("a lost breaker isn't written")
+      breakers.write_and_read_back(deliveries[index], shown)
     })
   }
+}
 
-  for index, (_, left) in outcomes { @resends_left[targets[index]] = left }
-  outcomes.map(((answer, _)) => copy answer)
+fn Rollout.delivery(self, at: Size, intent: Intent) -> Delivery {
+  claim at < @now.states.size and result.id == @now.net.breakers[at].id
+  claim @now.states[at].unconfirmed?.revision == result.revision
+  claim may_show(@now.net.breakers[at], @now.states[at], result.times)
+  claim every times in result.expected { may_show(@now.net.breakers[at], @now.states[at], times) }
+
+  write = @now.states[at].unconfirmed else panic("a write is begun before it's sent")
+  setting = match intent {
+    :install => write.setting
+    :cancel => @found_on(at)
+  }
+
+  Delivery {
+    id: @now.net.breakers[at].id,
+    revision: write.revision,
+    times: @now.net.times(at, setting),
+    expected: @now.expected_tables(at).map(times => copy times),
+  }
 }

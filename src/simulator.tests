@@ -1,17 +1,17 @@
 import system { FakeDisk }
-import ./breakers { Alarm }
+import ./breakers { Alarm, Delivery, Resends }
 import ./network_file { Entry }
 import ./samples { example, network_of }
 
-with Fs, Disk, FileInfo, FileControl = FakeDisk.new(), Alarm = breakers.Flag.new()
+with Fs, Disk, FileInfo, FileControl = FakeDisk.new()
+with Alarm = breakers.Flag.new(), Resends = breakers.ResendCounts.new()
 
 const untouched = Reading { revision: 0, times: [600, 300, 80] }
 const written = Reading { revision: 1, times: [1, 2, 3] }
 
 fn write_to_school(times: [Millis]) -> Reading? {
   expected: List<List<Millis>> = [untouched.times, written.times, [4, 5, 6], [0, 0, 0], [1, 1, 1]]
-  var resends_left: Size = 0
-  breakers.write_and_read_back("school", 0, times, expected, 0, edit resends_left)
+  breakers.write_and_read_back(Delivery { id: "school", revision: 0, times, expected }, untouched)
 }
 
 test "a breaker takes a write only at the revision that it's aimed at" {
