@@ -264,7 +264,7 @@ pub fn State.refusal(self, breaker: Breaker, revision: Revision?) -> Refusal? {
   if breaker.find_setting(times) is none { return :not_own }
   shown = revision else return :no_answer
 
-  // The write could still arrive, and so could the confirmed table, if that was sent to cancel it.
+  // The write could still arrive, and so could the confirmed table, if that was sent to settle it.
   if @unconfirmed is some(write) and shown <= write.revision { :write_may_come } else { none }
 }
 

@@ -136,8 +136,11 @@ pub fn Rollout.adopt(edit self, site: io.Folder) -> List<Change> {
   }
 
   if not @now.has_stray() { return [] }
-  has_new_stray = @settle_writes_in_the_way(site)
-  adopted = if has_new_stray { none } else { @now.adopted(@revisions()) }
+  in_the_way = @writes_to_settle_first()
+  @settle(site, in_the_way)
+
+  // A stray table that only turns up now is too late to be adopted, and so stops the others.
+  adopted = if @has_stray_at(in_the_way) { none } else { @now.adopted(@revisions()) }
   @is_adoption_refused = adopted is none
   var adoptions = List<Change>()
   if adopted is some(now) {
@@ -168,25 +171,13 @@ fn changes_between(before: Grid, after: Grid) -> List<Change> {
   changes
 }
 
-// Returns true if one of those breakers reads back a stray table, which is too late to be adopted.
-fn Rollout.settle_writes_in_the_way(edit self, site: io.Folder) -> Bool {
-  claim follows(old @now, @now)
-  claim @contacts.size == old @contacts.size
-  claim every at in 0..@now.states.size {
-    if (old @now).states[at].stray is not none {
-      @now.states[at] == (old @now).states[at] and @contacts.get(at) == (old @contacts).get(at)
-    }
-  }
-
-  claim if succeeds and not result {
-    no_write_found_a_stray()
-      and every at, state in @now.states { state.stray == (old @now).states[at].stray }
-  }
+// The writes in the way are only settled if each of their breakers shows its last confirmed table.
+fn Rollout.writes_to_settle_first(self) -> List<Size> {
+  claim are_distinct(result)
+  claim every at in result { at < @now.states.size and @now.states[at].stray is none }
 
   in_the_way = @now.writes_in_the_way(@revisions())
-  if in_the_way.is_empty() or not in_the_way.all(at => @shows_confirmed(at)) { return false }
-  @cancel(site, in_the_way)
-  @has_stray_at(in_the_way)
+  if in_the_way.all(at => @shows_confirmed(at)) { in_the_way } else { [] }
 }
 
 fn Rollout.revisions(self) -> List<Revision?> { @contacts.map(contact => contact.revision()) }
@@ -294,7 +285,7 @@ pub fn Rollout.run(
     not (old @now).has_stray() and not sender.now.has_stray() and no_write_found_a_stray()
   }
 
-  @cancel_unconfirmed_writes(site)
+  if not @now.has_stray() { @settle(site, @reachable_in_doubt()) }
 
   var wave_number = 0, needs_plan = true
   while needs_plan and not @now.has_stray() {
@@ -349,8 +340,9 @@ fn Rollout.read_again(edit self) {
   }
 }
 
-fn Rollout.cancel_unconfirmed_writes(edit self, site: io.Folder) {
-  claim follows(old @now, @now)
+// Lists the breakers that have an unconfirmed write, and are answering.
+fn Rollout.reachable_in_doubt(self) -> List<Size> {
+  claim are_distinct(result)
 
   var in_doubt = List<Size>()
   for at, state in @now.states {
@@ -359,16 +351,17 @@ fn Rollout.cancel_unconfirmed_writes(edit self, site: io.Folder) {
     if state.unconfirmed is not none and @contacts[at] is :ready(_) { in_doubt.push(at) }
   }
 
-  if not in_doubt.is_empty() and not @now.has_stray() { @cancel(site, in_doubt) }
+  in_doubt
 }
 
 // An earlier run's write may still be on its way. Sending the table that its breaker was found on
 // to the same revision settles that: whichever arrives first is taken, and the other never can be.
-fn Rollout.cancel(edit self, site: io.Folder, in_doubt: [Size]) {
+fn Rollout.settle(edit self, site: io.Folder, in_doubt: [Size]) {
   proved require are_distinct(in_doubt)
   claim follows(old @now, @now) and @leaves_alone(old self, in_doubt)
 
-  @settle(site, in_doubt, :cancel)
+  if in_doubt.is_empty() { return }
+  @send_and_hear(site, in_doubt, :settle)
   @give_up_on(in_doubt.filter(at => @now.states[at].unconfirmed is not none))
 }
 
@@ -409,11 +402,11 @@ fn Rollout.write_wave(edit self, site: io.Folder, wave: Wave) {
     }
   }
 
-  @settle(site, wave.map(step => step.breaker), :install)
+  @send_and_hear(site, wave.map(step => step.breaker), :install)
 }
 
-// Sends these breakers' unconfirmed writes, and takes in what they read back.
-fn Rollout.settle(edit self, site: io.Folder, targets: [Size], intent: Intent) {
+// Writes to these breakers, which all have unconfirmed writes, and takes in what they read back.
+fn Rollout.send_and_hear(edit self, site: io.Folder, targets: [Size], intent: Intent) {
   proved require are_distinct(targets)
   claim if succeeds {
     no_write_found_a_stray()
@@ -469,9 +462,11 @@ spec fn are_distinct(targets: [Size]) -> Bool {
   }
 }
 
-type Intent = install | cancel
+type Intent =
+  | install  // Send the table of the write that has just been begun.
+  | settle   // Send the table that the breaker was found on, in place of an earlier run's write.
 
-// Saves the journal, and then tries to settle these breakers' unconfirmed writes, all at once.
+// Saves the journal, and then writes to these breakers, all at once.
 fn Rollout.send(edit self, site: io.Folder, targets: [Size], intent: Intent) -> List<Reading?> {
   require every at in targets { at < @now.states.size }
   claim @now == old @now and @contacts == old @contacts
@@ -518,7 +513,7 @@ fn Rollout.delivery(self, at: Size, intent: Intent) -> Delivery {
   write = @now.states[at].unconfirmed else panic("a write is begun before it's sent")
   setting = match intent {
     :install => write.setting
-    :cancel => @found_on(at)
+    :settle => @found_on(at)
   }
 
   Delivery {

@@ -187,7 +187,7 @@ test "a write isn't sent again once any breaker has read back a wrong table" {
   sim.set_max_delay(0ms)
   set_up(wide_network(2))
   Breakers.slow = Set.of(["docks", "b1"])
-  if each(true, false) { _ = run_toward(:retune) }  // Then the writes below are cancellations.
+  if each(true, false) { _ = run_toward(:retune) }  // Then the writes below settle that run's.
   Breakers.delayed.clear()
 
   var rollout = Rollout.survey(journal.load(site(), Breakers.net))
@@ -261,7 +261,7 @@ test "a write that arrives with no answer is confirmed by a reading, after 2 s" 
   expect Breakers.write.calls.size == 1 and Clock.monotonic() - began == 2s
 }
 
-test "a run cancels an earlier run's write by sending the confirmed table to its revision" {
+test "a run settles an earlier run's write by sending the confirmed table to its revision" {
   set_up(wide_network(1))
   Breakers.slow.add("docks")
   _ = run_toward(:retune)
@@ -307,7 +307,7 @@ test "a breaker's own table isn't adopted if it only shows up later in the run" 
   expect rollout.now.states[north].stray == [1000, 700, 500]
 }
 
-test "a table isn't adopted while a write, or the one that cancels it, could land on top of it" {
+test "a table isn't adopted while a write, or the one that settles it, could land on top of it" {
   set_up(example())
   Breakers.slow.add("north")
   for _ in 0..2 { _ = run_toward(:retune) }
