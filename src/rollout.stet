@@ -1,4 +1,6 @@
 // Carries out a retune or a rollback, one wave at a time, and plans again when a breaker fails.
+part rollout/reading
+
 import io
 import tasks
 import ./breakers { Alarm, Breakers, Delivery, ResendCounts, Resends, has_read_back }
@@ -8,7 +10,7 @@ import ./evidence {
 }
 import ./grid { Grid, Reading, Revision, State, Write, is_own, may_show }
 import ./journal
-import ./network { Goal }
+import ./network { Goal, Network }
 import ./routes { Lookahead }
 import ./waves { Step, Wave }
 
@@ -39,82 +41,6 @@ pub type Rollout {
   resends: ResendCounts,
   recorded: List<State>,  // What the journal had when the run began.
   origins: List<Origin> = [],
-}
-
-// Reads every breaker. One that doesn't answer is taken to be as the journal has it.
-pub fn Rollout.survey(take now: Grid) -> Rollout {
-  claim follows(old now, result.now)
-  claim result.now.has_stray() or strays_are_put_right(old now)
-  claim result.now.has_stray() or survey_found_no_stray(old now)
-  claim result.contacts.size == result.now.states.size
-  claim result.is_at_origins()
-  claim result.recorded == (old now).states
-  claim every at in 0..result.contacts.size { result.has_read_stray(at) }
-
-  // A stray table is on record, whether it was just read or the journal's hasn't been put right.
-  claim every breakers.read(id) returned answer {
-    if answer is some(reading) {
-      any at, breaker in result.now.net.breakers {
-        breaker.id == id
-          and (is_own(breaker, reading.times) or result.now.states[at].stray == reading.times)
-      }
-    }
-  }
-
-  claim every at, breaker in result.now.net.breakers {
-    (old now).states[at].stray is none
-      or result.now.states[at].stray is not none
-      or has_shown_own_table(breaker)
-  }
-
-  readings = tasks.map(now.net.breakers, max_tasks: max_calls, breaker => breakers.read(breaker.id))
-  prove every at, answer in readings {
-    if answer is some(reading) { has_read_back(now.net.breakers[at].id, reading) }
-  }
-
-  prove every breakers.read(id) returned answer {
-    any at, breaker in now.net.breakers { breaker.id == id and readings[at] == answer }
-  }
-
-  var rollout = Rollout {
-    recorded: now.states,
-    now,
-    contacts: List.filled(readings.size, :lost(:unreachable)),
-    resends: ResendCounts.new(),
-  }
-
-  for at, reading in readings {
-    invariant every later in at..readings.size {
-      rollout.now.states[later] == (old now).states[later]
-    }
-
-    invariant every done in 0..at {
-      rollout.now.states[done].stray is not none
-        or (is_expected(old now, done, readings[done])
-          and (readings[done] is not none or (old now).states[done].stray is none))
-    }
-
-    invariant rollout.contacts.size == readings.size
-    invariant every done in 0..at { rollout.has_read_stray(done) }
-    invariant every done in 0..at {
-      if readings[done] is some(shown) {
-        is_own(rollout.now.net.breakers[done], shown.times)
-          or rollout.now.states[done].stray == shown.times
-      }
-    }
-
-    rollout.hear(at, reading)
-  }
-
-  rollout.measure_changes_from_here()
-  rollout
-}
-
-// If the breaker has a stray table and is in contact, it has just read that table back.
-spec fn Rollout.has_read_stray(self, at: Int) -> Bool {
-  if @contacts[at] is :ready(reading) and @now.states[at].stray is some(times) {
-    has_read_back(@now.net.breakers[at].id, reading) and reading.times == times
-  }
 }
 
 // Takes each breaker that the survey found on a stray table to be on it, and saves that for later
@@ -319,27 +245,6 @@ pub fn Rollout.run(
   journal.save(site, @now)
 }
 
-// A crew may have set a table at any breaker since it was last read.
-fn Rollout.read_again(edit self) {
-  claim follows(old @now, @now)
-
-  answers = tasks.map_index(@now.states.size, max_tasks: max_calls, at => {
-    if @contacts[at] is :ready(_) { breakers.read(@now.net.breakers[at].id) } else { none }
-  })
-
-  prove every at, answer in answers {
-    if answer is some(reading) { has_read_back(@now.net.breakers[at].id, reading) }
-  }
-
-  for at, answer in answers {
-    // A run that a stray table has stopped stays stopped, even if that's been put right since.
-    is_put_right = @now.states[at].stray is not none
-      and answer is some(reading)
-      and @now.expects(at, reading.times)
-    if @contacts[at] is :ready(_) and not is_put_right { @hear(at, answer) }
-  }
-}
-
 // Lists the breakers that have an unconfirmed write, and are answering.
 fn Rollout.reachable_in_doubt(self) -> List<Size> {
   claim are_distinct(result)
@@ -434,16 +339,6 @@ fn Rollout.send_and_hear(edit self, site: io.Folder, targets: [Size], intent: In
     }
 
     @hear(targets[index], answer)
-  }
-}
-
-fn Rollout.hear(edit self, at: Size, answer: Reading?) {
-  match answer {
-    some(reading) => {
-      @now.observe(at, reading)
-      @contacts[at] = :ready(reading)
-    }
-    none => @contacts[at] = :lost(:unreachable)
   }
 }
 

@@ -1,9 +1,8 @@
 import random
 import sim
 import system { FakeDisk }
-import ./grid { State }
 import ./holdups
-import ./network { Millis, Network }
+import ./network { Millis }
 import ./network_file { Entry }
 import ./samples {
   docks, example, is_safe_in_any_mix, keeps_margins, mill, network_of, north, random_network, south,
