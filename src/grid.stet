@@ -141,7 +141,7 @@ spec fn suits_neighbors(grid: Grid, at: Int, state: State) -> Bool {
   }
 }
 
-fn Grid.fits(self, at: Size, state: State) -> Bool {
+pub fn Grid.fits(self, at: Size, state: State) -> Bool {
   require at < @states.size
   require max(state.confirmed, state.latest()) < @net.breakers[at].settings.size
   claim result == suits_neighbors(self, at, state)
@@ -227,107 +227,6 @@ pub fn Grid.observe(edit self, at: Size, reading: Reading) {
   } else {
     State { confirmed: if shows_latest { state.latest() } else { state.confirmed } }
   }
-}
-
-// The stray table is one of the breaker's own, it has just been read back, and no write can follow
-// it.
-spec fn is_adoptable(breaker: Breaker, state: State, revision: Revision?) -> Bool {
-  revision is some(shown)
-    and (state.unconfirmed is none or (state.unconfirmed is some(write) and shown > write.revision))
-    and state.stray is some(times)
-    and is_own(breaker, times)
-}
-
-// `after` is `before`, but settled on its stray table if it had one.
-pub spec fn is_adopted(breaker: Breaker, before: State, after: State, revision: Revision?) -> Bool {
-  match before.stray {
-    none => after == before
-    some(times) => is_adoptable(breaker, before, revision)
-      and after.confirmed < breaker.settings.size
-      and breaker.settings[after.confirmed].times == times
-      and after.is_settled_on(after.confirmed)
-  }
-}
-
-pub table Refusal | text: Str {
-  not_own         | "not one of its own tables"
-  no_answer       | "no answer"
-  write_may_come  | "a write could still arrive"
-}
-
-// The first reason why the breaker's stray table can't be adopted, whatever its neighbors hold.
-// `revision` is the one that it has just read that table back with, or none if it didn't answer.
-pub fn State.refusal(self, breaker: Breaker, revision: Revision?) -> Refusal? {
-  claim (result is none) == (@stray is none or is_adoptable(breaker, self, revision))
-
-  times = try @stray
-  if breaker.find_setting(times) is none { return :not_own }
-  shown = revision else return :no_answer
-
-  // The write could still arrive, and so could the confirmed table, if that was sent to settle it.
-  if @unconfirmed is some(write) and shown <= write.revision { :write_may_come } else { none }
-}
-
-// The state of a breaker that's taken to be on its stray table, if it has one.
-fn State.adopted(self, breaker: Breaker, revision: Revision?) -> State? {
-  claim (result is not none) == (@stray is none or is_adoptable(breaker, self, revision))
-  claim if result is some(after) { is_adopted(breaker, self, after, revision) }
-
-  times = @stray else return self
-  if @refusal(breaker, revision) is not none { return none }
-  State { confirmed: try breaker.find_setting(times) }
-}
-
-// Takes every breaker that has a stray table to be on it. Returns none if any one can't be adopted,
-// or a margin could then be broken. They're checked together, as one may only be safe with another.
-pub fn Grid.adopted(self, revisions: [Revision?]) -> Grid? {
-  require revisions.size == @states.size
-  claim if result is some(after) {
-    after.net == @net and every at, breaker in @net.breakers {
-      is_adopted(breaker, @states[at], after.states[at], revisions[at])
-    }
-  }
-
-  var states = List<State>()
-  for at, state in @states {
-    states.push(try state.adopted(@net.breakers[at], revisions[at]))
-  }
-
-  Grid.new(@net, states) catch _ { return none }
-}
-
-// Lists the breakers whose unconfirmed writes keep the stray tables from being adopted, if those
-// could be adopted with every other breaker on its confirmed table.
-pub fn Grid.writes_in_the_way(self, revisions: [Revision?]) -> List<Size> {
-  require revisions.size == @states.size
-  claim every index, at in result {
-    at < @states.size
-      and @states[at].stray is none
-      and every other in 0..index { result[other] < at }
-  }
-
-  claim result.is_empty() or every at, breaker in @net.breakers {
-    @states[at].stray is none or is_adoptable(breaker, @states[at], revisions[at])
-  }
-
-  settled = @states.map(state => {
-    if state.stray is none { State { confirmed: state.confirmed } } else { copy state }
-  })
-
-  without_writes = Grid.new(@net, settled) catch _ { panic("fewer tables can't break a margin") }
-  adopted = without_writes.adopted(revisions) else return []
-  var in_the_way = List<Size>()
-  for at, state in @states {
-    invariant every index, earlier in in_the_way {
-      earlier < at
-        and @states[earlier].stray is none
-        and every other in 0..index { in_the_way[other] < earlier }
-    }
-
-    if state.stray is none and not adopted.fits(at, state) { in_the_way.push(at) }
-  }
-
-  in_the_way
 }
 
 // `upper` is on the way from the source to `lower`, however far back.

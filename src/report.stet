@@ -5,7 +5,7 @@ import ./grid { Grid }
 import ./holdups { Holdup }
 import ./network { Breaker, Network, Shortfall }
 import ./risks
-import ./rollout { Change, Rollout }
+import ./rollout { Change, Refusal, Rollout }
 import ./waves { Step }
 
 pub fn step_line(net: Network, wave_number: Int, step: Step) -> Text {
@@ -64,14 +64,14 @@ fn margins_at_risk(now: Grid) -> List<Text> {
 }
 
 fn refusals(job: Rollout) -> List<Text> {
-  if not job.is_adoption_refused { return [] }
-  var lines = List<Text>()
-  for at, breaker in job.now.net.breakers {
-    refusal = job.now.states[at].refusal(breaker, job.contacts[at].revision()) else continue
-    lines.push("not adopted: {breaker.id}: {refusal.text}")
-  }
+  job.refusals()
+    .map(((at, reason)) => "not adopted: {job.now.net.breakers[at].id}: {refusal_text(reason)}")
+}
 
-  lines
+table refusal_text(reason: Refusal) -> Str {
+  :not_own        => "not one of its own tables"
+  :no_answer      => "no answer"
+  :write_may_come => "a write could still arrive"
 }
 
 pub fn remaining(end: Grid, holdups: [Holdup]) -> List<Text> {

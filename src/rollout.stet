@@ -1,5 +1,5 @@
 // Carries out a retune or a rollback, one wave at a time, and plans again when a breaker fails.
-part rollout/reading
+part rollout/adoption, rollout/reading
 
 import io
 import tasks
@@ -10,7 +10,7 @@ import ./evidence {
 }
 import ./grid { Grid, Reading, Revision, State, Write, is_own, may_show }
 import ./journal
-import ./network { Goal, Network }
+import ./network { Breaker, Goal, Network }
 import ./routes { Lookahead }
 import ./waves { Step, Wave }
 
@@ -26,7 +26,7 @@ pub table Trouble | text: Str {
 // run.
 pub type Contact = ready(Reading) | lost(Trouble)
 
-pub fn Contact.revision(self) -> Revision? {
+fn Contact.revision(self) -> Revision? {
   match self {
     :ready(reading) => reading.revision
     :lost(_) => none
@@ -36,81 +36,11 @@ pub fn Contact.revision(self) -> Revision? {
 pub type Rollout {
   pub readonly now: Grid,
   pub readonly contacts: List<Contact>,
-  pub readonly is_adoption_refused: Bool = false,
+  is_adoption_refused: Bool = false,
   has_written: Bool = false,
   resends: ResendCounts,
   recorded: List<State>,  // What the journal had when the run began.
   origins: List<Origin> = [],
-}
-
-// Takes each breaker that the survey found on a stray table to be on it, and saves that for later
-// runs. If other breakers' unconfirmed writes are all that's in the way, it settles those first.
-// Adopts nothing if any one can't be adopted, or if it fails to save the journal. Returns what it
-// has adopted.
-pub fn Rollout.adopt(edit self, site: io.Folder) -> List<Change> {
-  claim if fails or @now.has_stray() { follows(old @now, @now) }
-  claim @now.net == (old @now).net
-  claim @now.has_stray() or no_write_found_a_stray()
-  claim every at, breaker in @now.net.breakers {
-    if (old @now).states[at].stray is some(times) {
-      if fails or @now.has_stray() {
-        @now.states[at] == (old @now).states[at]
-      } else {
-        (old @contacts)[at] is :ready(_) and is_own(breaker, times)
-      }
-    }
-  }
-
-  if not @now.has_stray() { return [] }
-  in_the_way = @writes_to_settle_first()
-  @settle(site, in_the_way)
-
-  // A stray table that only turns up now is too late to be adopted, and so stops the others.
-  adopted = if @has_stray_at(in_the_way) { none } else { @now.adopted(@revisions()) }
-  @is_adoption_refused = adopted is none
-  var adoptions = List<Change>()
-  if adopted is some(now) {
-    journal.save(site, now)
-    adoptions = changes_between(@now, now)
-    @now = now
-  }
-
-  @measure_changes_from_here()
-  adoptions
-}
-
-fn changes_between(before: Grid, after: Grid) -> List<Change> {
-  claim every change in result {
-    change.breaker < min(before.states.size, after.states.size)
-      and change.to == after.states[change.breaker].confirmed
-      and change.to != before.states[change.breaker].confirmed
-  }
-
-  var changes = List<Change>()
-  for at, state in before.states {
-    to = after.states[at].confirmed
-    if to != state.confirmed {
-      changes.push(Change { breaker: at, from: state.confirmed, to })
-    }
-  }
-
-  changes
-}
-
-// The writes in the way are only settled if each of their breakers shows its last confirmed table.
-fn Rollout.writes_to_settle_first(self) -> List<Size> {
-  claim are_distinct(result)
-  claim every at in result { at < @now.states.size and @now.states[at].stray is none }
-
-  in_the_way = @now.writes_in_the_way(@revisions())
-  if in_the_way.all(at => @shows_confirmed(at)) { in_the_way } else { [] }
-}
-
-fn Rollout.revisions(self) -> List<Revision?> { @contacts.map(contact => contact.revision()) }
-
-fn Rollout.shows_confirmed(self, at: Size) -> Bool {
-  @contacts[at] is :ready(reading)
-    and reading.times == @now.net.times(at, @now.states[at].confirmed)
 }
 
 fn Rollout.has_stray_at(self, positions: [Size]) -> Bool {
