@@ -53,7 +53,7 @@ claim before journal.load(site, _) {
   last lock_site(site) returned _ and last Simulator.new(site) returned _
 }
 
-// A command opens its site once, and only changes it through that open folder.
+// A command only opens its site once.
 claim before open_site(_) {
   open_site never called and io.Folder.open_or_create never called
 }
@@ -64,33 +64,40 @@ claim before io.Folder.open_or_create(_) {
 
 claim never uses io.Folder.open_to_edit except [open_site, io.Folder.open_or_create]
 
+// Nothing goes round the claims on the functions that write and save.
+claim never uses Breakers.write except [carry_out]
+claim never uses Breakers.write except [Rollout.send]
+claim never uses Breakers.write except [breakers.write_and_read_back]
+claim never uses journal.save except [fill_site, carry_out]
+claim never uses io.save_new except [propose]
+
+// The next two lists begin alike: a command may read files, open and lock its site, and save
+// propose's copy. After the gap, each puts its own limit on every other change to a file.
+//
+// The first says how: through an open folder, and never by a path that could lead to another site.
 claim never uses files except [
   files.read,
-  io.save_new,
-  io.sync_parent,
   io.Folder.open_to_edit,
   io.Folder.open_or_create,
   io.Folder.lock,
+  io.sync_parent,
+  io.save_new,
+
   io.Folder.make_folders,
   io.Folder.save,
   io.Folder.sync,
   simulator.update,
 ]
 
-// Nothing goes round the claims on the functions that write and save.
-claim never uses Breakers.write except [carry_out]
-claim never uses Breakers.write except [Rollout.send]
-claim never uses Breakers.write except [breakers.write_and_read_back]
-claim never uses journal.save except [set_up, carry_out]
-claim never uses io.save_new except [propose]
-
+// The second says who: only the journal and the simulator, so that their own rules always apply.
 claim never uses files except [
   files.read,
   io.Folder.open_to_edit,
   io.Folder.open_or_create,
   io.Folder.lock,
-  io.save_new,
   io.sync_parent,
+  io.save_new,
+
   journal.save,
   simulator.create,
   simulator.set_fault,
@@ -194,7 +201,18 @@ fn lock_site(site: io.Folder) -> io.Lock {
   }
 }
 
-fn set_up(net: Network, site: io.Folder) {
+fn set_up(network_path: Path, site: cli.File) {
+  existing = some(open_site(site)) catch io.Error { reason: :missing, .. } { none }
+
+  // A missing folder is only made for a network that's valid.
+  net = read_network(network_path)
+
+  // A setup that was cut short may have left the folder's name unsynced.
+  if existing is not none { io.sync_parent(site.path()) }
+  fill_site(net, existing else io.Folder.open_or_create(site.path()))
+}
+
+fn fill_site(net: Network, site: io.Folder) {
   // A site that has a journal is never reset.
   claim before simulator.create(made, _) {
     made == site and last journal.exists(site) returned false
@@ -327,14 +345,8 @@ fn run(command: Command) -> u8 {
     ) catch network_file.Invalid(e) {
       fail bad_network(file.path(), e)
     }
-    :setup(file, path) => {
-      // A missing folder is only made for a network that's valid.
-      found = some(open_site(path)) catch io.Error { reason: :missing, .. } { none }
-      net = read_network(file.path())
-
-      // A setup that was cut short may have left the folder's name unsynced.
-      if found is not none { io.sync_parent(path.path()) }
-      set_up(net, found else io.Folder.open_or_create(path.path()))
+    :setup(file, site) => {
+      set_up(file.path(), site)
       0
     }
     :apply(file, site, options) => move_toward(:retune, file.path(), open_site(site), options)
