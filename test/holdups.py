@@ -1,12 +1,10 @@
 #!/usr/bin/env python3
 # Checks the names in the report on 20,000 breakers with two temporary tables each, of which 1,000 are
 # unreachable. Nothing can change at either site, so the time goes on reading it and on the names.
-import json
 import os
-import resource
-import subprocess
 
-PROGRAM = os.environ["PROGRAM"]
+from common import run, save_json, write_breaker
+
 SIZE = 20_000
 MAX_CPU_SECONDS = 20
 
@@ -15,29 +13,20 @@ def breaker(name, feeder, old_ms, new_ms, **temporary_ms):
     return {"id": name, "fed_by": feeder, "old_ms": old_ms, "new_ms": new_ms, "temporary_ms": temporary_ms}
 
 
-def save(path, value):
-    with open(path, "w") as file:
-        json.dump(value, file)
-
-
 def check(site, breakers, lost, expected):
     """Writes the site's files directly, which is far quicker than 1,000 runs of `fault`."""
     assert len(breakers) == SIZE and len(lost) == 1000
     currents = {"fault_currents_amps": [1000, 4000]}
     os.makedirs(f"{site}/breakers")
-    save(f"{site}.json", {"margin_ms": 100, **currents, "breakers": breakers})
+    save_json(f"{site}.json", {"margin_ms": 100, **currents, "breakers": breakers})
     entries = {each["id"]: {"confirmed_ms": each["old_ms"]} for each in breakers}
-    save(f"{site}/journal.json", {**currents, "breakers": entries})
+    save_json(f"{site}/journal.json", {**currents, "breakers": entries})
     for each in breakers:
         fault = "unreachable" if each["id"] in lost else "healthy"
-        save(f"{site}/breakers/{each['id']}.json", {"times_ms": each["old_ms"], "fault": fault})
+        write_breaker(site, each["id"], times_ms=each["old_ms"], fault=fault)
 
-    before = resource.getrusage(resource.RUSAGE_CHILDREN).ru_utime
-    result = subprocess.run([PROGRAM, "apply", f"{site}.json", site], capture_output=True, text=True)
-    seconds = resource.getrusage(resource.RUSAGE_CHILDREN).ru_utime - before
-    print(f"{site}: {seconds:.1f} s")
-    assert result.returncode == 1 and seconds < MAX_CPU_SECONDS, (result.returncode, seconds)
-    remaining = [line for line in result.stdout.splitlines() if line.startswith("remaining:")]
+    output = run("apply", f"{site}.json", site, exit_code=1, max_cpu_seconds=MAX_CPU_SECONDS)
+    remaining = [line for line in output.splitlines() if line.startswith("remaining:")]
     assert remaining == [f"remaining: {name}, on old: held up by {names}" for name, names in expected]
 
 

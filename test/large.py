@@ -2,14 +2,11 @@
 # Runs the built program on large networks, and checks the simulated breakers' files against the
 # margins. It also kills a retune partway, and adopts a table at every breaker. The first argument,
 # if any, is the number of breakers.
-import json
-import os
 import random
-import subprocess
 import sys
-import time
 
-PROGRAM = os.environ["PROGRAM"]
+from common import held_by, run, save_json, set_by_hand, start
+
 SIZE = int(sys.argv[1]) if len(sys.argv) > 1 else 1000
 MARGIN = 100
 CURRENTS = range(8)
@@ -41,14 +38,6 @@ def network(feeder_of):
     }
 
 
-def run(expected_code, *arguments):
-    began = time.monotonic()
-    result = subprocess.run([PROGRAM, *arguments], capture_output=True, text=True)
-    assert result.returncode == expected_code, (arguments, result.returncode, result.stderr)
-    print(f"{' '.join(arguments)}: {time.monotonic() - began:.1f} s")
-    return result.stdout
-
-
 def keeps_margin(above, below):
     return all(upper >= lower + MARGIN for upper, lower in zip(above, below))
 
@@ -56,34 +45,28 @@ def keeps_margin(above, below):
 def check_site(net, goal=None):
     held = {}
     for breaker in net["breakers"]:
-        with open(f"site/breakers/{breaker['id']}.json") as file:
-            times = held[breaker["id"]] = json.load(file)["times_ms"]
+        times = held[breaker["id"]] = held_by("site", breaker["id"])
         assert goal is None or times == breaker[goal], breaker["id"]
         if breaker["fed_by"]:
             assert keeps_margin(held[breaker["fed_by"]], times), breaker["id"]
 
 
-def save(name, net):
-    with open(name, "w") as file:
-        json.dump(net, file)
-
-
-save("chain.json", network(lambda at: at - 1))
-run(0, "plan", "chain.json")
-save("star.json", network(lambda at: 0))
-run(0, "plan", "star.json")
+save_json("chain.json", network(lambda at: at - 1))
+run("plan", "chain.json")
+save_json("star.json", network(lambda at: 0))
+run("plan", "star.json")
 
 random.seed(1)
 tree = network(lambda at: random.randrange(at))
-save("tree.json", tree)
-run(0, "setup", "tree.json", "site")
+save_json("tree.json", tree)
+run("setup", "tree.json", "site")
 
-with subprocess.Popen([PROGRAM, "apply", "tree.json", "site"], stdout=subprocess.PIPE) as killed:
-    while killed.stdout.readline()[:7] not in (b"wave 3:", b""):
+with start("apply", "tree.json", "site") as killed:
+    while killed.stdout.readline()[:7] not in ("wave 3:", ""):
         pass
     killed.kill()
 check_site(tree)
-run(0, "rollback", "tree.json", "site")
+run("rollback", "tree.json", "site")
 check_site(tree, "old_ms")
 
 # While b0 is on its old table, so is each breaker whose new table crosses its held feeder's old one.
@@ -93,34 +76,26 @@ for breaker in tree["breakers"]:
     if breaker["id"] == "b0" or (feeder and not keeps_margin(feeder["old_ms"], breaker["new_ms"])):
         held_up[breaker["id"]] = breaker
 
-run(0, "fault", "site", "b0", "unreachable")
-lines = run(1, "apply", "tree.json", "site").splitlines()
+run("fault", "site", "b0", "unreachable")
+lines = run("apply", "tree.json", "site", exit_code=1).splitlines()
 remaining = {line for line in lines if line.startswith("remaining:")}
 assert remaining == {f"remaining: {name}, on old: held up by b0" for name in held_up}
 check_site(tree)
 
-run(0, "fault", "site", "b0", "healthy")
-run(0, "apply", "tree.json", "site")
+run("fault", "site", "b0", "healthy")
+run("apply", "tree.json", "site")
 check_site(tree, "new_ms")
-
 
 # A crew puts every breaker on its fast table by hand, which keeps the margins, except that the last
 # is given one that isn't its own. Nothing is adopted until that's put right.
-def set_by_hand(breaker, times):
-    path = f"site/breakers/{breaker['id']}.json"
-    with open(path) as file:
-        device = json.load(file)
-    save(path, {"revision": device["revision"] + 1, "times_ms": times})
-
-
 for breaker in tree["breakers"]:
-    set_by_hand(breaker, breaker["temporary_ms"]["fast"])
+    set_by_hand("site", breaker["id"], breaker["temporary_ms"]["fast"])
 last = tree["breakers"][-1]
-set_by_hand(last, [1] * len(CURRENTS))
-assert run(3, "rollback", "tree.json", "site", "--adopt").count("stray table: ") == SIZE
+set_by_hand("site", last["id"], [1] * len(CURRENTS))
+assert run("rollback", "tree.json", "site", "--adopt", exit_code=3).count("stray table: ") == SIZE
 
-set_by_hand(last, last["temporary_ms"]["fast"])
-lines = run(0, "rollback", "tree.json", "site", "--adopt").splitlines()
+set_by_hand("site", last["id"], last["temporary_ms"]["fast"])
+lines = run("rollback", "tree.json", "site", "--adopt").splitlines()
 assert set(lines[:SIZE]) == {f"adopted: b{at}: new -> temporary fast" for at in range(SIZE)}
 assert lines[-1] == f"{SIZE} changed, 0 remaining"
 check_site(tree, "old_ms")

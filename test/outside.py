@@ -1,11 +1,9 @@
 #!/usr/bin/env python3
 # Changes a site from outside while the built program is running at it.
-import json
 import os
 import pathlib
-import subprocess
 
-PROGRAM = os.environ["PROGRAM"]
+from common import held_by, run, save_json, set_by_hand, start
 
 # Each breaker has to change before its feeder, so there's a wave for each, starting with b99.
 CHAIN = {
@@ -21,11 +19,11 @@ CHAIN = {
         for at in range(100)
     ],
 }
-pathlib.Path("chain.json").write_text(json.dumps(CHAIN))
+save_json("chain.json", CHAIN)
 
 
 def set_up(site):
-    subprocess.run([PROGRAM, "setup", "chain.json", site], check=True)
+    run("setup", "chain.json", site)
 
 
 def files_in(site):
@@ -34,19 +32,15 @@ def files_in(site):
 
 
 def apply(site, after_first_wave, *options):
-    command = [PROGRAM, "apply", "chain.json", site, *options]
-    with subprocess.Popen(command, stdout=subprocess.PIPE, text=True) as run:
-        assert run.stdout.readline() == "wave 1: b99 -> new\n"
+    with start("apply", "chain.json", site, *options) as retune:
+        assert retune.stdout.readline() == "wave 1: b99 -> new\n"
         after_first_wave()
-        lines = run.stdout.read().splitlines()
-    return run.returncode, lines
+        lines = retune.stdout.read().splitlines()
+    return retune.returncode, lines
 
 
 def is_retuned(site):
-    def held(breaker):
-        return json.loads(pathlib.Path(f"{site}/breakers/{breaker['id']}.json").read_text())
-
-    return all(held(breaker)["times_ms"] == breaker["new_ms"] for breaker in CHAIN["breakers"])
+    return all(held_by(site, breaker["id"]) == breaker["new_ms"] for breaker in CHAIN["breakers"])
 
 
 def point_link(to):
@@ -70,12 +64,7 @@ def set_up_another_b():
 assert apply("b", set_up_another_b)[0] == 0
 assert is_retuned("moved") and files_in("b") == fresh
 
-
-def set_b99_back():
-    pathlib.Path("b/breakers/b99.json").write_text('{"revision":2,"times_ms":[600]}')
-
-
-code, lines = apply("b", set_b99_back, "--adopt")
+code, lines = apply("b", lambda: set_by_hand("b", "b99", [600]), "--adopt")
 assert code == 3 and lines[-2:] == [
     "stray table: b99 read back [600], and should be on new",
     "margin at risk: b98 feeds b99: 200 ms short at 1000 A",

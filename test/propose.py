@@ -2,13 +2,11 @@
 # Runs propose on 20,000 graded breakers with no table approved. It checks the tables against the
 # rules for candidates, and replays the plan for the copy against the margins.
 import json
-import os
 import random
 import re
-import resource
-import subprocess
 
-PROGRAM = os.environ["PROGRAM"]
+from common import load_json, run, save_json
+
 SIZE = 20_000
 MARGIN = 100
 CURRENTS = range(4)
@@ -31,15 +29,17 @@ def graded(feeder_of, limited_share):
     return {"margin_ms": MARGIN, "fault_currents_amps": [1000, 2000, 4000, 8000], "breakers": breakers}
 
 
-def run(*arguments):
-    before = resource.getrusage(resource.RUSAGE_CHILDREN).ru_utime
-    result = subprocess.run([PROGRAM, *arguments], capture_output=True, text=True)
-    seconds = resource.getrusage(resource.RUSAGE_CHILDREN).ru_utime - before
-    print(f"{' '.join(arguments)}: {seconds:.1f} s")
-    remaining = re.findall(r"^remaining: (\w+)", result.stdout, re.M)
-    assert result.returncode == (1 if remaining else 0), result.stderr
-    assert seconds < MAX_CPU_SECONDS, seconds
-    return result.stdout, set(remaining)
+def remaining_in(output):
+    return set(re.findall(r"^remaining: (\w+)", output, re.M))
+
+
+def search(*arguments):
+    """Runs plan or propose, which has to be quick, and exits with 1 just if a change remains."""
+
+    def exit_code(output):
+        return 1 if remaining_in(output) else 0
+
+    return run(*arguments, exit_code=exit_code, max_cpu_seconds=MAX_CPU_SECONDS)
 
 
 def unfinished_after(plan, net):
@@ -59,13 +59,13 @@ def unfinished_after(plan, net):
 
 def check(name, feeder_of, limited_share):
     net = graded(feeder_of, limited_share)
-    with open(f"{name}.json", "w") as file:
-        json.dump(net, file)
+    save_json(f"{name}.json", net)
 
-    _, stuck = run("plan", f"{name}.json")
-    output, remaining = run("propose", f"{name}.json", "--out", f"{name}-copy.json")
+    stuck = remaining_in(search("plan", f"{name}.json"))
+    output = search("propose", f"{name}.json", "--out", f"{name}-copy.json")
+    remaining = remaining_in(output)
     assert len(remaining) < len(stuck) and bool(remaining) == (limited_share > 0)
-    assert run("propose", f"{name}.json", "--lookahead", "1000")[0] == output
+    assert search("propose", f"{name}.json", "--lookahead", "1000") == output
 
     for at, candidate, times in re.findall(r"^propose: b(\d+): (\w+) (.*)", output, re.M):
         breaker = net["breakers"][int(at)]
@@ -74,9 +74,8 @@ def check(name, feeder_of, limited_share):
         assert json.loads(times) == expected
         breaker.setdefault("temporary_ms", {})[candidate] = expected
 
-    with open(f"{name}-copy.json") as file:
-        assert json.dumps(json.load(file)) == json.dumps(net)
-    assert unfinished_after(run("plan", f"{name}-copy.json")[0], net) == remaining
+    assert json.dumps(load_json(f"{name}-copy.json")) == json.dumps(net)
+    assert unfinished_after(search("plan", f"{name}-copy.json"), net) == remaining
 
 
 random.seed(1)
