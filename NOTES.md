@@ -49,13 +49,14 @@ README.md explains the terms.
 ### Runs
 - A call is tried three times, for up to 2 s each, with up to 64 breakers called at once. A breaker
   that fails is left alone until the next run, even by the last reading.
-- An unreachable breaker that the journal has on its goal is reported, but doesn't count as remaining.
+- An unreachable breaker is taken to be as the journal has it. If that's its goal, it's reported but
+  doesn't count as remaining.
 - A run first settles an earlier run's unconfirmed write, by writing the last confirmed table again.
 - A breaker is reported as changed if the run leaves it on another table than it found it on, or if
   the run is the first to confirm an earlier run's write. A replacement counts as found on the table
   that it read back, and an adopted breaker on the adopted table.
 - A run makes no last reading if it has written nothing, or if it can't save the journal before a
-  write.
+  write. A breaker that doesn't answer that reading is reported as unreachable.
 - A breaker that's replaced during a run is caught up once a write to it shows that it's behind. The
   100 resends include retries, and three in a row that aren't taken end them. A replacement that's at
   just its write's revision can't be told from the original, and is treated as that.
@@ -87,7 +88,8 @@ README.md explains the terms.
   proposes nothing.
 - A candidate with the same times as one of its breaker's tables is never proposed. A temporary
   table's name counts as taken even if it only repeats another table's times.
-- The copy that `--out` writes keeps each field and its order, but not the spacing.
+- The copy that `--out` writes keeps each field and its order, but not the spacing. If it can't be
+  written, `propose` prints no results.
 
 ### Sites
 - At a site with no journal, `setup` takes each .json file in breakers/ for a breaker, even one that

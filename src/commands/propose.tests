@@ -4,8 +4,10 @@ import random
 import server/scenarios { CommandResult, read_file, read_file_bytes, run_command, write_file }
 import ../main { give_fault, refused, with_network, with_site }
 import ../samples { example_json, random_file }
-import ./networks { crossed_json }
 import ./site_files { all_files, held_by }
+
+// North and mill cross, and no temporary table has been approved.
+const crossed_json: [u8] = embed "../../example/crossed.json"
 
 const crossed_proposal = """
   crossing: north feeds mill: north first is 400 ms short at 1000 A, mill first is 200 ms short at 12000 A
@@ -218,7 +220,7 @@ test "after a kill, a power cut or a bad disk, propose's copy is whole or isn't 
   with_network(crossed_json, () => {
     expect run_command("propose net.json --out whole.json").exit_code == 0
     result = simulate(() => run_command("propose net.json --out copy.json"))
-    expect read_file("net.json") == crossed_json
+    expect read_file_bytes("net.json") == crossed_json
     expect result.exit_code != 2 or result.stdout == ""
     if read_file("copy.json") is none {
       expect result.exit_code != 0 and result.stdout == ""
