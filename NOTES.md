@@ -36,15 +36,16 @@ README.md explains the terms.
 - A plan finishes as many changes as it can, then leaves as few breakers as it can on temporary
   tables, and then uses the fewest writes of the orders that it searched. It may move a breaker
   that's already at its goal, but always brings it back.
-- A temporary table is only written if the plan also takes the breaker off it again. After a failure,
-  a breaker stays on one if both ways off it are blocked, or if staying finishes more changes. That's
-  reported as a remaining change. A failure never starts a rollback by itself.
+- A temporary table is only written if the plan also takes the breaker off it again. After a
+  failure, a breaker stays on one if both ways off it are blocked, or if staying finishes more
+  changes. That's reported as a remaining change. A failure never starts a rollback by itself.
 - When two changes compete, the better order wins, even over one that was only waiting for a
   breaker. So a change can be held up again once the breakers that it named are back, and the report
   then gives its new cause.
 - Of the sets of names that could follow "held up by", the report gives the same one every time, and
   no order within the lookahead needs fewer. An order only counts if it works whether or not an
-  unconfirmed write arrived, so once that breaker is back, a name may turn out not to have been needed.
+  unconfirmed write arrived, so once that breaker is back, a name may turn out not to have been
+  needed.
 
 ### Runs
 - A call is tried three times, for up to 2 s each, with up to 64 breakers called at once. A breaker
@@ -58,8 +59,8 @@ README.md explains the terms.
 - A run makes no last reading if it has written nothing, or if it can't save the journal before a
   write. A breaker that doesn't answer that reading is reported as unreachable.
 - A breaker that's replaced during a run is caught up once a write to it shows that it's behind. The
-  100 resends include retries, and three in a row that aren't taken end them. A replacement that's at
-  just its write's revision can't be told from the original, and is treated as that.
+  100 resends include retries, and three in a row that aren't taken end them. A replacement that's
+  at just its write's revision can't be told from the original, and is treated as that.
 
 ### Stray tables and adoption
 - The writes of a wave that a stray table stops count as unconfirmed, even if they weren't sent. The
@@ -67,15 +68,16 @@ README.md explains the terms.
   until that breaker reads back a table that the journal expects, or its table is adopted.
 - A run that stops with exit code 3 reports its changes, stray tables, lost breakers and margins at
   risk, but not the changes that remain. It only has "not adopted" lines if it refused an adoption.
-- If a run is killed, or can't save the journal, the next only knows of a stray table by reading that
-  breaker again.
+- If a run is killed, or can't save the journal, the next only knows of a stray table by reading
+  that breaker again.
 - `--adopt` only settles the writes that are in its way. If one isn't taken, its breaker is reported
   as not taking writes, and if one is answered with a stray table, nothing is adopted.
-- It settles such a write at a replacement too, if that reads back the last confirmed table. Catching
-  it up can let the old write arrive, and the run then stops and reports the margin at risk. If the
-  replacement is on the write's own table, nothing is written, and the adoption is refused.
-- A breaker's own unconfirmed write is never settled for the sake of adopting its table, since a panel
-  may leave the revision unmoved. Adopting the table drops that write, and doesn't confirm it.
+- It settles such a write at a replacement too, if that reads back the last confirmed table.
+  Catching it up can let the old write arrive, and the run then stops and reports the margin at
+  risk. If the replacement is on the write's own table, nothing is written, and the adoption is
+  refused.
+- A breaker's own unconfirmed write is never settled for the sake of adopting its table, since a
+  panel may leave the revision unmoved. Adopting the table drops that write, and doesn't confirm it.
 - An adoption is saved before it's printed, and stays even if the run stops later. If that save
   fails, the run reports the tables as stray, and stops. After that, or a kill, the journal may have
   an adoption that was never printed.

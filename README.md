@@ -5,11 +5,11 @@ dark. Changing the breakers' settings in the wrong order can spoil that. This pr
 settings in an order that never does, and can put the old ones back in the same way. It works on
 simulated breakers.
 
-A breaker's setting is a **table**, which gives the time that it takes to open at each fault current.
-You supply an old table and a new one for each breaker, and say which breaker feeds it. A feeder has
-to stay slower than the breakers that it feeds by at least the **margin**. Sometimes two breakers
-**cross**, which means that neither can change first. They then need a **temporary table** that you
-have approved, to get past each other.
+A breaker's setting is a **table**, which gives the time that it takes to open at each fault
+current. You supply an old table and a new one for each breaker, and say which breaker feeds it. A
+feeder has to stay slower than the breakers that it feeds by at least the **margin**. Sometimes two
+breakers **cross**, which means that neither can change first. They then need a **temporary table**
+that you have approved, to get past each other.
 
 ## Running a retune
 
@@ -28,10 +28,10 @@ wave 3: intake -> new
 wave 3: north -> new
 ```
 
-`setup` makes a **site**, which is a folder with a file for each simulated breaker, and a **journal**
-of the tables that each one may be holding. `apply` then installs the new tables. Here one breaker is
-made unreachable first, so the run makes the changes that are still safe, and says what holds up the
-others.
+`setup` makes a **site**, which is a folder with a file for each simulated breaker, and a
+**journal** of the tables that each one may be holding. `apply` then installs the new tables. Here
+one breaker is made unreachable first, so the run makes the changes that are still safe, and says
+what holds up the others.
 
 ```console
 $ tmp/main setup example/network.json tmp/site
@@ -80,10 +80,10 @@ allow for the breaker holding either table. To see that, try the fault `dies-aft
 
 ## Limits to know about
 
-- **A table that's set by hand can leave a margin broken, with exit code 0.** That can happen if it's
-  set while its breaker is unreachable, or after the breaker's last reading, even with `--adopt`. A
-  run reads the breakers as it begins, after each one's write, and once more after its last write. It
-  can't allow for a table until it has read it.
+- **A table that's set by hand can leave a margin broken, with exit code 0.** That can happen if
+  it's set while its breaker is unreachable, or after the breaker's last reading, even with
+  `--adopt`. A run reads the breakers as it begins, after each one's write, and once more after its
+  last write. It can't allow for a table until it has read it.
 - **The simulator lands a held-back write on a crew's table if `delayed_ms` is left in** the
   breaker's file. Remove that field when you set a table by hand.
 - **A long lookahead can take minutes and gigabytes,** even for two breakers with many small steps.
@@ -91,9 +91,10 @@ allow for the breaker holding either table. To see that, try the fault `dies-aft
   `--lookahead N`, so raise it a step at a time. Ordinary networks of 20,000 breakers are planned in
   seconds, but one breaker that needs many writes makes the whole search go that deep. On rare
   networks a search goes all the way to the lookahead, as it can't tell that nothing is better.
-- **A site that has lost its journal can't be recovered,** and a new one needs a fresh folder. `apply`
-  and `rollback` refuse it. So does `setup`, if any breaker there has taken a write, is holding one
-  back or is damaged. A setup that was killed can be run again, even with an edited network.
+- **A site that has lost its journal can't be recovered,** and a new one needs a fresh folder.
+  `apply` and `rollback` refuse it. So does `setup`, if any breaker there has taken a write, is
+  holding one back or is damaged. A setup that was killed can be run again, even with an edited
+  network.
 
 ## Writing a network file
 
@@ -126,9 +127,9 @@ and `faster` has the shorter. Of two choices that do as well, `propose` takes th
 slower tables. If a name is taken, the table is called `slower-2`, `slower-3` and so on. If any
 changes would still remain, it lists them and exits with 1.
 
-It approves nothing by itself. `--out` writes a copy of the network with those tables added, to a new
-file that appears whole or not at all. You approve them by using that copy, which a site accepts even
-part-way through a retune. Give `apply` the same `--lookahead` as you gave `propose`.
+It approves nothing by itself. `--out` writes a copy of the network with those tables added, to a
+new file that appears whole or not at all. You approve them by using that copy, which a site accepts
+even part-way through a retune. Give `apply` the same `--lookahead` as you gave `propose`.
 
 ## Adopting a table that was set by hand
 
@@ -146,8 +147,8 @@ retune: stopped, as a breaker has a table that it wasn't given
 ```
 
 Each pair that may miss the margin gets a line with its greatest shortfall. That takes a breaker to
-be on its stray table if it has one, and otherwise on either table that it may hold. A table with the
-wrong number of times can't be compared, and gets no line.
+be on its stray table if it has one, and otherwise on either table that it may hold. A table with
+the wrong number of times can't be compared, and gets no line.
 
 If the stray tables are safe, and each is its breaker's own old, new or approved temporary table,
 `apply` and `rollback` can carry on from them with `--adopt`. That works here once the crew has
@@ -166,8 +167,9 @@ changed: docks: new -> old
 ```
 
 Later runs remember an adoption, and don't need the option. It covers the stray tables that a run
-starts with, and one that turns up later still stops the run. It adopts all of them or none. It adopts
-none if together they put a margin at risk, or if it prints `not adopted` with one of these reasons.
+starts with, and one that turns up later still stops the run. It adopts all of them or none. It
+adopts none if together they put a margin at risk, or if it prints `not adopted` with one of these
+reasons.
 
 | Reason | Meaning |
 |-|-|
@@ -176,17 +178,17 @@ none if together they put a margin at risk, or if it prints `not adopted` with o
 | `a write could still arrive` | The breaker has an unconfirmed write, and its revision hasn't moved past it. |
 
 Sometimes all that's in the way is other breakers' unconfirmed writes. If those breakers read back
-their last confirmed tables, `--adopt` **settles** the writes, and then decides. To settle a write is
-to send the breaker the table that it already has, which moves its revision on so that the old write
-can't arrive. Otherwise a refused adoption writes nothing.
+their last confirmed tables, `--adopt` **settles** the writes, and then decides. To settle a write
+is to send the breaker the table that it already has, which moves its revision on so that the old
+write can't arrive. Otherwise a refused adoption writes nothing.
 
 ## Replacing a breaker
 
-A breaker whose revision is behind that of its unconfirmed write is taken to be a replacement. If it's
-on either table that the journal expects, the run carries on from there. The old write could still
-reach it, so the run first resends the table that it already has, until its revision is past the
-write's. The margins allow for both tables until then. If 100 resends in a run aren't enough, it's
-reported as `not taking writes`, and the next run goes on.
+A breaker whose revision is behind that of its unconfirmed write is taken to be a replacement. If
+it's on either table that the journal expects, the run carries on from there. The old write could
+still reach it, so the run first resends the table that it already has, until its revision is past
+the write's. The margins allow for both tables until then. If 100 resends in a run aren't enough,
+it's reported as `not taking writes`, and the next run goes on.
 
 ## What's proved, and what's only tested
 
@@ -198,7 +200,8 @@ The proofs say what a run never does, and not that it makes progress. These thin
   for it. The journal keeps that write until the breaker has read back a later revision.
 - A saved journal is either refused or read back as it was, however the network has been edited.
 - No breaker is written if a run begins with a stray table, unless `--adopt` is given and each such
-  breaker has read back one of its own tables. No wave starts after a write reads back a stray table.
+  breaker has read back one of its own tables. No wave starts after a write reads back a stray
+  table.
 - A change or an adoption is only reported if the breaker has read that table back in this run.
 - Exit code 0 from `apply` means that the journal has every breaker confirmed on its new table, and
   from `rollback`, on its old one. An unreachable breaker may not have been read in this run.
@@ -225,6 +228,6 @@ write that was already settled doesn't turn up at a later replacement.
 
 `stet prove` checks the proofs, and `stet test --scripts` runs the tests, including the examples
 above. [NOTES.md](NOTES.md) has the finer rules. src/grid.stet is the small core that keeps the
-margins, src/routes.stet plans, and src/rollout.stet carries a plan out. The claims about a whole run
-are in src/main.stet, in terms that src/evidence.stet defines. The tests of whole commands are in
-src/commands/, with a file for each subject.
+margins, src/routes.stet plans, and src/rollout.stet carries a plan out. The claims about a whole
+run are in src/main.stet, in terms that src/evidence.stet defines. The tests of whole commands are
+in src/commands/, with a file for each subject.
