@@ -211,7 +211,8 @@ The proofs say what a run never does, and not that it makes progress. These thin
 The planner isn't proved, but each write that it chooses is **checked as the program runs**, by the
 proved check on the margins. An unsafe one would end the program before it was sent.
 
-Everything else is **only tested**, and these parts matter most:
+`stet prove --list-claims` lists the smaller claims too. What no claim covers is **only tested**,
+and these parts matter most:
 
 - The journal matches what the simulated breakers really hold, through lost and late calls, kills,
   power cuts, replaced breakers and two runs at once. A command stays at the site where it began.
